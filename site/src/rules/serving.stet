@@ -1,0 +1,84 @@
+// The end of a breakfast: who got what, and how fair that was.
+import ./matching { is_best_match, match_to_cups, total_error }
+
+// The most that anyone may be short by, in drops, for each number of stars.
+pub const three_star_shortfall = 2
+pub const two_star_shortfall = 5
+pub const one_star_shortfall = 9
+
+pub type Stars = Int where 0 <= it <= 3
+
+pub data Drink { wanted: Size, got: Size }
+
+// A cup gets one portion, or nothing. A portion that gets no cup is left over.
+pub data Serving { drinks: List<Drink>, leftovers: List<Size>, error: Int }
+
+// To make the lists equally long, an empty cup counts as getting a portion of no drops, and a
+// leftover as going in a cup that holds none. So every drop that's left over adds to the error.
+pub fn serve(portions: [Size], cups: [Size]) -> Serving {
+  spec places = max(portions.size, cups.size)
+  claim result.drinks.map(drink => drink.wanted) == cups
+  claim is_permutation(handed_out(result), with_zeros(portions, places))
+  claim is_best_match(handed_out(result), with_zeros(cups, places))
+  claim result.error == total_error(handed_out(result), with_zeros(cups, places))
+
+  // No juice goes missing on the way to the cups.
+  claim handed_out(result).sum() == portions.sum()
+
+  count = max(portions.size, cups.size)
+  sizes = padded(cups, count)
+  poured = match_to_cups(padded(portions, count), sizes)
+  drinks = List.filled_by(cups.size, i => Drink { wanted: cups[i], got: poured[i] })
+  serving = Serving { drinks, leftovers: poured[cups.size..], error: error_of(poured, sizes) }
+  prove handed_out(serving) == poured
+  serving
+}
+
+spec fn handed_out(serving: Serving) -> [Size] {
+  serving.drinks.map(drink => drink.got) + serving.leftovers
+}
+
+spec fn with_zeros(amounts: [Size], count: Int) -> [Size] {
+  amounts + range_list(amounts.size, count).map(_ => Size(0))
+}
+
+fn padded(amounts: [Size], count: Size) -> List<Size> {
+  require amounts.size <= count
+  claim result == with_zeros(amounts, count)
+  claim result.sum() == amounts.sum()
+
+  amounts + List.filled(count - amounts.size, Size(0))
+}
+
+fn error_of(poured: [Size], cups: [Size]) -> Int {
+  require poured.size == cups.size
+  claim result == total_error(poured, cups)
+
+  var error = 0
+  for i in reverse 0..cups.size {
+    invariant error == total_error(poured[i..], cups[i..])
+
+    error += (Int(poured[i]) - cups[i]).abs()
+  }
+
+  error
+}
+
+pub fn Drink.shortfall(self) -> Int { max(Int(@wanted) - @got, 0) }
+
+// A breakfast is as fair as it is to whoever came off worst.
+pub fn Serving.stars(self) -> Stars {
+  claim (result >= 1) == everyone_is_within(self, 9)
+  claim (result >= 2) == everyone_is_within(self, 5)
+  claim (result == 3) == everyone_is_within(self, 2)
+
+  if @drinks.any(drink => drink.got == 0) { return 0 }
+  worst = @drinks.map(drink => drink.shortfall()).max() else 0
+  if worst <= three_star_shortfall { return 3 }
+  if worst <= two_star_shortfall { return 2 }
+  if worst <= one_star_shortfall { 1 } else { 0 }
+}
+
+spec fn everyone_is_within(serving: Serving, drops: Int) -> Bool {
+  every drink in serving.drinks { drink.got > 0 and drink.got + drops >= drink.wanted }
+}
