@@ -1,0 +1,136 @@
+// One floating ball of juice: its outline, how it drifts, and how it splits and merges.
+import math { pi, tau }
+import ./geometry { Line, Point, area, centroid, heading, overlap, part_in_front, point, reach }
+import ./shares { divide }
+import ./wobble { Wobble }
+
+// The space between the padded walls.
+pub const cabin_width = 1000.0
+pub const cabin_height = 560.0
+
+pub const area_per_drop = 290.0
+const corner_count = 96
+
+// A blob flattens against a wall until its center is this fraction of its radius away.
+const squash = 0.8
+
+// The two pieces of a cut fly apart at this speed, and for a moment they can't join up again.
+const parting_speed = 190.0
+const parting_seconds = 1.2
+
+// How long the air takes to undo about two thirds of a change in speed.
+const drag_seconds = 0.6
+
+pub type Drops = Size where it >= 1
+
+// The cabin's fans keep every blob drifting at about `breeze`, in units a second.
+pub data Air { breeze: F64, fizz: F64 = 1.0 }
+
+// The two pieces of a cut have the same `cut_at`, which is where their parent was.
+pub data Parting { cut_at: Point, seconds_left: F64 }
+
+pub data Blob {
+  drops: Drops,
+  center: Point,
+  velocity: Point,
+  wobble: Wobble,
+  parting: Parting? = none,
+}
+
+// The radius that it would have if it were round.
+pub fn Blob.radius(self) -> F64 { (F64(@drops) * area_per_drop / pi).sqrt() }
+
+// This one outline is what's drawn, what's cut and what touches other blobs.
+pub fn Blob.outline(self) -> List<Point> {
+  spokes = List.filled_by(corner_count, i => {
+    angle = tau * F64(i) / F64(corner_count)
+    heading(angle) * @wobble.stretch(angle)
+  })
+
+  // Juice can't be compressed, so what a wave or a wall takes away has to bulge out elsewhere.
+  // Swelling pushes more of it against the wall, so in a corner this takes a few rounds.
+  var scale = @radius()
+  for _ in 0..6 {
+    scale *= (F64(@drops) * area_per_drop / area(between_walls(@center, spokes, scale))).sqrt()
+  }
+
+  between_walls(@center, spokes, scale)
+}
+
+fn between_walls(center: Point, spokes: [Point], scale: F64) -> List<Point> {
+  spokes.map(spoke => inside_cabin(center + spoke * scale, 0.0))
+}
+
+pub fn inside_cabin(place: Point, margin: F64) -> Point {
+  point(place.x.clamp(margin, cabin_width - margin), place.y.clamp(margin, cabin_height - margin))
+}
+
+pub fn Blob.advance(edit self, seconds: F64, air: Air) {
+  @wobble.advance(seconds, @drops, air.fizz)
+  cruising = (@velocity.normalize() else point(1.0, 0.0)) * air.breeze
+  @velocity = cruising.mix(@velocity, (-seconds / drag_seconds).exp())
+  @center += @velocity * seconds
+  @rebound()
+  if edit @parting is some(parting) {
+    parting.seconds_left -= seconds
+    if parting.seconds_left <= 0.0 { @parting = none }
+  }
+}
+
+fn Blob.rebound(edit self) {
+  margin = @radius() * squash
+  if @center.x < margin { @velocity.x = @velocity.x.abs() }
+  if @center.y < margin { @velocity.y = @velocity.y.abs() }
+  if @center.x > cabin_width - margin { @velocity.x = -@velocity.x.abs() }
+  if @center.y > cabin_height - margin { @velocity.y = -@velocity.y.abs() }
+  @center = inside_cabin(@center, margin / 2.0)
+}
+
+// Returns the pieces behind the line and in front of it, or none if either would have no drop.
+pub fn Blob.split(self, line: Line) -> (Blob, Blob)? {
+  spec fair = divide(@drops, @outline(), line)
+  claim (result is none) == (fair.behind == 0 or fair.in_front == 0)
+  claim if result is some((a, b)) { a.drops == fair.behind and b.drops == fair.in_front }
+  claim if result is some((a, b)) { a.drops + b.drops == @drops }
+
+  shares = divide(@drops, @outline(), line)
+  behind = try Drops.of(shares.behind)
+  in_front = try Drops.of(shares.in_front)
+  (@piece(behind, line.flipped()), @piece(in_front, line))
+}
+
+// A piece starts in the shape that it was cut in. The lighter one gets more of the push.
+fn Blob.piece(self, drops: Drops, side: Line) -> Blob {
+  part = part_in_front(@outline(), side)
+  center = centroid(part)
+  Blob {
+    drops,
+    center,
+    velocity: @velocity + side.normal * (parting_speed * (1.0 - F64(drops) / F64(@drops))),
+    wobble: Wobble.resembling(angle => reach(part, center, heading(angle))),
+    parting: Parting { cut_at: @center, seconds_left: parting_seconds },
+  }
+}
+
+pub fn Blob.meets(self, other: Blob) -> Bool {
+  if @parting is not none and @parting == other.parting { return false }
+
+  // Comparing outlines is slow, and no lobe reaches twice as far as the radius.
+  is_near = (@center - other.center).length() < 2.0 * (@radius() + other.radius())
+  is_near and overlap(@outline(), other.outline())
+}
+
+// The new blob keeps the pair's momentum, and starts in the shape that they made together.
+pub fn Blob.merged_with(self, other: Blob) -> Blob {
+  claim result.drops == @drops + other.drops
+
+  drops = @drops + other.drops
+  weight = F64(other.drops) / F64(drops)
+  center = @center.mix(other.center, weight)
+  (mine, theirs) = (@outline(), other.outline())
+  wobble = Wobble.resembling(angle => {
+    max(reach(mine, center, heading(angle)), reach(theirs, center, heading(angle)))
+  })
+
+  Blob { drops, center, velocity: @velocity.mix(other.velocity, weight), wobble }
+}

@@ -1,0 +1,103 @@
+import ./geometry { encloses }
+
+const still_air = Air { breeze: 40.0 }
+
+fn round_blob(drops: Drops, center: Point, velocity: Point = point(40.0, 0.0)) -> Blob {
+  Blob { drops, center, velocity, wobble: Wobble.resembling(_ => 1.0) }
+}
+
+fn upright(x: F64) -> Line { Line { through: point(x, 0.0), normal: point(1.0, 0.0) } }
+
+fn drift(edit blob: Blob, seconds: Int) {
+  for _ in 0..seconds * 50 { blob.advance(0.02, still_air) }
+}
+
+// A circle's cap that begins half a radius from the center has 19.55% of its area.
+test "a round blob is cut as a circle would be" {
+  blob = round_blob(200, point(500.0, 280.0))
+  (left, right) = blob.split(upright(500.0 + blob.radius() / 2.0)) else panic("it wasn't cut")
+  expect (left.drops, right.drops) == (161, 39)
+  expect left.center.x < 500.0 and right.center.x > 500.0 + blob.radius() / 2.0
+}
+
+test "a cut that would shave off less than half a drop leaves the blob whole" {
+  blob = round_blob(120, point(500.0, 280.0))
+  expect blob.split(upright(500.0 + blob.radius() - 1.0)) is none
+  expect round_blob(1, point(500.0, 280.0)).split(upright(500.0)) is none
+}
+
+test "the same cut gives different shares at different points of the wobble" {
+  var blob = Blob { ..round_blob(120, point(500.0, 280.0)), wobble: Wobble(0, 1.0) }
+  var shares = Set<Int>()
+  for _ in 0..40 {
+    blob.wobble.advance(0.1, blob.drops, 1.0)
+    if blob.split(upright(500.0)) is some((left, _)) { shares.add(left.drops) }
+  }
+
+  expect shares.size >= 5
+}
+
+// This counts the points of a grid inside the outline, and so shares no sums with the cut.
+test "a cut agrees with counting dots on each side" (variation: u8, offset: i8, turn: u8) {
+  center = point(90.0, 280.0)
+  blob = Blob { ..round_blob(120, center), wobble: Wobble(variation, 1.5) }
+  normal = heading(F64(turn))
+  line = Line { through: center + normal * (F64(offset) / 2.0), normal }
+  outline = blob.outline()
+  var behind = 0, all = 0
+  for i in 0..5000 {
+    // These two steps spread the dots evenly, without rows that a line could run along.
+    dot = point((F64(i) * 0.618034).floor_mod(1.0) * 290.0, 90.0 + F64(i) * 380.0 / 5000.0)
+    if not encloses(outline, dot) { continue }
+    all += 1
+    if line.distance_to(dot) < 0.0 { behind += 1 }
+  }
+
+  cut_behind = divide(120, outline, line).behind
+  expect F64(cut_behind).is_near(120.0 * F64(behind) / F64(all), 1.0)
+}
+
+test "a blob stays between the walls, and its area shows its drops" (size: u8, turn: u8) {
+  var blob = round_blob(size % 150 + 1, point(140.0, 140.0), heading(F64(turn)) * 250.0)
+  for _ in 0..100 {
+    blob.advance(0.05, Air { breeze: 120.0, fizz: 2.0 })
+    outline = blob.outline()
+    expect outline.all(corner => corner == inside_cabin(corner, 0.0))
+    expect (area(outline) / area_per_drop).is_near(F64(blob.drops), 0.4)
+  }
+}
+
+test "a blob rebounds from each of the four walls" {
+  var high = round_blob(30, point(70.0, 70.0), point(-28.0, -28.0))
+  var low = round_blob(30, point(930.0, 490.0), point(28.0, 28.0))
+  drift(edit high, 4)
+  drift(edit low, 4)
+  expect high.velocity.x > 0.0 and high.velocity.y > 0.0 and high.center.x > 100.0
+  expect low.velocity.x < 0.0 and low.velocity.y < 0.0 and low.center.y < 460.0
+}
+
+test "the pieces of a cut come apart without meeting" (variation: u8, offset: i8) {
+  blob = Blob { ..round_blob(120, point(500.0, 280.0)), wobble: Wobble(variation, 1.0) }
+  (behind, in_front) = blob.split(upright(500.0 + F64(offset) / 2.0)) else return
+  var left = behind, right = in_front
+  for _ in 0..60 {
+    left.advance(0.05, still_air)
+    right.advance(0.05, still_air)
+    expect not left.meets(right)
+  }
+}
+
+test "merging keeps the momentum, and starts out long" {
+  heavy = round_blob(90, point(400.0, 280.0), point(40.0, 0.0))
+  light = round_blob(30, point(540.0, 280.0), point(-40.0, 0.0))
+  expect heavy.meets(light) and not heavy.meets(Blob { ..light, center: point(546.0, 280.0) })
+  merged = heavy.merged_with(light)
+  expect merged.drops == 120
+  expect merged.center == point(435.0, 280.0) and merged.velocity == point(20.0, 0.0)
+  expect merged.wobble.stretch(0.0) > 1.2
+}
+
+test "a blob that's wedged in a corner still shows all of its drops" {
+  blob = round_blob(120, point(45.0, 45.0))
+  expect (area(blob.outline()) / area_per_drop).is_near(120.0, 0.4)
+}
