@@ -1,0 +1,135 @@
+// A breakfast in progress: the juice that's afloat, the loop and the snips that are left.
+import ./blob { Air, Blob, Drops }
+import ./geometry { Point }
+import ./shares { Shares, divide }
+import ./thread { Loop }
+
+pub type Cabin {
+  pub readonly blobs: List<Blob>,
+  pub readonly thread: Loop,
+  pub readonly snips_left: Size,
+  pub readonly total_drops: Drops,
+  air: Air,
+}
+  claim @blobs.sum(blob => blob.drops) == @total_drops
+
+// A blob that a snip divides, as it was at the press, and what each side gets.
+pub data Cut { blob: Blob, shares: Shares }
+
+pub fn Cabin.new(juice: Blob, thread: Loop, snips: Size, air: Air) -> Cabin {
+  claim result.total_drops == juice.drops and result.snips_left == snips
+
+  Cabin { blobs: [juice], thread, snips_left: snips, total_drops: juice.drops, air }
+}
+
+pub fn Cabin.portions(self) -> List<Size> {
+  claim result == drops_in(@blobs)
+  claim result.sum() == @total_drops
+
+  @blobs.map(blob => Size(blob.drops))
+}
+
+pub fn Cabin.can_snip(self) -> Bool { @snips_left > 0 and @thread.is_open() }
+
+pub fn Cabin.lead_loop_to(edit self, place: Point) { @thread.lead_to(place) }
+
+// The cuts that a press would make now.
+pub fn Cabin.cuts_on_offer(self) -> List<Cut> {
+  if not @can_snip() { return [] }
+  @blobs.filter_map(blob => {
+    shares = divide(blob.drops, blob.outline(), @thread.line())
+    is_cut = @thread.rings(blob) and shares.behind > 0 and shares.in_front > 0
+    if is_cut { Cut { blob, shares } } else { none }
+  })
+}
+
+// Snaps the loop shut, which divides every blob that's in it. If there's none, no snip is spent.
+pub fn Cabin.snip(edit self) {
+  claim @total_drops == old @total_drops
+  claim if not old @can_snip() { identical(self, old self) }
+  claim if old @can_snip() {
+    drops_in(@blobs) == (old @blobs).flat_map(blob => drops_after_snip(blob, old @thread))
+  }
+
+  claim @snips_left == old @snips_left - (if @blobs.size > old @blobs.size { 1 } else { 0 })
+
+  // Whatever the loop does, there's no way to get another portion for free.
+  claim @blobs.size <= old @blobs.size or @snips_left < old @snips_left
+
+  if not @can_snip() { return }
+  pieces = cut_all(@blobs, @thread)
+  if pieces.size > @blobs.size { @snips_left -= 1 }
+  @blobs = pieces
+  @thread.snap()
+}
+
+fn cut_all(blobs: [Blob], thread: Loop) -> List<Blob> {
+  claim result.sum(blob => blob.drops) == blobs.sum(blob => blob.drops)
+  claim drops_in(result) == blobs.flat_map(blob => drops_after_snip(blob, thread))
+
+  var pieces = List<Blob>()
+  for blob in blobs {
+    if thread.rings(blob) and blob.split(thread.line()) is some((behind, in_front)) {
+      pieces.push(behind)
+      pieces.push(in_front)
+    } else {
+      pieces.push(blob)
+    }
+  }
+
+  pieces
+}
+
+spec fn drops_in(blobs: [Blob]) -> [Size] { blobs.map(blob => Size(blob.drops)) }
+
+spec fn drops_after_snip(blob: Blob, thread: Loop) -> [Size] {
+  fair = divide(blob.drops, blob.outline(), thread.line())
+  is_cut = thread.rings(blob) and fair.behind > 0 and fair.in_front > 0
+  if is_cut { [fair.behind, fair.in_front] } else { [Size(blob.drops)] }
+}
+
+// Lets time pass, and returns each blob that a merge has made.
+pub fn Cabin.advance(edit self, seconds: F64) -> List<Blob> {
+  claim @total_drops == old @total_drops and @snips_left == old @snips_left
+  claim @blobs.size == old @blobs.size - result.size
+  claim none_meet(@blobs)
+
+  @thread.advance(seconds)
+  for edit blob in @blobs { blob.advance(seconds, @air) }
+  merge_all(edit @blobs)
+}
+
+fn merge_all(edit blobs: List<Blob>) -> List<Blob> {
+  claim blobs.sum(blob => blob.drops) == (old blobs).sum(blob => blob.drops)
+  claim blobs.size == old blobs.size - result.size
+  claim none_meet(blobs)
+
+  var made = List<Blob>()
+  while find_meeting(blobs) is some((earlier, later)) {
+    merged = blobs[earlier].merged_with(blobs[later])
+    _ = blobs.remove(later)
+    blobs[earlier] = merged
+    made.push(merged)
+  }
+
+  made
+}
+
+fn find_meeting(blobs: [Blob]) -> (Int, Int)? {
+  claim (result is none) == none_meet(blobs)
+  claim if result is some((earlier, later)) { 0 <= earlier < later < blobs.size }
+
+  for later in 0..blobs.size {
+    for earlier in 0..later {
+      if blobs[earlier].meets(blobs[later]) { return (earlier, later) }
+    }
+  }
+
+  none
+}
+
+spec fn none_meet(blobs: [Blob]) -> Bool {
+  every later in 0..blobs.size {
+    every earlier in 0..later { not blobs[earlier].meets(blobs[later]) }
+  }
+}

@@ -1,0 +1,94 @@
+import ./geometry { point }
+import ./thread { Rigging }
+import ./wobble { Wobble }
+
+const middle = point(500.0, 280.0)
+
+fn round_blob(drops: Drops, center: Point) -> Blob {
+  Blob { drops, center, velocity: point(40.0, 0.0), wobble: Wobble.resembling(_ => 1.0) }
+}
+
+fn cabin_with(center: Point, snips: Size, rigging: Rigging = :clipped) -> Cabin {
+  Cabin(round_blob(120, center), Loop(rigging, middle), snips, Air { breeze: 40.0 })
+}
+
+fn pass(edit cabin: Cabin, seconds: F64) {
+  for _ in 0..(seconds * 20.0).round().to_int_clamped() { _ = cabin.advance(0.05) }
+}
+
+test "a snip through the middle makes two halves, and is spent" {
+  var cabin = cabin_with(middle, 2)
+  cabin.snip()
+  expect cabin.portions() == [60, 60] and cabin.snips_left == 1
+}
+
+test "a snip at empty air is free, but the loop has to open again" {
+  var cabin = cabin_with(point(200.0, 280.0), 2)
+  cabin.snip()
+  expect cabin.portions() == [120] and cabin.snips_left == 2 and not cabin.can_snip()
+  pass(edit cabin, 0.55)
+  expect cabin.can_snip()
+}
+
+test "a blob that sticks out past the end of the loop isn't cut" {
+  var inside = cabin_with(point(500.0, 340.0), 1), outside = cabin_with(point(500.0, 350.0), 1)
+  inside.snip()
+  outside.snip()
+  expect inside.portions() == [60, 60] and outside.portions() == [120]
+}
+
+test "one snip cuts every blob that's in the loop" {
+  blobs = [
+    round_blob(20, point(500.0, 180.0)), round_blob(70, point(800.0, 280.0)),
+    round_blob(30, point(500.0, 380.0)),
+  ]
+  var cabin = Cabin { ..cabin_with(middle, 1), blobs }
+  cabin.snip()
+  expect cabin.portions() == [10, 10, 70, 15, 15] and cabin.snips_left == 0
+}
+
+test "two halves rebound, meet and merge, and can't be cut once the snips are gone" {
+  var cabin = cabin_with(middle, 1)
+  cabin.snip()
+  pass(edit cabin, 10.0)
+  expect cabin.portions() == [60, 60]
+  pass(edit cabin, 15.0)
+  expect cabin.portions() == [120]
+  expect not cabin.can_snip() and cabin.cuts_on_offer().is_empty()
+}
+
+test "only a loop that isn't clipped can be led, and never out of the cabin" {
+  var clipped = cabin_with(middle, 1), loose = cabin_with(middle, 1, rigging: :loose)
+  clipped.lead_loop_to(point(2000.0, 100.0))
+  loose.lead_loop_to(point(2000.0, 100.0))
+  expect loose.thread.center == middle
+  pass(edit clipped, 2.0)
+  pass(edit loose, 2.0)
+  expect clipped.thread.center == middle
+  expect (loose.thread.center - point(1000.0, 100.0)).length() < 0.1
+}
+
+type Move = snip | chase(blob: u8, offset: i8) | wait(frames: u8)
+
+test "however it's played, a snip makes the cuts that were on offer" (moves: List<Move>) {
+  var cabin = cabin_with(middle, 6, rigging: :spinning)
+  for move in moves {
+    match move {
+      :snip => {
+        (offered, before) = (cabin.cuts_on_offer(), cabin.portions())
+        cabin.snip()
+        shares = offered.flat_map(cut => [cut.shares.behind, cut.shares.in_front])
+        wholes = offered.map(cut => Size(cut.blob.drops))
+        expect (cabin.portions() + wholes).sorted() == (before + shares).sorted()
+      }
+      :chase(index, offset) => {
+        target = cabin.blobs[index % cabin.blobs.size].center
+        cabin.lead_loop_to(target + point(F64(offset) / 2.0, 0.0))
+        pass(edit cabin, 0.55)
+      }
+      :wait(frames) => pass(edit cabin, F64(frames % 40) / 20.0)
+    }
+
+    expect cabin.blobs.all(blob => blob.outline().all(corner => corner.is_finite()))
+  }
+}

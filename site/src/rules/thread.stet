@@ -1,0 +1,53 @@
+// The loop of thread. It's seen from the side, so it cuts along a short straight line.
+import ./blob { Blob, inside_cabin }
+import ./geometry { Line, Point, crossings, heading }
+
+// Half the length of the line that the open loop cuts along.
+pub const loop_radius = 170.0
+
+// A loop that has snapped shut takes this long to open, so a double click makes only one cut.
+pub const reopening_seconds = 0.5
+
+// How long the loop takes to cover about two thirds of the way to where it's being led.
+const lag_seconds = 0.12
+
+// A clipped loop stays where it is. A spinning one can be led too, and turns as it goes.
+pub type Rigging = clipped | loose | spinning
+
+const spin_rate = 0.45
+
+pub type Loop {
+  pub readonly rigging: Rigging,
+  pub readonly center: Point,
+  pub readonly angle: F64,
+  pub readonly goal: Point,
+  pub readonly seconds_until_open: F64 = 0.0,
+}
+
+// A loose loop leans, which sends the pieces of a cut off on different paths.
+pub fn Loop.new(rigging: Rigging, center: Point) -> Loop {
+  Loop { rigging, center, angle: if rigging == :clipped { 0.0 } else { -0.3 }, goal: center }
+}
+
+pub fn Loop.line(self) -> Line { Line { through: @center, normal: heading(@angle) } }
+
+pub fn Loop.is_open(self) -> Bool { @seconds_until_open <= 0.0 }
+
+pub fn Loop.snap(edit self) { @seconds_until_open = reopening_seconds }
+
+// The loop only moves in `advance`, so a press always cuts where the loop was last drawn.
+pub fn Loop.lead_to(edit self, place: Point) {
+  if @rigging != :clipped { @goal = inside_cabin(place, 0.0) }
+}
+
+pub fn Loop.advance(edit self, seconds: F64) {
+  @center += (@goal - @center) * (1.0 - (-seconds / lag_seconds).exp())
+  @seconds_until_open = max(@seconds_until_open - seconds, 0.0)
+  if @rigging == :spinning { @angle += spin_rate * seconds }
+}
+
+// Whether the blob is passing through the loop, with the thread all the way round it.
+pub fn Loop.rings(self, blob: Blob) -> Bool {
+  edges = crossings(blob.outline(), @line())
+  not edges.is_empty() and edges.all(edge => (edge - @center).length() <= loop_radius)
+}
