@@ -2,7 +2,7 @@
 import ./blob { Air, Blob, Drops }
 import ./geometry { Point }
 import ./shares { Shares, divide }
-import ./thread { Loop }
+import ./thread { Loop, loop_radius }
 
 pub type Cabin {
   pub readonly blobs: List<Blob>,
@@ -95,8 +95,15 @@ pub fn Cabin.advance(edit self, seconds: F64) -> List<Blob> {
   claim none_meet(@blobs)
 
   @thread.advance(seconds)
-  for edit blob in @blobs { blob.advance(seconds, @air) }
+  for edit blob in @blobs { blob.advance(seconds, air_at(blob.center, @air, @thread)) }
   merge_all(edit @blobs)
+}
+
+// A clipped loop can't go after the juice, so the fans hurry back whatever has drifted past it.
+fn air_at(place: Point, air: Air, thread: Loop) -> Air {
+  if thread.rigging != :clipped { return air }
+  is_far = (place - thread.center).length() > loop_radius
+  if is_far { Air { ..air, breeze: air.breeze * 2.5 } } else { air }
 }
 
 fn merge_all(edit blobs: List<Blob>) -> List<Blob> {

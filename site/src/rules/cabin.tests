@@ -50,9 +50,9 @@ test "one snip cuts every blob that's in the loop" {
 test "two halves rebound, meet and merge, and can't be cut once the snips are gone" {
   var cabin = cabin_with(middle, 1)
   cabin.snip()
-  pass(edit cabin, 10.0)
+  pass(edit cabin, 6.0)
   expect cabin.portions() == [60, 60]
-  pass(edit cabin, 15.0)
+  pass(edit cabin, 8.0)
   expect cabin.portions() == [120]
   expect not cabin.can_snip() and cabin.cuts_on_offer().is_empty()
 }
@@ -91,4 +91,12 @@ test "however it's played, a snip makes the cuts that were on offer" (moves: Lis
 
     expect cabin.blobs.all(blob => blob.outline().all(corner => corner.is_finite()))
   }
+}
+
+test "a loose loop leans the other way after each snap" {
+  var cabin = cabin_with(point(150.0, 280.0), 1, rigging: :loose)
+  lean = cabin.thread.angle
+  cabin.snip()
+  pass(edit cabin, 1.0)
+  expect lean > 0.5 and cabin.thread.angle.is_near(-lean, 0.01)
 }

@@ -11,9 +11,12 @@ pub const reopening_seconds = 0.5
 // How long the loop takes to cover about two thirds of the way to where it's being led.
 const lag_seconds = 0.12
 
-// A clipped loop stays where it is. A spinning one can be led too, and turns as it goes.
+// A clipped loop stays upright where it is. A loose one can be led, and leans the other way after
+// each snap, so that the pieces of two cuts fly off on different paths. A spinning one can be led
+// too, and never stops turning.
 pub type Rigging = clipped | loose | spinning
 
+const loose_lean = 0.55
 const spin_rate = 0.45
 
 pub type Loop {
@@ -22,18 +25,22 @@ pub type Loop {
   pub readonly angle: F64,
   pub readonly goal: Point,
   pub readonly seconds_until_open: F64 = 0.0,
+  resting_angle: F64,
 }
 
-// A loose loop leans, which sends the pieces of a cut off on different paths.
 pub fn Loop.new(rigging: Rigging, center: Point) -> Loop {
-  Loop { rigging, center, angle: if rigging == :clipped { 0.0 } else { -0.3 }, goal: center }
+  angle = if rigging == :loose { loose_lean } else { 0.0 }
+  Loop { rigging, center, angle, goal: center, resting_angle: angle }
 }
 
 pub fn Loop.line(self) -> Line { Line { through: @center, normal: heading(@angle) } }
 
 pub fn Loop.is_open(self) -> Bool { @seconds_until_open <= 0.0 }
 
-pub fn Loop.snap(edit self) { @seconds_until_open = reopening_seconds }
+pub fn Loop.snap(edit self) {
+  @seconds_until_open = reopening_seconds
+  if @rigging == :loose { @resting_angle = -@resting_angle }
+}
 
 // The loop only moves in `advance`, so a press always cuts where the loop was last drawn.
 pub fn Loop.lead_to(edit self, place: Point) {
@@ -41,9 +48,11 @@ pub fn Loop.lead_to(edit self, place: Point) {
 }
 
 pub fn Loop.advance(edit self, seconds: F64) {
-  @center += (@goal - @center) * (1.0 - (-seconds / lag_seconds).exp())
+  if @rigging == :spinning { @resting_angle += spin_rate * seconds }
+  caught_up = 1.0 - (-seconds / lag_seconds).exp()
+  @center += (@goal - @center) * caught_up
+  @angle += (@resting_angle - @angle) * caught_up
   @seconds_until_open = max(@seconds_until_open - seconds, 0.0)
-  if @rigging == :spinning { @angle += spin_rate * seconds }
 }
 
 // Whether the blob is passing through the loop, with the thread all the way round it.

@@ -1,0 +1,40 @@
+import ./serving { serve }
+
+expect Set.of(menu.filter_map(breakfast => breakfast.id)).size == menu.size
+
+// Plays as a patient person might. It shares the cups between the two sides of each cut, sweeps the
+// loop over the blob, and snips when that's within a drop. It gives up if two pieces merge.
+fn stars_for_careful_play(breakfast: Breakfast, sweep_rate: F64) -> Int {
+  var cabin = breakfast.set_out()
+  var plans: List<List<Size>> = [breakfast.cups()]
+  for frame in 0..30 * 40 {
+    next = plans.find_where(cups => cups.size > 1) else break
+    blob = cabin.blobs[next]
+    sweep = (F64(frame) * sweep_rate).sin() * blob.radius() * 0.6
+    cabin.lead_loop_to(blob.center + cabin.thread.line().normal * sweep)
+    if not cabin.advance(1.0 / 30.0).is_empty() { return 0 }
+    [cut] = cabin.cuts_on_offer() else continue
+    half = plans[next].size / 2
+    (behind, in_front): (List<Size>, List<Size>) = (plans[next][..half], plans[next][half..])
+    if cut.blob == cabin.blobs[next] and (Int(cut.shares.behind) - behind.sum()).abs() <= 1 {
+      cabin.snip()
+      plans[next] = in_front
+      plans.insert(next, behind)
+    }
+  }
+
+  serve(cabin.portions(), breakfast.cups()).stars()
+}
+
+test "every breakfast on the menu can be served for three stars" {
+  breakfast = menu[each(0..menu.size)]
+  sweep_rates = List.filled_by(10, i => 0.03 + 0.006 * F64(i))
+  expect sweep_rates.any(rate => stars_for_careful_play(breakfast, rate) == 3)
+}
+
+test "a mystery order has enough snips, no twins, and juice that fits the loop" (seed: Int) {
+  breakfast = mystery(seed)
+  expect 3 <= breakfast.orders.size <= 5 and breakfast.snips >= breakfast.orders.size - 1
+  expect Set.of(breakfast.orders.map(order => order.member)).size == breakfast.orders.size
+  expect breakfast.set_out().total_drops <= 170
+}
