@@ -1,0 +1,58 @@
+// The canvas, its frame loop, and the pointer on it.
+import browser
+import ./art/paint { Pen, scene_width }
+import ./art/scene
+import ./art/station
+import ./game
+import ./words
+
+// A hidden tab gets no frames, so a long gap counts as a short one.
+const longest_frame_ms = 50.0
+
+pub view Stage() {
+  <div class="stage">
+    <canvas class="walls" aria-hidden="true" on.mount={paint_walls(element)}></canvas>
+    <canvas
+      id="cabin"
+      role="img"
+      aria-label={words.juice_afloat(game.cabin.portions())}
+      on.mount={await animate(element)}
+      on.pointerdown={if event.button == 0 { game.snip() }}
+    ></canvas>
+    if game.breakfast.shows_shares { <Meter/> }
+  </div>
+}
+
+view Meter() {
+  <p class="meter">
+    if game.cabin.cuts_on_offer() is [cut] {
+      <span>"{cut.shares.behind}"</span>
+      <span>"{cut.shares.in_front}"</span>
+    }
+  </p>
+}
+
+fn paint_walls(canvas: HTMLCanvasElement) {
+  pen = canvas.get_context("2d") else return
+  paint.prepare(pen, (2.0 * scene_width).to_int_clamped())
+  station.draw_walls(pen)
+}
+
+// The game moves only here, just before it's drawn. So whenever a press comes, the outline that it
+// cuts is the one on the screen.
+fn animate(canvas: HTMLCanvasElement) {
+  pen = canvas.get_context("2d") else return
+  var last_frame = await Window.next_frame()
+  loop {
+    draw(pen)
+    now = await Window.next_frame()
+    game.advance(min(now - last_frame, longest_frame_ms) / 1000.0)
+    last_frame = now
+  }
+}
+
+fn draw(pen: Pen) {
+  pixels_across = F64(pen.canvas.client_width) * min(window.device_pixel_ratio, 2.0)
+  paint.prepare(pen, pixels_across.round().to_int_clamped(1, 4096))
+  scene.draw_cabin(pen, game.cabin, game.seconds)
+}
