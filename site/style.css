@@ -16,7 +16,7 @@ body { background: radial-gradient(120% 90% at 30% 0%, #16224a, var(--space) 70%
 
 /* The stage is as large as the window's height allows, with the panel beside it. */
 .game {
-  --stage-width: max(30rem, (100dvh - 9.5rem) * 1060 / 790);
+  --stage-width: max(30rem, (100dvh - 9.75rem) * 1060 / 790);
   display: grid;
   grid-template-columns: minmax(0, var(--stage-width)) 20rem;
   gap: 0.75rem 1.25rem;

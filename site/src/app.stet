@@ -10,6 +10,7 @@ view Page() {
       <h2>{game.breakfast.title}</h2>
       <p>{game.breakfast.briefing}</p>
       <p class="snips">"{game.cabin.snips_left.with_noun("snip", "snips")} left"</p>
+      <button disabled={not game.can_serve} on.click={game.serve()}>"Serve"</button>
       <button on.click={game.start_over()}>"Start over"</button>
     </section>
   </main>

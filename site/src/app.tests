@@ -44,3 +44,17 @@ test "a cut divides the juice as it was painted at the press" {
   left = (tab.name_of(cabin).words().list()[2].to_float()) else panic("there's no number")
   expect left > 70.0 and left.is_near(seen, 1.5)
 }
+
+fn plates(tab: BrowserTab) -> List<Text> { tab.texts(css(".plates li")) }
+
+test "serving shows who got what, once the juice has landed" {
+  tab = open_tab("/")
+  expect tab.is_disabled("Serve")
+  wait(6s)
+  tab.click(cabin)
+  expect tab.name_of(cabin) == "Juice afloat: 80 and 40 drops"
+  tab.click("Serve")
+  expect plates(tab) == ["Imani wants 60", "Kenji wants 60"]
+  wait(1s)
+  expect plates(tab) == ["Imani 80 of 60 20 over", "Kenji 40 of 60 20 short"]
+}

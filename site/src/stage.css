@@ -2,7 +2,7 @@
 
 canvas { display: block; width: 100%; aspect-ratio: 1060 / 790; border-radius: 1.1cqw 1.1cqw 0 0 }
 
-#cabin { position: absolute; inset: 0; cursor: pointer; touch-action: none }
+#cabin { position: absolute; top: 0; cursor: pointer; touch-action: none }
 
 /* The meter hangs on either side of the clipped loop's upper thread. */
 .meter {
@@ -25,3 +25,27 @@ canvas { display: block; width: 100%; aspect-ratio: 1060 / 790; border-radius: 1
   font-variant-numeric: tabular-nums;
   text-align: center;
 }
+
+/* Each plate has an equal part of the width, so it's under its astronaut. */
+.plates {
+  display: grid;
+  grid-auto-columns: minmax(0, 1fr);
+  grid-auto-flow: column;
+  height: 4.5rem;
+  margin: 0;
+  padding: 0;
+  border-top: 3px solid #56668f;
+  border-radius: 0 0 1.1cqw 1.1cqw;
+  background: var(--panel);
+  font-size: clamp(0.72rem, 2cqw, 1rem);
+  line-height: 1.3;
+  list-style: none;
+}
+
+.plates li { display: flex; flex-flow: row wrap; gap: 0 0.5em; place-content: center; align-items: baseline; margin: 0; white-space: nowrap }
+.plates strong { width: 100%; text-align: center }
+.plates span { color: #b9c2d9 }
+.plates b { color: var(--juice); font-size: 1.4em }
+.plates em { color: var(--thread); font-style: normal; font-weight: 700 }
+.plates em:is([data-verdict=swamped], [data-verdict=a_little_short]) { color: #ffd84d }
+.plates em:is([data-verdict=short], [data-verdict=empty]) { color: #ff8a9e }

@@ -15,12 +15,35 @@ pub view Stage() {
     <canvas
       id="cabin"
       role="img"
-      aria-label={words.juice_afloat(game.cabin.portions())}
+      aria-label={
+        if game.is_playing {
+          words.juice_afloat(game.cabin.portions())
+        } else {
+          "The juice is served"
+        }
+      }
       on.mount={await animate(element)}
       on.pointerdown={if event.button == 0 { game.snip() }}
     ></canvas>
-    if game.breakfast.shows_shares { <Meter/> }
+    if game.breakfast.shows_shares and game.is_playing { <Meter/> }
+    <NamePlates/>
   </div>
+}
+
+view NamePlates() {
+  <ul class="plates" aria-label="The crew">
+    for i, order in game.breakfast.orders key i {
+      <li>
+        <strong>{order.member.label}</strong>
+        if game.outcome?.drinks.get(i) is some(drink) {
+          <span>"{drink.got} of {drink.wanted}"</span>
+          <em data-verdict={drink.verdict().name}>{words.difference(drink)}</em>
+        } else {
+          <span>"wants " <b>"{order.drops}"</b></span>
+        }
+      </li>
+    }
+  </ul>
 }
 
 view Meter() {
@@ -54,5 +77,8 @@ fn animate(canvas: HTMLCanvasElement) {
 fn draw(pen: Pen) {
   pixels_across = F64(pen.canvas.client_width) * min(window.device_pixel_ratio, 2.0)
   paint.prepare(pen, pixels_across.round().to_int_clamped(1, 4096))
-  scene.draw_cabin(pen, game.cabin, game.seconds)
+  match game.pour {
+    none => scene.draw_cabin(pen, game.cabin, game.breakfast.orders, game.seconds)
+    some(pour) => scene.draw_pour(pen, pour, game.breakfast.orders, game.seconds)
+  }
 }

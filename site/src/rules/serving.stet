@@ -66,6 +66,15 @@ fn error_of(poured: [Size], cups: [Size]) -> Int {
 
 pub fn Drink.shortfall(self) -> Int { max(Int(@wanted) - @got, 0) }
 
+pub type Verdict = content | swamped | a_little_short | short | empty
+
+pub fn Drink.verdict(self) -> Verdict {
+  if @got == 0 { return :empty }
+  if @shortfall() > two_star_shortfall { return :short }
+  if @shortfall() > three_star_shortfall { return :a_little_short }
+  if @got > @wanted + two_star_shortfall { :swamped } else { :content }
+}
+
 // A breakfast is as fair as it is to whoever came off worst.
 pub fn Serving.stars(self) -> Stars {
   claim (result >= 1) == everyone_is_within(self, 9)

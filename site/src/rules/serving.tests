@@ -27,3 +27,9 @@ expect [0, 2, 3, 5, 6, 9, 10].map(drops => stars_when_short_by(drops)) == [3, 3,
 test "an empty cup earns no stars, however small it is" {
   expect serve([120], [119, 1]).stars() == 0
 }
+
+test "a drink is judged by how far it is from the cup" {
+  verdicts = [0, 34, 35, 37, 38, 45, 46].map(got => Drink { wanted: 40, got }.verdict())
+  expect verdicts
+    == [:empty, :short, :a_little_short, :a_little_short, :content, :content, :swamped]
+}
