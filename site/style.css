@@ -27,3 +27,5 @@ body { background: radial-gradient(120% 90% at 30% 0%, #16224a, var(--space) 70%
 }
 
 .game > header { grid-column: 1 / -1 }
+
+.game > aside { display: grid; grid-template-rows: 1fr auto; gap: 0.75rem; min-width: 0 }

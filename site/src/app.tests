@@ -1,4 +1,4 @@
-import test_tabs { BrowserTab, css, open_tab, wait }
+import test_tabs { BrowserTab, css, open_tab, role, wait }
 
 with test_tabs
 
@@ -47,6 +47,8 @@ test "a cut divides the juice as it was painted at the press" {
 
 fn plates(tab: BrowserTab) -> List<Text> { tab.texts(css(".plates li")) }
 
+fn result(tab: BrowserTab) -> List<Text> { tab.texts(css(".result :is(h2, p)")) }
+
 test "serving shows who got what, once the juice has landed" {
   tab = open_tab("/")
   expect tab.is_disabled("Serve")
@@ -57,4 +59,20 @@ test "serving shows who got what, once the juice has landed" {
   expect plates(tab) == ["Imani wants 60", "Kenji wants 60"]
   wait(1s)
   expect plates(tab) == ["Imani 80 of 60 20 over", "Kenji 40 of 60 20 short"]
+  expect result(tab)
+    == ["Mutiny at breakfast", "Kenji was shortchanged by 20 drops.", "Total error: 40 drops"]
+  expect tab.is_visible(role(:img, "0 of 3 stars"))
+  expect tab.is_visible("For a star, everyone needs a drink that's at most 9 drops short.")
+}
+
+test "the Snip button cuts as it goes down, and not again as it comes up" {
+  tab = open_tab("/")
+  wait(6s)
+  tab.hover("Snip")
+  tab.pointer_down()
+  expect tab.name_of(cabin) == "Juice afloat: 80 and 40 drops"
+  wait(600ms)
+  tab.pointer_up()
+  expect tab.is_visible("1 snip left")
+  expect tab.is_visible("2 portions for 2 cups. Serve them before they meet!")
 }

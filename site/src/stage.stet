@@ -4,6 +4,7 @@ import ./art/paint { Pen, scene_width }
 import ./art/scene
 import ./art/station
 import ./game
+import ./result { Result }
 import ./words
 
 // A hidden tab gets no frames, so a long gap counts as a short one.
@@ -26,6 +27,9 @@ pub view Stage() {
       on.pointerdown={if event.button == 0 { game.snip() }}
     ></canvas>
     if game.breakfast.shows_shares and game.is_playing { <Meter/> }
+    <div role="status">
+      if game.outcome is some(serving) { <Result serving={serving}/> }
+    </div>
     <NamePlates/>
   </div>
 }

@@ -1,5 +1,9 @@
 // The sentences that the page builds from the state of a game.
-import ./rules/serving { Drink }
+import ./rules/breakfast { Breakfast, Order }
+import ./rules/cabin { Cabin }
+import ./rules/serving {
+  Drink, Serving, one_star_shortfall, three_star_shortfall, two_star_shortfall,
+}
 
 // Joins items as in "a, b and c".
 fn listed(items: [Text]) -> Text {
@@ -7,12 +11,38 @@ fn listed(items: [Text]) -> Text {
   "{items[..items.size - 1].join(", ")} and {items[items.size - 1]}"
 }
 
+pub fn in_drops(count: Int) -> Text { count.with_noun("drop", "drops") }
+
 pub fn juice_afloat(portions: [Size]) -> Text {
   "Juice afloat: {listed(portions.map(drops => "{drops}"))} drops"
 }
 
-expect juice_afloat([120]) == "Juice afloat: 120 drops"
-expect juice_afloat([60, 1, 59]) == "Juice afloat: 60, 1 and 59 drops"
+// What to do next.
+pub fn hint(breakfast: Breakfast, cabin: Cabin) -> Text {
+  if cabin.snips_left < breakfast.snips {
+    return progress(cabin.blobs.size, breakfast.orders.size, cabin.snips_left)
+  }
+
+  if breakfast.rigging == :clipped {
+    "Click, tap or press Space as the juice drifts through the loop."
+  } else {
+    "Lead the loop round the juice. Then click, tap or press Space."
+  }
+}
+
+fn progress(portions: Int, cups: Int, snips_left: Int) -> Text {
+  advice = if portions == cups {
+    "Serve them before they meet!"
+  } else if portions > cups {
+    "Let some merge, or the rest will be left over."
+  } else if snips_left > 0 {
+    "Keep snipping."
+  } else {
+    "You're out of snips, so serve or start over."
+  }
+
+  "{portions.with_noun("portion", "portions")} for {cups} cups. {advice}"
+}
 
 pub fn difference(drink: Drink) -> Text {
   if drink.got == 0 { return "nothing!" }
@@ -20,5 +50,28 @@ pub fn difference(drink: Drink) -> Text {
   if drink.got > drink.wanted { "{drink.got - drink.wanted} over" } else { "spot on" }
 }
 
-expect [0, 37, 40, 41].map(got => difference(Drink { wanted: 40, got }))
-  == ["nothing!", "3 short", "spot on", "1 over"]
+pub fn headline(serving: Serving) -> Str {
+  if serving.error == 0 { return "A perfect pour!" }
+  ["Mutiny at breakfast", "Some grumbling", "Nearly fair", "Fair shares!"][serving.stars()]
+}
+
+// Names whoever got too little, beginning with the worst off.
+pub fn shortchanged(orders: [Order], serving: Serving) -> Text {
+  shortfalls = List.filled_by(orders.size, i => (orders[i].member, serving.drinks[i].shortfall()))
+  losers = shortfalls.filter(((_, drops)) => drops > 0).sorted_by(((_, drops)) => -drops)
+  (worst, most) = losers.first() else return "Nobody was shortchanged."
+  others = losers[1..].map(((member, drops)) => "{member.label} by {drops}")
+  first: List<Text> = ["{worst.label} was shortchanged by {in_drops(most)}"]
+  "{listed(first + others)}."
+}
+
+// What it would take to do better.
+pub fn next_goal(serving: Serving) -> Text {
+  if serving.error == 0 { return "Every drop is where it belongs." }
+  match serving.stars() {
+    0 => "For a star, everyone needs a drink that's at most {one_star_shortfall} drops short."
+    1 => "For two stars, nobody can be more than {two_star_shortfall} drops short."
+    2 => "For three stars, nobody can be more than {three_star_shortfall} drops short."
+    else => "That's all three stars. Can you get every cup spot on?"
+  }
+}

@@ -1,0 +1,25 @@
+.panel {
+  display: flex;
+  flex-direction: column;
+  gap: 0.6rem;
+  padding: 1.1rem 1.2rem 0.8rem;
+  border-radius: var(--radius);
+  background: var(--panel);
+}
+
+h2, p { margin: 0 }
+h2 { font-size: 1.35rem }
+
+.briefing { margin-bottom: auto; color: #b9c2d9 }
+
+.snips { display: flex; gap: 0.25rem; align-items: center; color: var(--thread) }
+.snips span { display: flex; font-size: 1.15rem; transition: color 0.3s }
+.snips .spent { color: #3a4a78 }
+.snips b { margin-inline-start: auto; white-space: nowrap }
+
+/* The hint keeps its height, so the buttons don't move from under a finger. */
+.hint { min-height: 3lh; font-weight: 600 }
+
+.buttons { display: grid; grid-template-columns: 1fr 1fr; gap: 0.4rem 0.6rem }
+.buttons button { min-height: 3.1rem; font-size: 1.05rem; font-weight: 700; touch-action: manipulation }
+.buttons .minor { grid-column: 1 / -1; min-height: 2.3rem; font-size: 0.9rem; font-weight: 500 }

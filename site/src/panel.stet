@@ -1,0 +1,59 @@
+// The card beside the cabin, which has the briefing and the buttons.
+import icons { Icon }
+import ./game
+import ./words
+
+pub view Panel() {
+  live hint = match game.outcome {
+    some(serving) => words.next_goal(serving)
+    none if game.is_playing => words.hint(game.breakfast, game.cabin)
+    none => "Pouring…"
+  }
+
+  <section class="panel">
+    <h2>{game.breakfast.title}</h2>
+    <p class="briefing">{game.breakfast.briefing}</p>
+    <Snips/>
+    <p class="hint" role="status">{@hint}</p>
+    if game.outcome is none { <Controls/> } else { <Onward/> }
+  </section>
+}
+
+view Snips() {
+  <p class="snips">
+    for i in 0..game.breakfast.snips {
+      <span class.spent={i >= game.cabin.snips_left}><Icon name={icons.scissors}/></span>
+    }
+    <b>"{game.cabin.snips_left.with_noun("snip", "snips")} left"</b>
+  </p>
+}
+
+view Controls() {
+  // The brighter button is the one that's likely to be wanted next.
+  live is_ready = game.cabin.blobs.size >= game.breakfast.orders.size or game.cabin.snips_left == 0
+
+  <div class="buttons">
+    // A click only comes when the button is let go, which is too late for a snip. One with no
+    // count comes from the keyboard or a screen reader.
+    <button
+      class.primary={not @is_ready}
+      disabled={not game.is_playing or game.cabin.snips_left == 0}
+      on.pointerdown={if event.button == 0 { game.snip() }}
+      on.click={if event.click_count == 0 { game.snip() }}
+    >
+      <Icon name={icons.scissors}/>"Snip"
+    </button>
+    <button class.primary={@is_ready} disabled={not game.can_serve} on.click={game.serve()}>
+      <Icon name={icons.cup_soda}/>"Serve"
+    </button>
+    <button class="ghost minor" disabled={not game.is_playing} on.click={game.start_over()}>
+      <Icon name={icons.rotate_ccw}/>"Start over"
+    </button>
+  </div>
+}
+
+view Onward() {
+  <div class="buttons">
+    <button class="primary" autofocus on.click={game.start_over()}>"Try again"</button>
+  </div>
+}

@@ -1,0 +1,4 @@
+.stars { display: inline-flex; gap: 0.1em; color: #3a4a78 }
+.stars span { display: flex }
+.stars :global(svg) { width: 1em; height: 1em; fill: currentColor }
+.lit { color: #ffd04d }
