@@ -1,13 +1,10 @@
-import test_tabs { BrowserTab, css, open_tab, role, wait }
+import test_tabs { BrowserTab, css, wait }
+import ./helpers { cabin, meter, open_game, plates, result }
 
 with test_tabs
 
-const cabin = css("#cabin")
-
-fn meter(tab: BrowserTab) -> List<Text> { tab.texts(css(".meter span")) }
-
 test "a press cuts the juice as the meter says, and spends a snip" {
-  tab = open_tab("/")
+  tab = open_game()
   expect tab.name_of(cabin) == "Juice afloat: 120 drops" and tab.is_visible("2 snips left")
   wait(5s)
   [left, right] = meter(tab) else panic("the juice isn't in the loop")
@@ -36,8 +33,7 @@ fn painted_share_on_left(tab: BrowserTab) -> F64 {
 
 test "a cut divides the juice as it was painted at the press" {
   set_time_limit(120s)
-  tab = open_tab("/")
-  tab.set_frame_rate(20)
+  tab = open_game()
   wait(6s)
   seen = painted_share_on_left(tab) * 120.0
   tab.click(cabin)
@@ -45,12 +41,8 @@ test "a cut divides the juice as it was painted at the press" {
   expect left > 70.0 and left.is_near(seen, 1.5)
 }
 
-fn plates(tab: BrowserTab) -> List<Text> { tab.texts(css(".plates li")) }
-
-fn result(tab: BrowserTab) -> List<Text> { tab.texts(css(".result :is(h2, p)")) }
-
 test "serving shows who got what, once the juice has landed" {
-  tab = open_tab("/")
+  tab = open_game()
   expect tab.is_disabled("Serve")
   wait(6s)
   tab.click(cabin)
@@ -61,12 +53,12 @@ test "serving shows who got what, once the juice has landed" {
   expect plates(tab) == ["Imani 80 of 60 20 over", "Kenji 40 of 60 20 short"]
   expect result(tab)
     == ["Mutiny at breakfast", "Kenji was shortchanged by 20 drops.", "Total error: 40 drops"]
-  expect tab.is_visible(role(:img, "0 of 3 stars"))
+  expect tab.is_visible(css(".result [aria-label='0 of 3 stars']"))
   expect tab.is_visible("For a star, everyone needs a drink that's at most 9 drops short.")
 }
 
 test "the Snip button cuts as it goes down, and not again as it comes up" {
-  tab = open_tab("/")
+  tab = open_game()
   wait(6s)
   tab.hover("Snip")
   tab.pointer_down()

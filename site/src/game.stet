@@ -1,8 +1,13 @@
 // The game's state, and what the player can do to it.
-import ./rules/breakfast { Breakfast, menu }
+import storage
+import ./rules/breakfast { Breakfast, menu, mystery }
 import ./rules/geometry { Point }
 import ./rules/pour { Pour }
+import ./rules/scores { Score, Scores }
 import ./rules/serving { Serving }
+
+live saved = storage.slot("juice-in-orbit.scores", Scores())
+pub live scores = @saved.value
 
 pub var breakfast: Breakfast = menu[0]
 pub var cabin = menu[0].set_out()
@@ -23,9 +28,34 @@ pub live outcome: Serving? = if @pour is some(pour) and pour.has_landed() {
   none
 }
 
+// The place on the menu of the breakfast that's being played, or none for a mystery order.
+pub live position = menu.find_where(listed => listed.id == @breakfast.id)
+
+// Someone who comes back carries on at the first breakfast that has no star.
+task resume {
+  @breakfast = menu.first_where(listed => @scores.stars_at(listed) == 0) else menu[0]
+  @cabin = @breakfast.set_out()
+}
+
+pub fn start(chosen: Breakfast) {
+  @breakfast = chosen
+  start_over()
+}
+
 pub fn start_over() {
   @cabin = @breakfast.set_out()
   @pour = none
+}
+
+pub fn start_mystery() { start(mystery(Random.below(1_000_000_000))) }
+
+// After the menu there are mystery orders without end.
+pub fn start_next() {
+  if @position is some(at) and menu.get(at + 1) is some(next) {
+    start(next)
+  } else {
+    start_mystery()
+  }
 }
 
 pub fn advance(elapsed: F64) {
@@ -40,5 +70,10 @@ pub fn snip() {
 }
 
 pub fn serve() {
-  if @can_serve { @pour = Pour(@cabin, @breakfast.cups()) }
+  if not @can_serve { return }
+  poured = Pour(@cabin, @breakfast.cups())
+  score = Score { stars: poured.serving.stars(), error: poured.serving.error }
+  @pour = poured
+  id = @breakfast.id else return
+  @saved.change(it => it.record(id, score))
 }

@@ -23,3 +23,4 @@ h2 { font-size: 1.35rem }
 .buttons { display: grid; grid-template-columns: 1fr 1fr; gap: 0.4rem 0.6rem }
 .buttons button { min-height: 3.1rem; font-size: 1.05rem; font-weight: 700; touch-action: manipulation }
 .buttons .minor { grid-column: 1 / -1; min-height: 2.3rem; font-size: 0.9rem; font-weight: 500 }
+.buttons p.minor { align-content: center; color: #b9c2d9; font-size: 0.85rem; text-align: center }

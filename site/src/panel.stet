@@ -15,7 +15,11 @@ pub view Panel() {
     <p class="briefing">{game.breakfast.briefing}</p>
     <Snips/>
     <p class="hint" role="status">{@hint}</p>
-    if game.outcome is none { <Controls/> } else { <Onward/> }
+    if game.outcome is some(serving) {
+      <Onward has_star={serving.stars() > 0}/>
+    } else {
+      <Controls/>
+    }
   </section>
 }
 
@@ -52,8 +56,18 @@ view Controls() {
   </div>
 }
 
-view Onward() {
+view Onward(has_star: Bool) {
   <div class="buttons">
-    <button class="primary" autofocus on.click={game.start_over()}>"Try again"</button>
+    <button class.primary={not has_star} autofocus={not has_star} on.click={game.start_over()}>
+      <Icon name={icons.rotate_ccw}/>"Try again"
+    </button>
+    <button class.primary={has_star} autofocus={has_star} on.click={game.start_next()}>
+      "Next"<Icon name={icons.arrow_right}/>
+    </button>
+    <p class="minor">
+      if game.scores.best_at(game.breakfast) is some(best) {
+        "Your best: {best.stars.with_noun("star", "stars")}, {words.in_drops(best.error)} of error"
+      }
+    </p>
   </div>
 }

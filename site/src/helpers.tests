@@ -1,0 +1,29 @@
+import test_tabs { BrowserTab, css, open_tab, wait }
+
+pub const cabin = css("#cabin")
+
+// This is the slowest rate at which the game keeps up with the clock.
+pub fn open_game() -> BrowserTab {
+  tab = open_tab("/")
+  tab.set_frame_rate(20)
+  tab
+}
+
+pub fn title(tab: BrowserTab) -> Text { tab.texts(css(".panel h2")).join("") }
+pub fn meter(tab: BrowserTab) -> List<Text> { tab.texts(css(".meter span")) }
+pub fn plates(tab: BrowserTab) -> List<Text> { tab.texts(css(".plates li")) }
+pub fn result(tab: BrowserTab) -> List<Text> { tab.texts(css(".result :is(h2, p)")) }
+
+// The drops in each blob, as the canvas tells a screen reader.
+pub fn portions(tab: BrowserTab) -> List<Int> {
+  tab.name_of(cabin).replace(",", "").words().list().filter_map(word => word.to_int())
+}
+
+// Plays the first breakfast, whose juice always takes the same path. A snip after 4.4 seconds
+// leaves 100 drops on the left, one after 7 seconds leaves 64, and one after 7.25 leaves 60.
+pub fn serve_first_breakfast(tab: BrowserTab, snip_after: Duration) {
+  wait(snip_after)
+  tab.click(cabin)
+  tab.click("Serve")
+  wait(1s)
+}

@@ -1,0 +1,33 @@
+// The list of breakfasts, with the stars that each has earned.
+import icons { Icon }
+import ./game
+import ./rules/breakfast { menu }
+import ./stars { Stars }
+
+pub view Menu() {
+  <nav class="menu" aria-label="Breakfasts">
+    <header>
+      <h2>"Breakfasts"</h2>
+      <p>"{menu.sum(listed => game.scores.stars_at(listed))} of {3 * menu.size} stars"</p>
+    </header>
+    for i, listed in menu key i {
+      stars = game.scores.stars_at(listed)
+      <button
+        class="plain"
+        aria-label="{listed.title}, {stars} of 3 stars"
+        aria-current={game.position == i}
+        data-tip={listed.title}
+        on.click={game.start(listed)}
+      >
+        <b>"{i + 1}"</b><Stars count={stars}/>
+      </button>
+    }
+    <button
+      class="plain mystery"
+      aria-current={game.position is none}
+      on.click={game.start_mystery()}
+    >
+      <Icon name={icons.dices}/>"Mystery order"
+    </button>
+  </nav>
+}

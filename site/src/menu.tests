@@ -1,0 +1,59 @@
+import test_tabs { css, open_blank_tab, wait }
+import ./helpers { open_game, plates, portions, result, serve_first_breakfast, title }
+
+with test_tabs
+
+test "stars are kept, a worse try doesn't lose them, and a reload carries on" {
+  set_time_limit(120s)
+  tab = open_game()
+  serve_first_breakfast(tab, 7s)
+  expect result(tab)
+    == ["Nearly fair", "Kenji was shortchanged by 4 drops.", "Total error: 8 drops"]
+  expect tab.is_visible("Half and half, 2 of 3 stars") and tab.is_focused("Next")
+
+  tab.click("Try again")
+  expect portions(tab) == [120] and tab.is_visible("2 snips left") and result(tab).is_empty()
+  serve_first_breakfast(tab, 4.4s)
+  expect tab.is_visible("Your best: 2 stars, 8 drops of error") and tab.is_focused("Try again")
+
+  tab.reload()
+  expect title(tab) == "By eye" and tab.is_visible("2 of 24 stars")
+  expect plates(tab) == ["Sofia wants 40", "Lars wants 80"]
+}
+
+test "Next goes on to the following breakfast" {
+  tab = open_game()
+  serve_first_breakfast(tab, 4.4s)
+  tab.click("Next")
+  expect title(tab) == "By eye"
+  expect tab.texts(css("nav [aria-current=true]")) == ["2"]
+}
+
+test "choosing a breakfast in the middle of a pour leaves nothing of the last one" {
+  tab = open_game()
+  wait(4s)
+  tab.click("Snip")
+  tab.click("Serve")
+  tab.click("Extra fizzy, 0 of 3 stars")
+  wait(2s)
+  expect result(tab).is_empty() and portions(tab) == [130] and tab.is_visible("4 snips left")
+  expect plates(tab) == ["Priya wants 20", "Sofia wants 50", "Imani wants 35", "Kenji wants 25"]
+}
+
+test "a mystery order has just enough juice, and stays the same when it's started over" {
+  tab = open_game()
+  tab.click("Mystery order")
+  first = plates(tab)
+  expect portions(tab) == [tab.texts(css(".plates b")).sum(wish => wish.to_int() else 0)]
+  tab.click("Start over")
+  expect plates(tab) == first
+  tab.click(css("button.mystery"))
+  expect plates(tab) != first
+}
+
+test "scores that can't be read don't stop the game" {
+  tab = open_blank_tab()
+  tab.store(:local, "juice-in-orbit.scores", `{"best":{"halves":{"stars":7,"error":0}}}`)
+  tab.visit("/")
+  expect title(tab) == "Half and half" and tab.is_visible("0 of 24 stars")
+}
