@@ -3,9 +3,10 @@ import widgets/tooltips
 import ./menu { Menu }
 import ./panel { Panel }
 import ./stage { Stage }
+import ./steering
 
 view Page() {
-  <main class="game dark">
+  <main class="game dark" on.keydown={steering.key_down(event)} on.keyup={steering.key_up(event)}>
     <header><h1>"Juice in Orbit"</h1></header>
     <Stage/>
     <aside><Panel/><Menu/></aside>

@@ -65,6 +65,8 @@ pub fn advance(elapsed: F64) {
 
 pub fn lead_loop_to(place: Point) { @cabin.lead_loop_to(place) }
 
+pub fn nudge_loop(step: Point) { lead_loop_to(@cabin.thread.goal + step) }
+
 pub fn snip() {
   if @is_playing { @cabin.snip() }
 }

@@ -1,4 +1,4 @@
-import test_tabs { BrowserTab, css, open_tab, wait }
+import test_tabs { BrowserTab, TestColor, css, open_tab, wait }
 
 pub const cabin = css("#cabin")
 
@@ -26,4 +26,15 @@ pub fn serve_first_breakfast(tab: BrowserTab, snip_after: Duration) {
   tab.click(cabin)
   tab.click("Serve")
   wait(1s)
+}
+
+// Converts a place in the cabin to pixels on the canvas, which shows 30 units of wall all round.
+pub fn pixel(tab: BrowserTab, x: F64, y: F64) -> (F64, F64) {
+  unit = tab.bounding_box(cabin).width / 1060.0
+  ((x + 30.0) * unit, (y + 30.0) * unit)
+}
+
+pub fn color_in_cabin(tab: BrowserTab, x: F64, y: F64) -> TestColor {
+  (across, down) = pixel(tab, x, y)
+  tab.color_at(cabin, across, down)
 }

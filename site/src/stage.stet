@@ -1,10 +1,11 @@
-// The canvas, its frame loop, and the pointer on it.
+// The canvas, its frame loop, and the labels on and under it.
 import browser
 import ./art/paint { Pen, scene_width }
 import ./art/scene
 import ./art/station
 import ./game
 import ./result { Result }
+import ./steering
 import ./words
 
 // A hidden tab gets no frames, so a long gap counts as a short one.
@@ -24,7 +25,10 @@ pub view Stage() {
         }
       }
       on.mount={await animate(element)}
-      on.pointerdown={if event.button == 0 { game.snip() }}
+      on.pointerdown={steering.press(event)}
+      on.pointermove={steering.move(event)}
+      on.pointerup={steering.lift(event)}
+      on.pointercancel={steering.cancel(event)}
     ></canvas>
     if game.breakfast.shows_shares and game.is_playing { <Meter/> }
     <div role="status">
@@ -73,7 +77,9 @@ fn animate(canvas: HTMLCanvasElement) {
   loop {
     draw(pen)
     now = await Window.next_frame()
-    game.advance(min(now - last_frame, longest_frame_ms) / 1000.0)
+    elapsed = min(now - last_frame, longest_frame_ms) / 1000.0
+    steering.follow_keys(elapsed)
+    game.advance(elapsed)
     last_frame = now
   }
 }

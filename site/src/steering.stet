@@ -1,0 +1,89 @@
+// Leads the loop and snaps it, by mouse, by finger or by the arrow keys.
+import ./art/paint { scene_width, wall }
+import ./game
+import ./rules/geometry { Point, point }
+
+// A finger that stays within this many pixels is tapping, and not dragging.
+const tap_slop = 8.0
+
+// How fast the arrow keys lead the loop, in the cabin's units a second.
+const key_speed = 340.0
+
+data Finger { id: Int, last_place: Point, is_tap: Bool = true }
+
+var finger: Finger? = none
+var held_arrows = Set<Text>()
+
+fn place_of(event: PointerEvent) -> Point { point(event.x, event.y) }
+
+fn units_per_pixel(event: PointerEvent) -> F64 { scene_width / event.width }
+
+fn is_mouse(event: PointerEvent) -> Bool { not event.touch and not event.pen }
+
+// A snip is all timing, so it comes as the press begins. The exception is a finger that may be
+// about to drag the loop, which snips when it lifts. A second finger doesn't have to wait.
+pub fn press(event: PointerEvent) {
+  if event.button != 0 { return }
+  if is_mouse(event) or game.breakfast.rigging == :clipped {
+    game.snip()
+  } else if edit @finger is some(first) {
+    first.is_tap = false
+    game.snip()
+  } else {
+    @finger = Finger { id: event.id, last_place: place_of(event) }
+  }
+}
+
+// The loop comes to a mouse. A finger would hide it, so that pushes it along from anywhere.
+pub fn move(event: PointerEvent) {
+  if is_mouse(event) {
+    game.lead_loop_to(place_of(event) * units_per_pixel(event) - point(wall, wall))
+    return
+  }
+
+  held = @finger else return
+  step = place_of(event) - held.last_place
+  if held.id != event.id or (held.is_tap and step.length() < tap_slop) { return }
+  game.nudge_loop(step * units_per_pixel(event))
+  @finger = Finger { id: event.id, last_place: place_of(event), is_tap: false }
+}
+
+pub fn lift(event: PointerEvent) {
+  if @finger is some(held) and held.id == event.id and held.is_tap { game.snip() }
+  cancel(event)
+}
+
+pub fn cancel(event: PointerEvent) {
+  if @finger?.id == event.id { @finger = none }
+}
+
+pub fn key_down(event: KeyEvent) {
+  // With Alt or Command, an arrow is the browser's Back or Forward.
+  if not event.key.starts_with("Arrow") or event.alt or event.meta { return }
+  event.prevent_default()
+  @held_arrows.add(event.key)
+}
+
+pub fn key_up(event: KeyEvent) { @held_arrows.swap_remove(event.key) }
+
+pub fn let_go() {
+  @held_arrows = Set<Text>()
+  @finger = none
+}
+
+// A key that's let go in another window is never reported.
+task let_go_when_away {
+  loop {
+    await Window.wait_for(["blur"])
+    let_go()
+  }
+}
+
+pub fn follow_keys(seconds: F64) {
+  direction = point(pull("ArrowRight") - pull("ArrowLeft"), pull("ArrowDown") - pull("ArrowUp"))
+  if direction.normalize() is some(unit) { game.nudge_loop(unit * (key_speed * seconds)) }
+}
+
+fn pull(key: Str) -> F64 {
+  if @held_arrows.has(key) { 1.0 } else { 0.0 }
+}

@@ -1,0 +1,112 @@
+import test_tabs { BrowserTab, wait }
+import ./helpers { cabin, color_in_cabin, open_game, pixel, plates, portions, result }
+
+with test_tabs
+
+// The juice starts about 185 units to the left of the loop, and 45 above it.
+fn open_unclipped() -> BrowserTab {
+  tab = open_game()
+  tab.click("Unclipped, 0 of 3 stars")
+  tab
+}
+
+// Looks for the green knot at the top of a loop that's centered here, and hasn't been snapped.
+fn has_loop_at(tab: BrowserTab, x: F64, y: F64) -> Bool {
+  color = color_in_cabin(tab, x + 88.9, y - 144.9)
+  (color.r, color.g, color.b) == (143, 245, 224)
+}
+
+fn point_in_cabin(tab: BrowserTab, x: F64, y: F64) {
+  (across, down) = pixel(tab, x, y)
+  tab.point_at(cabin, across, down)
+}
+
+fn click_here(tab: BrowserTab) {
+  tab.pointer_down()
+  tab.pointer_up()
+}
+
+test "the loop comes to the mouse" {
+  tab = open_unclipped()
+  wait(100ms)
+  expect has_loop_at(tab, 500.0, 280.0)
+  point_in_cabin(tab, 800.0, 450.0)
+  wait(1s)
+  expect has_loop_at(tab, 800.0, 450.0) and not has_loop_at(tab, 500.0, 280.0)
+}
+
+test "a press cuts where the loop is, even if the mouse has jumped onto the juice" {
+  tab = open_unclipped()
+  point_in_cabin(tab, 330.0, 240.0)
+  click_here(tab)
+  expect portions(tab) == [120] and tab.is_visible("3 snips left")
+  wait(1s)
+  click_here(tab)
+  expect portions(tab).size == 2 and tab.is_visible("2 portions for 3 cups. Keep snipping.")
+}
+
+test "serving too few portions leaves someone with nothing" {
+  tab = open_unclipped()
+  point_in_cabin(tab, 350.0, 240.0)
+  wait(1s)
+  click_here(tab)
+  tab.click("Serve")
+  wait(1s)
+  expect plates(tab)[2] == "Kenji 0 of 40 nothing!"
+  expect result(tab)[1..] == ["Kenji was shortchanged by 40 drops.", "Total error: 80 drops"]
+}
+
+test "the arrow keys lead the loop until they're let go" {
+  tab = open_unclipped()
+  tab.key_down("down")
+  wait(500ms)
+  tab.key_up("down")
+  tab.key_down("right")
+  wait(1s)
+  tab.key_up("right")
+  wait(1s)
+  expect has_loop_at(tab, 840.0, 450.0)
+}
+
+test "a finger drags the loop from anywhere without snipping, and then a tap snips" {
+  tab = open_unclipped()
+  (from_x, from_y) = pixel(tab, 800.0, 450.0)
+  (to_x, to_y) = pixel(tab, 650.0, 410.0)
+  tab.finger_down(cabin, from_x, from_y)
+  tab.finger_move(cabin, to_x, to_y)
+  wait(1s)
+  tab.finger_up()
+  expect has_loop_at(tab, 350.0, 240.0) and portions(tab) == [120]
+  tab.tap(cabin)
+  expect portions(tab).size == 2
+}
+
+test "a touch that's interrupted doesn't snip, and doesn't spoil the next" {
+  tab = open_unclipped()
+  wait(4s)
+  tab.finger_down(cabin, 100.0, 100.0)
+  tab.cancel_touch()
+  tab.finger_down(cabin, 100.0, 100.0)
+  expect portions(tab) == [120]
+  tab.finger_up()
+  expect portions(tab).size == 2
+}
+
+test "a second finger snips at once, and the first doesn't snip again when it lifts" {
+  tab = open_unclipped()
+  wait(4s)
+  tab.finger_down(cabin, 100.0, 100.0)
+  tab.finger_down(cabin, 600.0, 100.0, finger: 2)
+  expect tab.is_visible("2 snips left")
+  tab.finger_up(finger: 2)
+  wait(550ms)
+  tab.finger_up()
+  expect tab.is_visible("2 snips left")
+}
+
+test "a finger snips as it lands when the loop is clipped" {
+  tab = open_game()
+  wait(4.4s)
+  tab.finger_down(cabin, 100.0, 100.0)
+  expect portions(tab) == [100, 20]
+}
