@@ -26,6 +26,44 @@ body { background: radial-gradient(120% 90% at 30% 0%, #16224a, var(--space) 70%
   background: none;
 }
 
-.game > header { grid-column: 1 / -1 }
+.game > header { display: flex; grid-column: 1 / -1; gap: 0.25rem; align-items: center }
+.game > header p { margin: 0.3rem auto 0 0.75rem; color: #b9c2d9 }
+
+.game > header button { width: 2.5rem; height: 2.5rem; color: #b9c2d9; font-size: 1.2rem }
+
+h1 { display: flex; gap: 0.4em; align-items: center; margin: 0; white-space: nowrap }
+
+/* The logo is a small drop of juice. */
+h1::before {
+  content: "";
+  width: 1.05em;
+  height: 1.05em;
+  border-radius: 58% 42% 45% 55% / 45% 56% 44% 55%;
+  background: radial-gradient(circle at 32% 30%, #fff4dc 0 8%, #ffd04d 12%, #fb8410 75%);
+}
 
 .game > aside { display: grid; grid-template-rows: 1fr auto; gap: 0.75rem; min-width: 0 }
+
+/* On a phone the panel goes under the stage, within reach of a thumb. */
+@media (max-width: 52rem) and (orientation: portrait) {
+  .game { grid-template-columns: minmax(0, 1fr); gap: 0.5rem; align-content: start; padding: 0.5rem }
+  .game > aside { gap: 0.5rem }
+}
+
+/* On its side, it gives the stage all of its height. */
+@media (max-height: 32rem) and (orientation: landscape) {
+  .game {
+    grid-template-columns: minmax(0, calc((100dvh - 4.5rem) * 1060 / 790)) minmax(15rem, 22rem);
+    grid-template-rows: auto 1fr;
+    gap: 0.25rem 0.75rem;
+    padding: 0.5rem;
+  }
+
+  .game > header { grid-column: 2 }
+  .game > .stage { position: sticky; top: 0.5rem; grid-area: 1 / 1 / 3; align-self: start }
+}
+
+@media (max-width: 52rem), (max-height: 32rem) {
+  .game > header p { display: none }
+  h1 { margin-inline-end: auto; font-size: 1.25rem }
+}

@@ -1,15 +1,45 @@
 // Juice in Orbit: snip a floating ball of juice into a fair drink for each astronaut.
+import icons { Icon }
 import widgets/tooltips
+import ./commands
+import ./help { Help }
 import ./menu { Menu }
 import ./panel { Panel }
 import ./stage { Stage }
 import ./steering
 
 view Page() {
-  <main class="game dark" on.keydown={steering.key_down(event)} on.keyup={steering.key_up(event)}>
-    <header><h1>"Juice in Orbit"</h1></header>
+  // Space presses whichever button has the focus. So a click hands the focus back to the cabin,
+  // where Space snips.
+  <main
+    class="game dark"
+    on.keydown={
+      steering.key_down(event)
+      commands.key_down(event)
+    }
+    on.keyup={steering.key_up(event)}
+    on.click={if event.click_count > 0 { Window.focus("cabin") }}
+  >
+    <header on.keydown={keep_space(event)}>
+      <h1>"Juice in Orbit"</h1>
+      <p>"Give every astronaut a fair drink."</p>
+      <button
+        class="ghost icon"
+        aria-label="How to play"
+        data-tip="How to play"
+        on.click={help.open()}
+      >
+        <Icon name={icons.circle_question_mark}/>
+      </button>
+    </header>
     <Stage/>
-    <aside><Panel/><Menu/></aside>
+    <aside on.keydown={keep_space(event)}><Panel/><Menu/></aside>
+    <Help/>
     <tooltips.Tooltips/>
   </main>
+}
+
+// This stops Space on a button from reaching the shortcuts.
+fn keep_space(event: KeyEvent) {
+  if event.key == " " { event.stop_propagation() }
 }

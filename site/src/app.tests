@@ -68,3 +68,14 @@ test "the Snip button cuts as it goes down, and not again as it comes up" {
   expect tab.is_visible("1 snip left")
   expect tab.is_visible("2 portions for 2 cups. Serve them before they meet!")
 }
+
+test "the largest crew and the buttons fit on a phone, either way up" {
+  tab = open_game()
+  tab.click("Full house, 0 of 3 stars")
+  for (width, height) in [(360, 700), (800, 380)] {
+    tab.resize(width, height)
+    expect not tab.overflows_horizontally(css("html, .plates li"))
+    serve = tab.bounding_box("Serve")
+    expect tab.bounding_box(cabin).y >= 0.0 and serve.y + serve.height <= F64(height)
+  }
+}

@@ -45,6 +45,7 @@ pub fn start(chosen: Breakfast) {
 pub fn start_over() {
   @cabin = @breakfast.set_out()
   @pour = none
+  Window.focus("cabin")
 }
 
 pub fn start_mystery() { start(mystery(Random.below(1_000_000_000))) }

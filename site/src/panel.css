@@ -20,7 +20,16 @@ h2 { font-size: 1.35rem }
 /* The hint keeps its height, so the buttons don't move from under a finger. */
 .hint { min-height: 3lh; font-weight: 600 }
 
-.buttons { display: grid; grid-template-columns: 1fr 1fr; gap: 0.4rem 0.6rem }
-.buttons button { min-height: 3.1rem; font-size: 1.05rem; font-weight: 700; touch-action: manipulation }
+.buttons { display: grid; grid-template-columns: repeat(2, minmax(0, 1fr)); gap: 0.4rem 0.6rem }
+.buttons button { min-height: 3.1rem; padding-inline: 0; font-size: 1.05rem; font-weight: 700; touch-action: manipulation }
 .buttons .minor { grid-column: 1 / -1; min-height: 2.3rem; font-size: 0.9rem; font-weight: 500 }
 .buttons p.minor { align-content: center; color: #b9c2d9; font-size: 0.85rem; text-align: center }
+.buttons button:not(.primary, .ghost) { background: #2b3c6b }
+.buttons button:not(.primary, .ghost, :disabled):hover { background: #364a82 }
+
+.keys { color: #b9c2d9; font-size: 0.8rem; text-align: center; white-space: nowrap }
+.keys kbd:not(:first-child) { margin-inline-start: 0.5rem }
+
+@media (hover: none), (max-width: 52rem), (max-height: 44rem) {
+  .keys { display: none }
+}

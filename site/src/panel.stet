@@ -20,6 +20,7 @@ pub view Panel() {
     } else {
       <Controls/>
     }
+    <p class="keys"><kbd>"Space"</kbd>" snip"<kbd>"S"</kbd>" serve"<kbd>"R"</kbd>" restart"</p>
   </section>
 }
 

@@ -3,6 +3,7 @@
 canvas { display: block; width: 100%; aspect-ratio: 1060 / 790; border-radius: 1.1cqw 1.1cqw 0 0 }
 
 #cabin { position: absolute; top: 0; cursor: pointer; touch-action: none }
+#cabin:focus-visible { outline: 2px solid #56668f; outline-offset: 2px }
 
 /* The meter hangs on either side of the clipped loop's upper thread. */
 .meter {
@@ -37,15 +38,19 @@ canvas { display: block; width: 100%; aspect-ratio: 1060 / 790; border-radius: 1
   border-top: 3px solid #56668f;
   border-radius: 0 0 1.1cqw 1.1cqw;
   background: var(--panel);
-  font-size: clamp(0.72rem, 2cqw, 1rem);
-  line-height: 1.3;
+  font-size: clamp(0.68rem, 2.2cqw, 1rem);
+  line-height: 1.25;
   list-style: none;
 }
 
-.plates li { display: flex; flex-flow: row wrap; gap: 0 0.5em; place-content: center; align-items: baseline; margin: 0; white-space: nowrap }
-.plates strong { width: 100%; text-align: center }
+.plates li { display: grid; place-content: center; margin: 0; text-align: center }
 .plates span { color: #b9c2d9 }
 .plates b { color: var(--juice); font-size: 1.4em }
 .plates em { color: var(--thread); font-style: normal; font-weight: 700 }
 .plates em:is([data-verdict=swamped], [data-verdict=a_little_short]) { color: #ffd84d }
 .plates em:is([data-verdict=short], [data-verdict=empty]) { color: #ff8a9e }
+
+@media (max-width: 52rem), (max-height: 32rem) {
+  .plates { height: 3.5rem; font-size: clamp(0.68rem, 2.2cqw, 0.85rem); line-height: 1.15 }
+  .plates b { display: block }
+}

@@ -4,6 +4,7 @@ import ./art/paint { Pen, scene_width }
 import ./art/scene
 import ./art/station
 import ./game
+import ./help
 import ./result { Result }
 import ./steering
 import ./words
@@ -17,6 +18,7 @@ pub view Stage() {
     <canvas
       id="cabin"
       role="img"
+      tabindex="0"
       aria-label={
         if game.is_playing {
           words.juice_afloat(game.cabin.portions())
@@ -78,9 +80,10 @@ fn animate(canvas: HTMLCanvasElement) {
     draw(pen)
     now = await Window.next_frame()
     elapsed = min(now - last_frame, longest_frame_ms) / 1000.0
+    last_frame = now
+    if help.is_open { continue }
     steering.follow_keys(elapsed)
     game.advance(elapsed)
-    last_frame = now
   }
 }
 

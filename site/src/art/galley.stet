@@ -93,8 +93,7 @@ fn draw_drink(pen: Pen, mouth: Point, drink: Drink, filled: F64, seconds: F64) {
   corner = mouth - point(size.x / 2.0, 0.0)
   inside = F64(min(drink.got, drink.wanted)) * filled
   level = size.y * inside / F64(drink.wanted)
-  trace_box(pen, corner, size, 3.0)
-  fill_with(pen, "rgb(255 84 112 / {0.4 * filled})")
+  draw_hatching(pen, corner, size, "rgb(255 138 158 / {0.7 * filled})")
   trace_box(pen, corner + point(0.0, size.y - level), point(size.x, level), 3.0)
   fill_fading(pen, mouth, mouth + point(0.0, size.y), ["#ffc233", "#fb8410"])
 
@@ -103,6 +102,19 @@ fn draw_drink(pen: Pen, mouth: Point, drink: Drink, filled: F64, seconds: F64) {
   ball = mouth - point(0.0, radius * 0.85)
   oval(pen, ball, point(radius * squeeze, radius / squeeze), 0.0, "#ffb824")
   disc(pen, ball - point(0.35, 0.35) * radius, radius * 0.16, "rgb(255 252 235 / 0.8)")
+}
+
+// Wherever the juice doesn't cover this, it marks what's missing.
+fn draw_hatching(pen: Pen, corner: Point, size: Point, color: Str) {
+  pen.save()
+  trace_box(pen, corner, size, 3.0)
+  pen.clip()
+  for step in 0..((size.x + size.y) / 11.0).ceil().to_int_clamped() {
+    start = corner + point(0.0, F64(step) * 11.0)
+    segment(pen, start, start + point(size.x, -size.x), color, 2.0)
+  }
+
+  pen.restore()
 }
 
 fn draw_glass(pen: Pen, mouth: Point, size: Point) {

@@ -1,0 +1,30 @@
+// The keyboard's shortcuts. One list feeds both the keys and the help.
+import widgets/shortcuts { Command }
+import ./game
+import ./help
+
+pub type Action = snip | serve | start_over | next | help
+
+pub live all = [
+  Command { id: Action.snip, label: "Snip", keys: "space" },
+  Command { id: Action.serve, label: "Serve", keys: "s" },
+  Command { id: Action.start_over, label: "Start over", keys: "r" },
+  Command { id: Action.next, label: "Next breakfast", keys: "n" },
+  Command { id: Action.help, label: "Help and pause", keys: "?" },
+]
+
+var listener = shortcuts.Listener()
+
+pub fn key_down(event: KeyEvent) {
+  action = @listener.press(event, @all) else return
+
+  // A key that's held down mustn't spend every snip, or run through the whole menu.
+  if event.repeat { return }
+  match action {
+    :snip => game.snip()
+    :serve => game.serve()
+    :start_over => game.start_over()
+    :next => game.start_next()
+    :help => help.open()
+  }
+}

@@ -1,0 +1,64 @@
+// How to play. The game is paused while this is open.
+import widgets/dialog
+import widgets/shortcuts
+import ./commands
+import ./rules/serving { one_star_shortfall, three_star_shortfall, two_star_shortfall }
+import ./stars { Stars }
+import ./steering
+
+pub var is_open = false
+
+pub fn open() {
+  steering.let_go()
+  @is_open = true
+}
+
+// The game goes on at once, so the focus has to be where Space snips.
+action close() {
+  skip if running
+
+  @is_open = false
+  await next_draw()
+  Window.focus("cabin")
+}
+
+pub view Help() {
+  if @is_open {
+    <dialog.Dialog class="help" aria-label="How to play" on.close={close()}>
+      <h2 tabindex="-1" autofocus>"How to play"</h2>
+      <div class="parts">
+        <Rules/>
+        <div>
+          <h3>"Stars"</h3><StarGuide/><h3>"Keys"</h3><shortcuts.Sheet commands={commands.all}/>
+        </div>
+      </div>
+      <button class="primary" on.click={close()}>"Back to breakfast"</button>
+    </dialog.Dialog>
+  }
+}
+
+view Rules() {
+  <ol>
+    <li>
+      <b>"Snip. "</b>
+      "Snap the loop shut, and the juice in it divides along the dotted line, just as it looks. A snip at thin air is free."
+    </li>
+    <li>
+      <b>"Lead. "</b>
+      "Once the loop is unclipped, it follows the mouse or the arrow keys. On a touch screen, drag anywhere to move it, and tap to snip."
+    </li>
+    <li><b>"Hurry. "</b>"Pieces rebound from the walls, and merge if they meet."</li>
+    <li>
+      <b>"Serve. "</b>
+      "Each cup gets one portion, matched so that the total error is as small as it can be. That counts every drop short, over or left over."
+    </li>
+  </ol>
+}
+
+view StarGuide() {
+  <ul>
+    for stars, drops in [one_star_shortfall, two_star_shortfall, three_star_shortfall] key stars {
+      <li><Stars count={stars + 1}/>"Everyone is at most {drops} drops short"</li>
+    }
+  </ul>
+}
