@@ -5,6 +5,7 @@ import ./commands
 import ./help { Help }
 import ./menu { Menu }
 import ./panel { Panel }
+import ./sound
 import ./stage { Stage }
 import ./steering
 
@@ -20,23 +21,37 @@ view Page() {
     on.keyup={steering.key_up(event)}
     on.click={if event.click_count > 0 { Window.focus("cabin") }}
   >
-    <header on.keydown={keep_space(event)}>
-      <h1>"Juice in Orbit"</h1>
-      <p>"Give every astronaut a fair drink."</p>
-      <button
-        class="ghost icon"
-        aria-label="How to play"
-        data-tip="How to play"
-        on.click={help.open()}
-      >
-        <Icon name={icons.circle_question_mark}/>
-      </button>
-    </header>
+    <Masthead/>
     <Stage/>
     <aside on.keydown={keep_space(event)}><Panel/><Menu/></aside>
     <Help/>
     <tooltips.Tooltips/>
   </main>
+}
+
+view Masthead() {
+  live sound_label = if sound.is_muted { "Turn sound on" } else { "Turn sound off" }
+
+  <header on.keydown={keep_space(event)}>
+    <h1>"Juice in Orbit"</h1>
+    <p>"Give every astronaut a fair drink."</p>
+    <button
+      class="ghost icon"
+      aria-label={@sound_label}
+      data-tip={@sound_label}
+      on.click={sound.toggle()}
+    >
+      <Icon name={if sound.is_muted { icons.volume_x } else { icons.volume_2 }}/>
+    </button>
+    <button
+      class="ghost icon"
+      aria-label="How to play"
+      data-tip="How to play"
+      on.click={help.open()}
+    >
+      <Icon name={icons.circle_question_mark}/>
+    </button>
+  </header>
 }
 
 // This stops Space on a button from reaching the shortcuts.

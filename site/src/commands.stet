@@ -2,14 +2,16 @@
 import widgets/shortcuts { Command }
 import ./game
 import ./help
+import ./sound
 
-pub type Action = snip | serve | start_over | next | help
+pub type Action = snip | serve | start_over | next | mute | help
 
 pub live all = [
   Command { id: Action.snip, label: "Snip", keys: "space" },
   Command { id: Action.serve, label: "Serve", keys: "s" },
   Command { id: Action.start_over, label: "Start over", keys: "r" },
   Command { id: Action.next, label: "Next breakfast", keys: "n" },
+  Command { id: Action.mute, label: "Sound on or off", keys: "m" },
   Command { id: Action.help, label: "Help and pause", keys: "?" },
 ]
 
@@ -25,6 +27,7 @@ pub fn key_down(event: KeyEvent) {
     :serve => game.serve()
     :start_over => game.start_over()
     :next => game.start_next()
+    :mute => sound.toggle()
     :help => help.open()
   }
 }

@@ -50,3 +50,12 @@ test "the help pauses the game, and can't be used to snip at leisure" {
   tab.press("space")
   expect portions(tab) == [100, 20]
 }
+
+test "turning the sound off is remembered" {
+  tab = open_game()
+  tab.click("Turn sound off")
+  tab.reload()
+  expect tab.is_visible("Turn sound on")
+  tab.press("m")
+  expect tab.is_visible("Turn sound off")
+}

@@ -1,5 +1,6 @@
 // The game's state, and what the player can do to it.
 import storage
+import ./effects
 import ./rules/breakfast { Breakfast, menu, mystery }
 import ./rules/geometry { Point }
 import ./rules/pour { Pour }
@@ -45,6 +46,7 @@ pub fn start(chosen: Breakfast) {
 pub fn start_over() {
   @cabin = @breakfast.set_out()
   @pour = none
+  effects.clear()
   Window.focus("cabin")
 }
 
@@ -61,7 +63,14 @@ pub fn start_next() {
 
 pub fn advance(elapsed: F64) {
   @seconds += elapsed
-  if edit @pour is some(pour) { pour.advance(elapsed) } else { _ = @cabin.advance(elapsed) }
+  effects.advance(elapsed)
+  if edit @pour is some(pour) {
+    had_landed = pour.has_landed()
+    pour.advance(elapsed)
+    if pour.has_landed() and not had_landed { effects.land(@breakfast.orders, pour.serving) }
+  } else {
+    for merged in @cabin.advance(elapsed) { effects.merge(merged) }
+  }
 }
 
 pub fn lead_loop_to(place: Point) { @cabin.lead_loop_to(place) }
@@ -69,7 +78,9 @@ pub fn lead_loop_to(place: Point) { @cabin.lead_loop_to(place) }
 pub fn nudge_loop(step: Point) { lead_loop_to(@cabin.thread.goal + step) }
 
 pub fn snip() {
-  if @is_playing { @cabin.snip() }
+  if not @is_playing or not @cabin.can_snip() { return }
+  effects.snap(@cabin.cuts_on_offer(), @cabin.thread.line())
+  @cabin.snip()
 }
 
 pub fn serve() {

@@ -2,7 +2,9 @@
 import browser
 import ./art/paint { Pen, scene_width }
 import ./art/scene
+import ./art/sparks
 import ./art/station
+import ./effects
 import ./game
 import ./help
 import ./result { Result }
@@ -94,4 +96,6 @@ fn draw(pen: Pen) {
     none => scene.draw_cabin(pen, game.cabin, game.breakfast.orders, game.seconds)
     some(pour) => scene.draw_pour(pen, pour, game.breakfast.orders, game.seconds)
   }
+
+  for burst in effects.bursts { sparks.draw(pen, burst) }
 }

@@ -1,0 +1,62 @@
+// The game's sounds, which are all short sliding tones.
+import browser
+import storage
+
+live muted = storage.slot("juice-in-orbit.muted", false)
+pub live is_muted = @muted.value
+
+// A browser allows sound only after a click or a key press, so this is made for the first tone.
+var audio: AudioContext? = none
+
+pub fn toggle() { @muted.set(not @is_muted) }
+
+// The thread twangs, and each new piece rings at its own pitch.
+pub fn snap(pieces: [Size]) {
+  tone(1900.0, 500.0, length: 0.05, volume: 0.1)
+  for i, drops in pieces {
+    tone(pitch_of(drops), pitch_of(drops) * 1.8, delay: 0.04 + 0.08 * F64(i))
+  }
+}
+
+pub fn merge(drops: Int) {
+  tone(pitch_of(drops) * 1.5, pitch_of(drops) * 0.6, length: 0.3)
+}
+
+// There's a rising note for each star, or a groan if there are none.
+pub fn verdict(stars: Int) {
+  if stars == 0 { tone(260.0, 150.0, length: 0.7) }
+  for i, pitch in [523.25, 659.25, 783.99][..stars] {
+    tone(pitch, pitch, length: 0.6, delay: 0.13 * F64(i))
+  }
+}
+
+// Like its wobble, a blob's voice is higher the smaller it is.
+fn pitch_of(drops: Int) -> F64 { 2400.0 / (F64(drops) + 4.0).sqrt() }
+
+fn tone(from: F64, to: F64, length: F64 = 0.16, delay: F64 = 0.0, volume: F64 = 0.2) {
+  if @is_muted { return }
+  if @audio is none and window.supports("AudioContext") { @audio = AudioContext() }
+  context = @audio else return
+  if context.state == :suspended { wake(context) }
+
+  start = context.current_time + delay
+  voice = OscillatorNode(context, type: :sine)
+  voice.frequency.set_value_at_time(from, start)
+  voice.frequency.exponential_ramp_to_value_at_time(to, start + length)
+  loudness = GainNode(context)
+  loudness.gain.set_value_at_time(0.001, start)
+  loudness.gain.exponential_ramp_to_value_at_time(volume, start + 0.01)
+  loudness.gain.exponential_ramp_to_value_at_time(0.001, start + length)
+  voice.connect(loudness)
+  loudness.connect(context.destination)
+  voice.start(start)
+  voice.stop(start + length)
+}
+
+// A finger that's still down doesn't yet count as a click, so the first tone may find the sound
+// asleep. If it won't wake, the game goes on in silence.
+action wake(context: AudioContext) {
+  overlap if running
+
+  await context.resume() catch _ { return }
+}
