@@ -28,3 +28,8 @@ button b { font-size: 1.1rem }
 button:hover { background: #1f2f56 }
 button[aria-current=true] { border-color: var(--juice) }
 .mystery { flex-direction: row; grid-column: 1 / -1; gap: 0.5rem; font-size: 0.9rem }
+
+@media (max-height: 44rem) {
+  .menu { gap: 0.3rem; padding-block: 0.6rem 0.8rem }
+  button { gap: 0; padding-block: 0.15rem 0.3rem }
+}

@@ -28,6 +28,7 @@ h2 { font-size: 1.35rem }
 .buttons button:not(.primary, .ghost, :disabled):hover { background: #364a82 }
 
 .keys { color: #b9c2d9; font-size: 0.8rem; text-align: center; white-space: nowrap }
+.keys.idle { visibility: hidden }
 .keys kbd:not(:first-child) { margin-inline-start: 0.5rem }
 
 @media (hover: none), (max-width: 52rem), (max-height: 44rem) {

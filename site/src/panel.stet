@@ -20,7 +20,9 @@ pub view Panel() {
     } else {
       <Controls/>
     }
-    <p class="keys"><kbd>"Space"</kbd>" snip"<kbd>"S"</kbd>" serve"<kbd>"R"</kbd>" restart"</p>
+    <p class="keys" class.idle={not game.is_playing}>
+      <kbd>"Space"</kbd>" snip"<kbd>"S"</kbd>" serve"<kbd>"R"</kbd>" restart"
+    </p>
   </section>
 }
 

@@ -26,7 +26,7 @@ pub fn hint(breakfast: Breakfast, cabin: Cabin) -> Text {
   if breakfast.rigging == :clipped {
     "Click, tap or press Space as the juice drifts through the loop."
   } else {
-    "Lead the loop round the juice. Then click, tap or press Space."
+    "Point or drag to lead the loop. Click, tap or press Space to snip."
   }
 }
 
