@@ -1,9 +1,12 @@
 import test_tabs { BrowserTab, css, wait }
-import ./helpers { cabin, meter, open_game, plates, result }
+import ./helpers {
+  cabin, color_in_cabin, meter, open_game, plates, portions, result, serve_first_breakfast,
+}
 
 with test_tabs
 
 test "a press cuts the juice as the meter says, and spends a snip" {
+  set_time_limit(120s)
   tab = open_game()
   expect tab.name_of(cabin) == "Juice afloat: 120 drops" and tab.is_visible("2 snips left")
   wait(5s)
@@ -37,11 +40,12 @@ test "a cut divides the juice as it was painted at the press" {
   wait(6s)
   seen = painted_share_on_left(tab) * 120.0
   tab.click(cabin)
-  left = (tab.name_of(cabin).words().list()[2].to_float()) else panic("there's no number")
+  left = F64(portions(tab)[0])
   expect left > 70.0 and left.is_near(seen, 1.5)
 }
 
 test "serving shows who got what, once the juice has landed" {
+  set_time_limit(120s)
   tab = open_game()
   expect tab.is_disabled("Serve")
   wait(6s)
@@ -58,6 +62,7 @@ test "serving shows who got what, once the juice has landed" {
 }
 
 test "the Snip button cuts as it goes down, and not again as it comes up" {
+  set_time_limit(120s)
   tab = open_game()
   wait(6s)
   tab.hover("Snip")
@@ -70,6 +75,7 @@ test "the Snip button cuts as it goes down, and not again as it comes up" {
 }
 
 test "the largest crew and the buttons fit on a phone, either way up" {
+  set_time_limit(120s)
   tab = open_game()
   tab.click("Full house, 0 of 3 stars")
   for (width, height) in [(360, 700), (800, 380)] {
@@ -78,4 +84,89 @@ test "the largest crew and the buttons fit on a phone, either way up" {
     serve = tab.bounding_box("Serve")
     expect tab.bounding_box(cabin).y >= 0.0 and serve.y + serve.height <= F64(height)
   }
+}
+
+fn is_juice_at(tab: BrowserTab, x: F64, y: F64) -> Bool {
+  color = color_in_cabin(tab, x, y)
+  color.r > 230 and color.g > 130 and color.b < 110 and color.a == 255
+}
+
+// Both cups are 83 units tall and stand at 740, so two thirds of one comes up to 685.
+test "each cup is painted as full as its drink" {
+  set_time_limit(120s)
+  tab = open_game()
+  serve_first_breakfast(tab, 6s)
+  wait(1s)
+  expect plates(tab) == ["Imani 80 of 60 20 over", "Kenji 40 of 60 20 short"]
+  expect [640.0, 662.0, 730.0].all(y => is_juice_at(tab, 287.0, y))
+  expect [640.0, 681.0, 689.0].map(y => is_juice_at(tab, 817.0, y)) == [false, false, true]
+}
+
+test "a portion too many is left over, and counts toward the error" {
+  set_time_limit(120s)
+  tab = open_game()
+  wait(6s)
+  tab.click(cabin)
+  wait(1s)
+  tab.click(cabin)
+  expect portions(tab) == [76, 4, 40] and tab.is_disabled("Snip")
+  tab.click("Serve")
+  wait(1s)
+  expect plates(tab) == ["Imani 76 of 60 16 over", "Kenji 40 of 60 20 short"]
+  expect tab.texts(css(".result .figures b")) == ["40 drops", "4 drops"]
+}
+
+test "pieces that aren't served in time merge again, and the snip stays spent" {
+  set_time_limit(120s)
+  tab = open_game()
+  wait(4.4s)
+  tab.click(cabin)
+  expect portions(tab) == [100, 20]
+  wait(17s)
+  expect portions(tab) == [120] and tab.is_visible("1 snip left")
+  expect tab.is_visible("1 portion for 2 cups. Keep snipping.")
+}
+
+test "a double click makes one cut, and a right click makes none" {
+  set_time_limit(120s)
+  tab = open_game()
+  wait(5s)
+  tab.right_click(cabin)
+  expect portions(tab) == [120]
+  tab.click(cabin)
+  wait(200ms)
+  tab.click(cabin)
+  expect portions(tab) == [94, 26]
+}
+
+test "once the juice is served, it can't be snipped or served again" {
+  set_time_limit(120s)
+  tab = open_game()
+  wait(5s)
+  tab.click(cabin)
+  wait(600ms)
+  tab.press("s")
+  tab.click(cabin)
+  wait(600ms)
+  tab.press("s")
+  wait(400ms)
+  expect tab.is_visible("1 snip left") and result(tab)[2] == "Total error: 68 drops"
+}
+
+test "the juice waits while the tab is hidden" {
+  set_time_limit(120s)
+  tab = open_game()
+  wait(4.4s)
+  tab.hide()
+  wait(1m)
+  tab.show()
+  wait(100ms)
+  expect meter(tab) == ["99", "21"]
+}
+
+test "nothing that someone does at random breaks the page" {
+  set_time_limit(240s)
+  tab = open_game()
+  tab.run_random_steps(30)
+  expect tab.is_visible(cabin)
 }

@@ -4,6 +4,7 @@ import ./helpers { cabin, meter, open_game, portions, result, title }
 with test_tabs
 
 test "a whole breakfast can be played from the keyboard" {
+  set_time_limit(120s)
   tab = open_game()
   tab.press("s")
   wait(7.25s)
@@ -19,6 +20,7 @@ test "a whole breakfast can be played from the keyboard" {
 }
 
 test "after a click on a button, Space snips and doesn't press that button again" {
+  set_time_limit(120s)
   tab = open_game()
   tab.click("Half and half, 0 of 3 stars")
   wait(4s)
@@ -29,6 +31,7 @@ test "after a click on a button, Space snips and doesn't press that button again
 }
 
 test "holding Space down snips only once" {
+  set_time_limit(120s)
   tab = open_game()
   wait(4.4s)
   tab.key_down("space")
@@ -39,6 +42,7 @@ test "holding Space down snips only once" {
 }
 
 test "the help pauses the game, and can't be used to snip at leisure" {
+  set_time_limit(120s)
   tab = open_game()
   wait(4.4s)
   tab.click("How to play")
@@ -52,6 +56,7 @@ test "the help pauses the game, and can't be used to snip at leisure" {
 }
 
 test "turning the sound off is remembered" {
+  set_time_limit(120s)
   tab = open_game()
   tab.click("Turn sound off")
   tab.reload()

@@ -2,9 +2,11 @@ import test_tabs { BrowserTab, TestColor, css, open_tab, wait }
 
 pub const cabin = css("#cabin")
 
-// This is the slowest rate at which the game keeps up with the clock.
+// Painting is most of a test's time. So the window is small, and the frames come at the slowest
+// rate at which the game keeps up with the clock.
 pub fn open_game() -> BrowserTab {
   tab = open_tab("/")
+  tab.resize(1000, 640)
   tab.set_frame_rate(20)
   tab
 }

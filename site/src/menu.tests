@@ -22,6 +22,7 @@ test "stars are kept, a worse try doesn't lose them, and a reload carries on" {
 }
 
 test "Next goes on to the following breakfast" {
+  set_time_limit(120s)
   tab = open_game()
   serve_first_breakfast(tab, 4.4s)
   tab.click("Next")
@@ -30,6 +31,7 @@ test "Next goes on to the following breakfast" {
 }
 
 test "choosing a breakfast in the middle of a pour leaves nothing of the last one" {
+  set_time_limit(120s)
   tab = open_game()
   wait(4s)
   tab.click("Snip")
@@ -41,6 +43,7 @@ test "choosing a breakfast in the middle of a pour leaves nothing of the last on
 }
 
 test "a mystery order has just enough juice, and stays the same when it's started over" {
+  set_time_limit(120s)
   tab = open_game()
   tab.click("Mystery order")
   first = plates(tab)
@@ -52,8 +55,33 @@ test "a mystery order has just enough juice, and stays the same when it's starte
 }
 
 test "scores that can't be read don't stop the game" {
+  set_time_limit(120s)
   tab = open_blank_tab()
   tab.store(:local, "juice-in-orbit.scores", `{"best":{"halves":{"stars":7,"error":0}}}`)
   tab.visit("/")
   expect title(tab) == "Half and half" and tab.is_visible("0 of 24 stars")
+}
+
+test "after the last breakfast comes a mystery order, which earns no stars on the menu" {
+  set_time_limit(120s)
+  tab = open_game()
+  tab.click("Full house, 0 of 3 stars")
+  tab.press("n")
+  expect title(tab) == "Mystery order"
+  wait(5s)
+  tab.press("space")
+  tab.click("Serve")
+  wait(1s)
+  expect result(tab).size == 3 and tab.stored(:local, "juice-in-orbit.scores") is none
+}
+
+test "two tabs that serve at the same time keep each other's scores" {
+  set_time_limit(120s)
+  (first, second) = (open_game(), open_game())
+  second.click("By eye, 0 of 3 stars")
+  wait(7s)
+  for tab in [first, second] { tab.press("space") }
+  for tab in [first, second] { tab.press("s") }
+  saved = first.stored(:local, "juice-in-orbit.scores") else ""
+  expect saved.contains(`"halves"`) and saved.contains(`"thirds"`)
 }

@@ -27,6 +27,7 @@ fn click_here(tab: BrowserTab) {
 }
 
 test "the loop comes to the mouse" {
+  set_time_limit(120s)
   tab = open_unclipped()
   wait(100ms)
   expect has_loop_at(tab, 500.0, 280.0)
@@ -36,6 +37,7 @@ test "the loop comes to the mouse" {
 }
 
 test "a press cuts where the loop is, even if the mouse has jumped onto the juice" {
+  set_time_limit(120s)
   tab = open_unclipped()
   point_in_cabin(tab, 330.0, 240.0)
   click_here(tab)
@@ -46,6 +48,7 @@ test "a press cuts where the loop is, even if the mouse has jumped onto the juic
 }
 
 test "serving too few portions leaves someone with nothing" {
+  set_time_limit(120s)
   tab = open_unclipped()
   point_in_cabin(tab, 350.0, 240.0)
   wait(1s)
@@ -57,6 +60,7 @@ test "serving too few portions leaves someone with nothing" {
 }
 
 test "the arrow keys lead the loop until they're let go" {
+  set_time_limit(120s)
   tab = open_unclipped()
   tab.key_down("down")
   wait(500ms)
@@ -69,6 +73,7 @@ test "the arrow keys lead the loop until they're let go" {
 }
 
 test "a finger drags the loop from anywhere without snipping, and then a tap snips" {
+  set_time_limit(120s)
   tab = open_unclipped()
   (from_x, from_y) = pixel(tab, 800.0, 450.0)
   (to_x, to_y) = pixel(tab, 650.0, 410.0)
@@ -82,6 +87,7 @@ test "a finger drags the loop from anywhere without snipping, and then a tap sni
 }
 
 test "a touch that's interrupted doesn't snip, and doesn't spoil the next" {
+  set_time_limit(120s)
   tab = open_unclipped()
   wait(4s)
   tab.finger_down(cabin, 100.0, 100.0)
@@ -93,6 +99,7 @@ test "a touch that's interrupted doesn't snip, and doesn't spoil the next" {
 }
 
 test "a second finger snips at once, and the first doesn't snip again when it lifts" {
+  set_time_limit(120s)
   tab = open_unclipped()
   wait(4s)
   tab.finger_down(cabin, 100.0, 100.0)
@@ -105,6 +112,7 @@ test "a second finger snips at once, and the first doesn't snip again when it li
 }
 
 test "a finger snips as it lands when the loop is clipped" {
+  set_time_limit(120s)
   tab = open_game()
   wait(4.4s)
   tab.finger_down(cabin, 100.0, 100.0)

@@ -101,3 +101,24 @@ test "a blob that's wedged in a corner still shows all of its drops" {
   blob = round_blob(120, point(45.0, 45.0))
   expect (area(blob.outline()) / area_per_drop).is_near(120.0, 0.4)
 }
+
+// Counts how often the right-hand edge turns from swelling to shrinking in twenty seconds.
+fn quivers(take blob: Blob) -> Int {
+  var count = 0, last_reach = 0.0, was_swelling = false
+  for _ in 0..1000 {
+    blob.advance(0.02, Air { breeze: 0.0 })
+    edge = blob.outline()[0].x - blob.center.x
+    if was_swelling and edge < last_reach { count += 1 }
+    was_swelling = edge > last_reach
+    last_reach = edge
+  }
+
+  count
+}
+
+test "both pieces of a cut quiver faster than their parent, and the smaller one fastest" {
+  whole = Blob { ..round_blob(120, point(500.0, 280.0), point(0.0, 0.0)), wobble: Wobble(0, 1.0) }
+  (large, small) = whole.split(upright(530.0)) else panic("it wasn't cut")
+  expect large.drops > small.drops
+  expect quivers(whole) < quivers(large) < quivers(small)
+}
