@@ -102,8 +102,10 @@ test "a blob that's wedged in a corner still shows all of its drops" {
   expect (area(blob.outline()) / area_per_drop).is_near(120.0, 0.4)
 }
 
-// Counts how often the right-hand edge turns from swelling to shrinking in twenty seconds.
+// Counts how often the right-hand edge turns from swelling to shrinking in twenty seconds. The jolt
+// of a cut adds ripples of its own, so that's left to fade first.
 fn quivers(take blob: Blob) -> Int {
+  blob.wobble.advance(30.0, blob.drops, 1.0)
   var count = 0, last_reach = 0.0, was_swelling = false
   for _ in 0..1000 {
     blob.advance(0.02, Air { breeze: 0.0 })
@@ -121,4 +123,7 @@ test "both pieces of a cut quiver faster than their parent, and the smaller one 
   (large, small) = whole.split(upright(530.0)) else panic("it wasn't cut")
   expect large.drops > small.drops
   expect quivers(whole) < quivers(large) < quivers(small)
+
+  // With about a third of the juice, it should be some 1.7 times as fast.
+  expect 2 * quivers(small) > 3 * quivers(whole)
 }
