@@ -15,11 +15,15 @@ view Page() {
   <main
     class="game dark"
     on.keydown={
+      if event.key == " " { sound.wake() }
       steering.key_down(event)
       commands.key_down(event)
     }
     on.keyup={steering.key_up(event)}
-    on.click={if event.click_count > 0 { Window.focus("cabin") }}
+    on.click={
+      sound.wake()
+      if event.click_count > 0 { Window.focus("cabin") }
+    }
   >
     <Masthead/>
     <Stage/>

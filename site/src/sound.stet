@@ -5,8 +5,13 @@ import storage
 live muted = storage.slot("juice-in-orbit.muted", false)
 pub live is_muted = @muted.value
 
-// A browser allows sound only after a click or a key press, so this is made for the first tone.
 var audio: AudioContext? = none
+
+// A browser only allows sound that's set up during a click or a key press. A finger that's still
+// down doesn't count, so this can't be left until the first snip.
+pub fn wake() {
+  if @audio is none and window.supports("AudioContext") { @audio = AudioContext() }
+}
 
 pub fn toggle() { @muted.set(not @is_muted) }
 
@@ -35,10 +40,7 @@ fn pitch_of(drops: Int) -> F64 { 2400.0 / (F64(drops) + 4.0).sqrt() }
 
 fn tone(from: F64, to: F64, length: F64 = 0.16, delay: F64 = 0.0, volume: F64 = 0.2) {
   if @is_muted { return }
-  if @audio is none and window.supports("AudioContext") { @audio = AudioContext() }
   context = @audio else return
-  if context.state == :suspended { wake(context) }
-
   start = context.current_time + delay
   voice = OscillatorNode(context, type: :sine)
   voice.frequency.set_value_at_time(from, start)
@@ -51,12 +53,4 @@ fn tone(from: F64, to: F64, length: F64 = 0.16, delay: F64 = 0.0, volume: F64 = 
   loudness.connect(context.destination)
   voice.start(start)
   voice.stop(start + length)
-}
-
-// A finger that's still down doesn't yet count as a click, so the first tone may find the sound
-// asleep. If it won't wake, the game goes on in silence.
-action wake(context: AudioContext) {
-  overlap if running
-
-  await context.resume() catch _ { return }
 }

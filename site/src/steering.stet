@@ -2,6 +2,7 @@
 import ./art/paint { scene_width, wall }
 import ./game
 import ./rules/geometry { Point, point }
+import ./sound
 
 // A finger that stays within this many pixels is tapping, and not dragging.
 const tap_slop = 8.0
@@ -24,6 +25,7 @@ fn is_mouse(event: PointerEvent) -> Bool { not event.touch and not event.pen }
 // about to drag the loop, which snips when it lifts. A second finger doesn't have to wait.
 pub fn press(event: PointerEvent) {
   if event.button != 0 { return }
+  if is_mouse(event) { sound.wake() }
   if is_mouse(event) or game.breakfast.rigging == :clipped {
     game.snip()
   } else if edit @finger is some(first) {
