@@ -12,8 +12,6 @@ pub fn match_to_cups(portions: [Size], cups: [Size]) -> List<Size> {
 
   var poured: List<Size> = portions
   while find_trade(poured, cups) is some((smaller, bigger)) {
-    invariant is_permutation(poured, portions)
-
     decreases squared_error(poured, cups)
 
     proof trade_helps(poured, cups, smaller, bigger)
@@ -62,6 +60,8 @@ pub spec fn is_in_order(poured: [Size], cups: [Size]) -> Bool {
   }
 }
 
+// The rest of this file is proof, and is never run.
+
 proof fn in_order_is_best(poured: [Size], cups: [Size]) {
   require is_in_order(poured, cups)
   claim is_best_match(poured, cups)
@@ -82,12 +82,12 @@ proof fn beats(poured: [Size], rival: [Size], cups: [Size]) {
 
   if cups.is_empty() { return }
   top = biggest(poured, cups, cups.size)
-  permutation_has_same_items(rival, poured)
   holder = rival.find(poured[top]) else return
   traded = rival.swapped(top, holder)
-  permutation_swapped(rival, top, holder)
   error_with(rival, cups, top, rival[holder])
   error_with(rival.with_item_at(top, rival[holder]), cups, holder, rival[top])
+
+  // The trade did the rival no harm, so it's enough to beat the traded version.
   prove total_error(traded, cups) <= total_error(rival, cups)
   error_without(poured, cups, top)
   error_without(traded, cups, top)

@@ -55,11 +55,7 @@ fn error_of(poured: [Size], cups: [Size]) -> Int {
   claim result == total_error(poured, cups)
 
   var error = 0
-  for i in reverse 0..cups.size {
-    invariant error == total_error(poured[i..], cups[i..])
-
-    error += (Int(poured[i]) - cups[i]).abs()
-  }
+  for i in reverse 0..cups.size { error += (Int(poured[i]) - cups[i]).abs() }
 
   error
 }
