@@ -14,6 +14,8 @@
 
 body { background: radial-gradient(120% 90% at 30% 0%, #16224a, var(--space) 70%) fixed var(--space) }
 
+.dark { background: none }
+
 /* The stage is as large as the window's height allows, with the panel beside it. */
 .game {
   --stage-width: max(30rem, (100dvh - 9.75rem) * 1060 / 790);
@@ -23,7 +25,6 @@ body { background: radial-gradient(120% 90% at 30% 0%, #16224a, var(--space) 70%
   place-content: center;
   min-height: 100dvh;
   padding: 0.75rem 1.25rem;
-  background: none;
 }
 
 .game > header { display: flex; grid-column: 1 / -1; gap: 0.25rem; align-items: center }

@@ -12,8 +12,9 @@ import ./steering
 view Page() {
   // Space presses whichever button has the focus. So a click hands the focus back to the cabin,
   // where Space snips.
-  <main
-    class="game dark"
+  <div
+    class="dark"
+    role="presentation"
     on.keydown={
       if event.key == " " { sound.wake() }
       steering.key_down(event)
@@ -25,12 +26,14 @@ view Page() {
       if event.click_count > 0 { Window.focus("cabin") }
     }
   >
-    <Masthead/>
-    <Stage/>
-    <aside on.keydown={keep_space(event)}><Panel/><Menu/></aside>
+    <main class="game">
+      <Masthead/>
+      <Stage/>
+      <aside on.keydown={keep_space(event)}><Panel/><Menu/></aside>
+    </main>
     <Help/>
     <tooltips.Tooltips/>
-  </main>
+  </div>
 }
 
 view Masthead() {

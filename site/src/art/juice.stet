@@ -62,9 +62,11 @@ pub fn draw_seam(pen: Pen, blob: Blob, line: Line) {
   outline = blob.outline()
   trace_outline(pen, part_in_front(outline, line))
   fill_with(pen, "rgb(214 70 0 / 0.22)")
-  [from, to, ..] = crossings(outline, line) else return
+
+  // The line may pass through two lobes, and leave the juice in between.
+  edges = crossings(outline, line).sorted_by(edge => edge.cross(line.normal))
   pen.set_line_dash([2, 8])
-  segment(pen, from, to, "#fffaf0", 3.0)
+  for pair in edges.chunks(2) { segment(pen, pair[0], pair[1], "#fffaf0", 3.0) }
   pen.set_line_dash(List<F64>())
 }
 

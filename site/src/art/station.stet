@@ -20,23 +20,11 @@ pub fn draw_walls(pen: Pen) {
   draw_window_frame(pen)
   draw_galley(pen)
   for y in [-wall, cabin_height] {
-    draw_cushions(
-      pen,
-      point(0.0, y),
-      point(cabin_width / 10.0, wall),
-      point(cabin_width / 10.0, 0.0),
-      10,
-    )
+    draw_cushions(pen, point(0.0, y), point(cabin_width, 0.0), 10)
   }
 
   for x in [-wall, cabin_width] {
-    draw_cushions(
-      pen,
-      point(x, 0.0),
-      point(wall, cabin_height / 6.0),
-      point(0.0, cabin_height / 6.0),
-      6,
-    )
+    draw_cushions(pen, point(x, 0.0), point(0.0, cabin_height), 6)
     for y in [-wall, cabin_height] { draw_corner(pen, point(x, y)) }
   }
 }
@@ -55,11 +43,12 @@ fn draw_quilting(pen: Pen) {
   fill_glowing(pen, middle, 220.0, 640.0, ["rgb(6 10 26 / 0)", "rgb(6 10 26 / 0.55)"])
 }
 
-fn draw_cushions(pen: Pen, first: Point, size: Point, step: Point, count: Int) {
-  across = if size.x > size.y { point(0.0, wall) } else { point(wall, 0.0) }
+fn draw_cushions(pen: Pen, first: Point, span: Point, count: Int) {
+  step = span / F64(count)
+  across = if span.x > span.y { point(0.0, wall) } else { point(wall, 0.0) }
   for i in 0..count {
     corner = first + step * F64(i)
-    trace_box(pen, corner + step * 0.01, size - step * 0.02, 13.0)
+    trace_box(pen, corner + step * 0.01, step * 0.98 + across, 13.0)
     fill_fading(pen, corner, corner + across, ["#a9b3cb", "#f1efe9", "#dcdde2", "#8792b0"])
   }
 }
@@ -93,12 +82,8 @@ pub fn draw_window(pen: Pen, seconds: F64) {
   pen.clip()
   for i in 0..36 {
     star = window_center + (scatter(i) * 2.0 - point(1.0, 1.0)) * window_radius
-    disc(
-      pen,
-      star,
-      0.7 + F64(i % 3) * 0.4,
-      "rgb(230 238 255 / {0.6 + 0.3 * (seconds + F64(i)).sin()})",
-    )
+    twinkle = 0.6 + 0.3 * (seconds + F64(i)).sin()
+    disc(pen, star, 0.7 + F64(i % 3) * 0.4, "rgb(230 238 255 / {twinkle})")
   }
 
   draw_earth(pen, seconds * 0.012)
@@ -131,14 +116,9 @@ fn draw_patches(pen: Pen, count: Int, turn: F64, size: Point, color: Str) {
     angle = scatter(i).x * tau - turn
     center = earth_center + heading(angle) * (earth_radius - 6.0 - 120.0 * scatter(i).y)
     if (center - window_center).length() > window_radius + 2.0 * size.x { continue }
-    along = heading(angle).perpendicular()
-    oval(pen, center, size * (0.6 + scatter(i + 7).y * 0.7), angle + tau / 4.0, color)
-    oval(
-      pen,
-      center + along * (size.x * 0.6) + heading(angle) * size.y,
-      size * 0.6,
-      angle + tau / 4.0,
-      color,
-    )
+    tilt = angle + tau / 4.0
+    beside = center + heading(tilt) * (size.x * 0.6) + heading(angle) * size.y
+    oval(pen, center, size * (0.6 + scatter(i + 7).y * 0.7), tilt, color)
+    oval(pen, beside, size * 0.6, tilt, color)
   }
 }
