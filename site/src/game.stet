@@ -69,7 +69,7 @@ pub fn advance(elapsed: F64) {
     pour.advance(elapsed)
     if pour.has_landed() and not had_landed { effects.land(@breakfast.orders, pour.serving) }
   } else {
-    for merged in @cabin.advance(elapsed) { effects.merge(merged) }
+    for merge in @cabin.advance(elapsed) { effects.merge(merge.made) }
   }
 }
 

@@ -16,6 +16,9 @@ pub type Cabin {
 // A blob that a snip divides, as it was at the press, and what each side gets.
 pub data Cut { blob: Blob, shares: Shares }
 
+// Two blobs as they were when they met, and the one that they became.
+pub data Merge { first: Blob, second: Blob, made: Blob }
+
 pub fn Cabin.new(juice: Blob, thread: Loop, snips: Size, air: Air) -> Cabin {
   claim result.total_drops == juice.drops and result.snips_left == snips
 
@@ -88,15 +91,30 @@ spec fn drops_after_snip(blob: Blob, thread: Loop) -> [Size] {
   if is_cut { [fair.behind, fair.in_front] } else { [Size(blob.drops)] }
 }
 
-// Lets time pass, and returns each blob that a merge has made.
-pub fn Cabin.advance(edit self, seconds: F64) -> List<Blob> {
+// Lets time pass, and returns the merges that happened.
+pub fn Cabin.advance(edit self, seconds: F64) -> List<Merge> {
   claim @total_drops == old @total_drops and @snips_left == old @snips_left
   claim @blobs.size == old @blobs.size - result.size
   claim none_meet(@blobs)
+  claim every merge in result { is_sound(merge) }
+  claim differs_only_by(result, all_drifted(old @blobs, seconds, @air, @thread), @blobs)
+
+  // Portions that are kept apart stay just as they were cut.
+  claim if none_meet(all_drifted(old @blobs, seconds, @air, @thread)) {
+    drops_in(@blobs) == drops_in(old @blobs)
+  }
 
   @thread.advance(seconds)
-  for edit blob in @blobs { blob.advance(seconds, air_at(blob.center, @air, @thread)) }
+  @blobs = all_drifted(@blobs, seconds, @air, @thread)
   merge_all(edit @blobs)
+}
+
+fn all_drifted(blobs: [Blob], seconds: F64, air: Air, thread: Loop) -> List<Blob> {
+  claim drops_in(result) == drops_in(blobs)
+
+  var moved: List<Blob> = blobs
+  for edit blob in moved { blob.advance(seconds, air_at(blob.center, air, thread)) }
+  moved
 }
 
 // A clipped loop can't go after the juice, so the fans hurry back whatever has drifted past it.
@@ -106,25 +124,47 @@ fn air_at(place: Point, air: Air, thread: Loop) -> Air {
   if is_far { Air { ..air, breeze: air.breeze * 2.5 } } else { air }
 }
 
-fn merge_all(edit blobs: List<Blob>) -> List<Blob> {
+fn merge_all(edit blobs: List<Blob>) -> List<Merge> {
   claim blobs.sum(blob => blob.drops) == (old blobs).sum(blob => blob.drops)
   claim blobs.size == old blobs.size - result.size
   claim none_meet(blobs)
+  claim every merge in result { is_sound(merge) }
+  claim differs_only_by(result, old blobs, blobs)
+  claim if none_meet(old blobs) { identical(blobs, old blobs) }
+  claim terminates
 
-  var made = List<Blob>()
+  var merges = List<Merge>()
   while find_meeting(blobs) is some((earlier, later)) {
-    merged = blobs[earlier].merged_with(blobs[later])
-    _ = blobs.remove(later)
-    blobs[earlier] = merged
-    made.push(merged)
+    invariant differs_only_by(merges, old blobs, blobs)
+
+    second = blobs.remove(later)
+    made = blobs[earlier].merged_with(second)
+    first = replace(edit blobs[earlier], made)
+    merges.push(Merge { first, second, made })
   }
 
-  made
+  merges
+}
+
+spec fn is_sound(merge: Merge) -> Bool {
+  merge.first.meets(merge.second) and merge.made.drops == merge.first.drops + merge.second.drops
+}
+
+// No blob is lost, gained or altered, apart from those that the merges used up and made.
+spec fn differs_only_by(merges: [Merge], before: [Blob], after: [Blob]) -> Bool {
+  every blob: Blob {
+    made = merges.map(merge => merge.made).count_of(blob)
+    used_up = merges.map(merge => merge.first).count_of(blob)
+      + merges.map(merge => merge.second).count_of(blob)
+    after.count_of(blob) == before.count_of(blob) + made - used_up
+  }
 }
 
 fn find_meeting(blobs: [Blob]) -> (Int, Int)? {
   claim (result is none) == none_meet(blobs)
-  claim if result is some((earlier, later)) { 0 <= earlier < later < blobs.size }
+  claim if result is some((earlier, later)) {
+    0 <= earlier < later < blobs.size and blobs[earlier].meets(blobs[later])
+  }
 
   for later in 0..blobs.size {
     for earlier in 0..later {

@@ -57,6 +57,18 @@ test "two halves rebound, meet and merge, and can't be cut once the snips are go
   expect not cabin.can_snip() and cabin.cuts_on_offer().is_empty()
 }
 
+// The middle one touches only the first, but what those two make reaches the third.
+test "blobs that touch merge in one step, and a bystander keeps its drops" {
+  blobs = [
+    round_blob(40, point(200.0, 280.0)), round_blob(7, point(800.0, 100.0)),
+    round_blob(50, point(320.0, 280.0)), round_blob(23, point(420.0, 280.0)),
+  ]
+  var cabin = Cabin { ..cabin_with(middle, 1), blobs }
+  merges = cabin.advance(0.01)
+  expect merges.map(merge => (merge.first.drops, merge.second.drops)) == [(40, 50), (90, 23)]
+  expect cabin.portions() == [113, 7]
+}
+
 test "only a loop that isn't clipped can be led, and never out of the cabin" {
   var clipped = cabin_with(middle, 1), loose = cabin_with(middle, 1, rigging: :loose)
   clipped.lead_loop_to(point(2000.0, 100.0))
