@@ -113,11 +113,23 @@ fn Blob.piece(self, drops: Drops, side: Line) -> Blob {
 }
 
 pub fn Blob.meets(self, other: Blob) -> Bool {
+  // Nothing merges across a gap.
+  claim if result { overlap(@outline(), other.outline()) }
+
   if @parting is not none and @parting == other.parting { return false }
 
-  // Comparing outlines is slow, and no lobe reaches twice as far as the radius.
-  is_near = (@center - other.center).length() < 2.0 * (@radius() + other.radius())
+  // Comparing outlines is slow.
+  is_near = (@center - other.center).length() <= @farthest_reach() + other.farthest_reach()
   is_near and overlap(@outline(), other.outline())
+}
+
+// No lobe reaches twice as far as the radius, unless a wall squeezes it out. Then it's measured.
+fn Blob.farthest_reach(self) -> F64 {
+  room = min(min(@center.x, cabin_width - @center.x), min(@center.y, cabin_height - @center.y))
+  if room >= @radius() { return 2.0 * @radius() }
+  var farthest = 0.0
+  for corner in @outline() { farthest = max(farthest, (corner - @center).length()) }
+  farthest
 }
 
 // The new blob keeps the pair's momentum, and starts in the shape that they made together.

@@ -127,3 +127,71 @@ test "both pieces of a cut quiver faster than their parent, and the smaller one 
   // With about a third of the juice, it should be some 1.7 times as fast.
   expect 2 * quivers(small) > 3 * quivers(whole)
 }
+
+// The most pointed shape that juice can take, with every wave at its deepest and lined up.
+fn needle(drops: Drops, center: Point, pointing: F64) -> Blob {
+  wobble = Wobble.resembling(angle => max((angle - pointing).cos() - 0.99, 0.0))
+  Blob { ..round_blob(drops, center), wobble }
+}
+
+test "lobes that touch meet, however far apart the centers are" {
+  left = needle(60, point(300.0, 280.0), 0.0)
+  (touching, clear) = (needle(60, point(545.0, 280.0), pi), needle(60, point(560.0, 280.0), pi))
+  expect 245.0 > 1.6 * (left.radius() + touching.radius())
+  expect left.meets(touching) and touching.meets(left)
+  expect not left.meets(clear) and not clear.meets(left)
+}
+
+test "a lobe that a corner has squeezed out still meets what it touches" {
+  wedged = needle(120, point(43.0, 43.0), 0.0)
+  tip = wedged.outline()[0]
+  speck = round_blob(1, tip)
+  expect (tip - wedged.center).length() > 2.0 * (wedged.radius() + speck.radius())
+  expect wedged.meets(speck) and speck.meets(wedged)
+}
+
+// Most of these touch a wall or a corner, which is where juice bulges the most.
+data Pose { size: u8, x: u8, y: u8, pointing: u8, frames: u8 }
+
+fn posed(pose: Pose) -> Blob {
+  var blob = needle(pose.size % 170 + 1, point(0.0, 0.0), F64(pose.pointing))
+  blob.center = point(0.4 + F64(pose.x % 20) / 10.0, 0.4 + F64(pose.y % 20) / 10.0) * blob.radius()
+  blob.wobble.advance(F64(pose.frames) / 60.0, blob.drops, 2.0)
+  blob
+}
+
+test "two blobs meet just when their outlines overlap" (first: Pose, second: Pose, corner: u8) {
+  blob = posed(first)
+  outline = blob.outline()
+  tip = outline.max_by(place => (place - blob.center).length().to_int_clamped()) else return
+  for touched in [tip, outline[corner % outline.size]] {
+    outward = (touched - blob.center).normalize_or_zero()
+    var other = posed(second)
+    for step in 0..12 {
+      other.center =
+        inside_cabin(touched + outward * (other.radius() * F64(step) / 6.0), 0.4 * other.radius())
+      is_touching = overlap(outline, other.outline())
+      expect blob.meets(other) == is_touching and other.meets(blob) == is_touching
+    }
+  }
+}
+
+test "no lobe passes a blob's farthest reach, in any corner" (pose: Pose, corner: (Bool, Bool)) {
+  var blob = posed(pose)
+  if corner.0 { blob.center.x = cabin_width - blob.center.x }
+  if corner.1 { blob.center.y = cabin_height - blob.center.y }
+  farthest = blob.farthest_reach()
+  expect blob.outline().all(place => (place - blob.center).length() <= farthest)
+}
+
+// This is as squeezed as a blob gets without being measured.
+test "a needle that's one radius from two walls stays within twice its radius" {
+  radius = round_blob(120, point(0.0, 0.0)).radius()
+  for turn in 0..48 {
+    var blob = needle(120, point(radius, radius), tau * F64(turn) / 48.0)
+    for _ in 0..40 {
+      expect blob.outline().all(place => (place - blob.center).length() < 2.0 * radius)
+      blob.wobble.advance(0.05, 120, 2.0)
+    }
+  }
+}
