@@ -37,17 +37,27 @@ test "the same cut gives different shares at different points of the wobble" {
   expect shares.size >= 5
 }
 
-// This counts the points of a grid inside the outline, and so shares no sums with the cut.
 test "a cut agrees with counting dots on each side" (variation: u8, offset: i8, turn: u8) {
+  set_time_limit(120s)
+  expect_cut_to_match_dots(variation, offset, turn)
+}
+
+// 5,000 dots miscounted this one by 0.7 of a drop.
+test "a cut agrees with counting dots, at an angle that needs many" {
+  expect_cut_to_match_dots(2, -10, 65)
+}
+
+// This counts the points of a grid inside the outline, and so shares no sums with the cut.
+fn expect_cut_to_match_dots(variation: u8, offset: i8, turn: u8) {
   center = point(90.0, 280.0)
   blob = Blob { ..round_blob(120, center), wobble: Wobble(variation, 1.5) }
   normal = heading(F64(turn))
   line = Line { through: center + normal * (F64(offset) / 2.0), normal }
   outline = blob.outline()
   var behind = 0, all = 0
-  for i in 0..5000 {
+  for i in 0..20_000 {
     // These two steps spread the dots evenly, without rows that a line could run along.
-    dot = point((F64(i) * 0.618034).floor_mod(1.0) * 290.0, 90.0 + F64(i) * 380.0 / 5000.0)
+    dot = point((F64(i) * 0.618034).floor_mod(1.0) * 290.0, 90.0 + F64(i) * 380.0 / 20_000.0)
     if not encloses(outline, dot) { continue }
     all += 1
     if line.distance_to(dot) < 0.0 { behind += 1 }
