@@ -66,6 +66,8 @@ pub fn inside_cabin(place: Point, margin: F64) -> Point {
 }
 
 pub fn Blob.advance(edit self, seconds: F64, air: Air) {
+  claim @drops == old @drops
+
   @wobble.advance(seconds, @drops, air.fizz)
   cruising = (@velocity.normalize() else point(1.0, 0.0)) * air.breeze
   @velocity = cruising.mix(@velocity, (-seconds / drag_seconds).exp())
@@ -92,6 +94,7 @@ pub fn Blob.split(self, line: Line) -> (Blob, Blob)? {
   claim (result is none) == (fair.behind == 0 or fair.in_front == 0)
   claim if result is some((a, b)) { a.drops == fair.behind and b.drops == fair.in_front }
   claim if result is some((a, b)) { a.drops + b.drops == @drops }
+  claim if result is some((a, b)) { a.parting?.seconds_left == 1.2 and identical(a.parting, b.parting) }
 
   shares = divide(@drops, @outline(), line)
   behind = try Drops.of(shares.behind)

@@ -69,6 +69,32 @@ test "blobs that touch merge in one step, and a bystander keeps its drops" {
   expect cabin.portions() == [113, 7]
 }
 
+// Puts every blob back in the middle before each frame, and returns when they first merge.
+fn seconds_until_merge(take cabin: Cabin, frame: F64) -> F64 {
+  for frames in 1..1000 {
+    for edit blob in cabin.blobs { blob.center = middle }
+    if not cabin.advance(frame).is_empty() { return F64(frames) * frame }
+  }
+
+  panic("they never merged")
+}
+
+test "the pieces of a cut can't merge for 1.2 seconds, and then can, at any frame rate" {
+  frame = 1.0 / F64(each(20, 60, 144))
+  var cabin = cabin_with(middle, 1)
+  cabin.snip()
+  expect 1.1999 < seconds_until_merge(cabin, frame) < 1.2001 + frame
+}
+
+test "a fresh piece merges at once with anything but its twin" {
+  blobs = [round_blob(40, point(500.0, 180.0)), round_blob(80, point(500.0, 360.0))]
+  var cabin = Cabin { ..cabin_with(middle, 1), blobs }
+  cabin.snip()
+  pieces = cabin.blobs.map(blob => Blob { ..blob, center: middle })
+  others = pieces[1..] + [round_blob(5, middle)]
+  expect others.map(other => pieces[0].meets(other)) == [false, true, true, true]
+}
+
 test "only a loop that isn't clipped can be led, and never out of the cabin" {
   var clipped = cabin_with(middle, 1), loose = cabin_with(middle, 1, rigging: :loose)
   clipped.lead_loop_to(point(2000.0, 100.0))
