@@ -94,7 +94,9 @@ pub fn Blob.split(self, line: Line) -> (Blob, Blob)? {
   claim (result is none) == (fair.behind == 0 or fair.in_front == 0)
   claim if result is some((a, b)) { a.drops == fair.behind and b.drops == fair.in_front }
   claim if result is some((a, b)) { a.drops + b.drops == @drops }
-  claim if result is some((a, b)) { a.parting?.seconds_left == 1.2 and identical(a.parting, b.parting) }
+  claim if result is some((a, b)) {
+    a.parting?.seconds_left == 1.2 and identical(a.parting, b.parting)
+  }
 
   shares = divide(@drops, @outline(), line)
   behind = try Drops.of(shares.behind)

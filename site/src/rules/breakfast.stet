@@ -31,12 +31,18 @@ pub data Breakfast {
   shows_shares: Bool = false,
 } where not orders.is_empty()
 
-pub fn Breakfast.cups(self) -> List<Size> { @orders.map(order => Size(order.drops)) }
+pub fn Breakfast.cups(self) -> List<Size> {
+  claim result.size == @orders.size
+  claim every i, order in @orders { result[i] == order.drops }
+
+  @orders.map(order => Size(order.drops))
+}
 
 // The juice starts on a course for the loop, which is in the middle of the cabin.
 pub fn Breakfast.set_out(self) -> Cabin {
   // There's exactly enough for everyone.
   claim result.total_drops == @cups().sum() and result.snips_left == @snips
+  claim result.blobs.size == 1
 
   middle = point(cabin_width / 2.0, cabin_height / 2.0)
   juice = Blob {

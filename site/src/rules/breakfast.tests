@@ -2,6 +2,11 @@ import ./serving { serve }
 
 expect Set.of(menu.filter_map(breakfast => breakfast.id)).size == menu.size
 
+test "there are eight breakfasts, and the loop can be led from the third on" {
+  can_lead = menu.map(breakfast => breakfast.set_out().thread.rigging != :clipped)
+  expect can_lead == [false, false, true, true, true, true, true, true]
+}
+
 // Plays as a patient person might. It shares the cups between the two sides of each cut, sweeps the
 // loop over the blob, and snips when that's within a drop. It gives up if two pieces merge.
 fn stars_for_careful_play(breakfast: Breakfast, sweep_rate: F64) -> Int {

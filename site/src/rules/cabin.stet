@@ -21,6 +21,7 @@ pub data Merge { first: Blob, second: Blob, made: Blob }
 
 pub fn Cabin.new(juice: Blob, thread: Loop, snips: Size, air: Air) -> Cabin {
   claim result.total_drops == juice.drops and result.snips_left == snips
+  claim identical(result.blobs, [juice]) and identical(result.thread, thread)
 
   Cabin { blobs: [juice], thread, snips_left: snips, total_drops: juice.drops, air }
 }
@@ -32,12 +33,35 @@ pub fn Cabin.portions(self) -> List<Size> {
   @blobs.map(blob => Size(blob.drops))
 }
 
-pub fn Cabin.can_snip(self) -> Bool { @snips_left > 0 and @thread.is_open() }
+pub fn Cabin.can_snip(self) -> Bool {
+  claim result == (@snips_left >= 1 and @thread.seconds_until_open <= 0.0)
 
-pub fn Cabin.lead_loop_to(edit self, place: Point) { @thread.lead_to(place) }
+  @snips_left > 0 and @thread.is_open()
+}
+
+pub fn Cabin.lead_loop_to(edit self, place: Point) {
+  // This comes between frames, so it mustn't change what a press would cut.
+  claim identical(self, Cabin { ..old self, thread: @thread })
+  claim identical(@thread.line(), old @thread.line()) and @can_snip() == old @can_snip()
+
+  @thread.lead_to(place)
+}
 
 // The cuts that a press would make now.
 pub fn Cabin.cuts_on_offer(self) -> List<Cut> {
+  claim if not @can_snip() { result.is_empty() }
+  claim if @can_snip() {
+    identical(
+      result.map(cut => cut.blob),
+      @blobs.filter(blob => drops_after_snip(blob, @thread).size == 2),
+    )
+  }
+
+  // The meter never promises what the snip won't give.
+  claim every cut in result {
+    drops_after_snip(cut.blob, @thread) == [cut.shares.behind, cut.shares.in_front]
+  }
+
   if not @can_snip() { return [] }
   @blobs.filter_map(blob => {
     shares = divide(blob.drops, blob.outline(), @thread.line())
@@ -58,6 +82,9 @@ pub fn Cabin.snip(edit self) {
 
   // Whatever the loop does, there's no way to get another portion for free.
   claim @blobs.size <= old @blobs.size or @snips_left < old @snips_left
+
+  // A second press does nothing until time has passed.
+  claim not @can_snip()
 
   if not @can_snip() { return }
   pieces = cut_all(@blobs, @thread)

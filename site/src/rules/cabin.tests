@@ -26,7 +26,9 @@ test "a snip at empty air is free, but the loop has to open again" {
   var cabin = cabin_with(point(200.0, 280.0), 2)
   cabin.snip()
   expect cabin.portions() == [120] and cabin.snips_left == 2 and not cabin.can_snip()
-  pass(edit cabin, 0.55)
+  pass(edit cabin, 0.45)
+  expect not cabin.can_snip()
+  pass(edit cabin, 0.1)
   expect cabin.can_snip()
 }
 
