@@ -25,6 +25,13 @@ pub fn serve(portions: [Size], cups: [Size]) -> Serving {
   // No juice goes missing on the way to the cups.
   claim handed_out(result).sum() == portions.sum()
 
+  // No portion is poured twice.
+  claim every drops: Size {
+    if drops > 0 {
+      result.drinks.map(drink => drink.got).count_of(drops) <= portions.count_of(drops)
+    }
+  }
+
   count = max(portions.size, cups.size)
   sizes = padded(cups, count)
   poured = match_to_cups(padded(portions, count), sizes)
