@@ -9,15 +9,36 @@ pub Score is Json
 pub type Scores { best: Map<Text, Score> = Map() }
 pub Scores is Json
 
-pub fn Scores.new() -> Scores { Scores {} }
+pub fn Scores.new() -> Scores {
+  claim result.best.is_empty()
 
-pub fn Scores.best_at(self, breakfast: Breakfast) -> Score? { @best.get(try breakfast.id) }
+  Scores {}
+}
 
-pub fn Scores.stars_at(self, breakfast: Breakfast) -> Stars { @best_at(breakfast)?.stars else 0 }
+pub fn Scores.best_at(self, breakfast: Breakfast) -> Score? {
+  claim if breakfast.id is some(id) { result == @best.get(id) } else { result is none }
+
+  @best.get(try breakfast.id)
+}
+
+pub fn Scores.stars_at(self, breakfast: Breakfast) -> Stars {
+  claim if @best_at(breakfast) is some(best) { result == best.stars } else { result == 0 }
+
+  @best_at(breakfast)?.stars else 0
+}
 
 // More stars beat fewer, and after that a smaller error wins.
 pub fn Scores.record(edit self, id: Str, score: Score) {
-  claim @best.get(id) is some(kept) and kept.stars >= score.stars
+  claim @best.get(id) is some(kept) and is_as_good(kept, score)
+  claim if (old @best).get(id) is some(before) {
+    @best.get(id) is some(kept) and is_as_good(kept, before)
+  }
+
+  // What's kept was really earned, and at this breakfast.
+  claim @best.get(id) == score or @best.get(id) == (old @best).get(id)
+  claim every other: Text {
+    if other != id { @best.get(other) == (old @best).get(other) }
+  }
 
   // Playing again never costs a star, here or at any other breakfast.
   claim every name, before in old @best {
@@ -29,4 +50,8 @@ pub fn Scores.record(edit self, id: Str, score: Score) {
   }
 
   @best[id] = score
+}
+
+spec fn is_as_good(score: Score, rival: Score) -> Bool {
+  score.stars > rival.stars or (score.stars == rival.stars and score.error <= rival.error)
 }

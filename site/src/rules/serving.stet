@@ -67,7 +67,11 @@ fn error_of(poured: [Size], cups: [Size]) -> Int {
   error
 }
 
-pub fn Drink.shortfall(self) -> Int { max(Int(@wanted) - @got, 0) }
+pub fn Drink.shortfall(self) -> Int {
+  claim if @got >= @wanted { result == 0 } else { @got + result == @wanted }
+
+  max(Int(@wanted) - @got, 0)
+}
 
 pub type Verdict = content | swamped | a_little_short | short | empty
 
