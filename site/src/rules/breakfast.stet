@@ -137,6 +137,11 @@ pub const menu: List<Breakfast> = [
 
 // A breakfast for three to five of the crew, drawn from the seed.
 pub fn mystery(seed: Int) -> Breakfast {
+  claim result.id is none and result.rigging != :clipped
+
+  // There's a snip to spare, beyond those that it takes to make a portion for everyone.
+  claim result.snips >= result.orders.size
+
   var rng = random.new(seed)
   diners = rng.sample(Member.all, 3 + rng.below(3))
   usual_cup = 120 / diners.size

@@ -31,10 +31,44 @@ fn stars_for_careful_play(breakfast: Breakfast, sweep_rate: F64) -> Int {
   serve(cabin.portions(), breakfast.cups()).stars()
 }
 
-test "every breakfast on the menu can be served for three stars" {
-  breakfast = menu[each(0..menu.size)]
+// Whether careful play earns three stars within ten tries.
+fn can_be_won(breakfast: Breakfast) -> Bool {
   sweep_rates = List.filled_by(10, i => 0.03 + 0.006 * F64(i))
-  expect sweep_rates.any(rate => stars_for_careful_play(breakfast, rate) == 3)
+  sweep_rates.any(rate => stars_for_careful_play(breakfast, rate) == 3)
+}
+
+test "every breakfast on the menu can be served for three stars" {
+  expect can_be_won(menu[each(0..menu.size)])
+}
+
+test "a mystery order can be served for three stars" (seed: Int) {
+  set_time_limit(120s)
+  expect can_be_won(mystery(seed))
+}
+
+// A few hundred seeds would seldom give one of these.
+test "the most extreme mystery orders can be served for three stars" {
+  set_time_limit(120s)
+  drawn = List.filled_by(5000, seed => mystery(seed))
+  rigging = each(Rigging.loose, Rigging.spinning)
+  rigged = drawn.filter(breakfast => breakfast.rigging == rigging)
+  extremes = [
+    rigged.max_by(breakfast => breakfast.cups().sum()),
+    rigged.min_by(breakfast => breakfast.cups().sum()),
+    rigged.max_by(breakfast => (breakfast.orders.size, breakfast.cups().sum())),
+    rigged.max_by(
+      breakfast => (
+        breakfast.orders.size,
+        (breakfast.air.breeze * breakfast.air.fizz).to_int_clamped(),
+      )
+    ),
+  ]
+  for extreme in extremes { expect extreme is some(breakfast) and can_be_won(breakfast) }
+}
+
+test "the simulated player can't win without enough snips" {
+  breakfast = mystery(1)
+  expect not can_be_won(Breakfast { ..breakfast, snips: breakfast.orders.size - 2 })
 }
 
 test "a mystery order has enough snips, no twins, and juice that fits the loop" (seed: Int) {
