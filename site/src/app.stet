@@ -2,12 +2,18 @@
 import icons { Icon }
 import widgets/tooltips
 import ./commands
+import ./game
 import ./help { Help }
 import ./menu { Menu }
 import ./panel { Panel }
+import ./rules/cabin { Cabin }
 import ./sound
 import ./stage { Stage }
 import ./steering
+
+// Only the frame loop moves the game, and its own claim says that it then paints it.
+claim never uses game.advance except [stage.animate]
+claim never uses Cabin.advance except [game.advance]
 
 view Page() {
   // Space presses whichever button has the focus. So a click hands the focus back to the cabin,

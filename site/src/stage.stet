@@ -76,6 +76,10 @@ fn paint_walls(canvas: HTMLCanvasElement) {
 // The game moves only here, just before it's drawn. So whenever a press comes, the outline that it
 // cuts is the one on the screen.
 fn animate(canvas: HTMLCanvasElement) {
+  claim before Window.next_frame() {
+    after game.advance(_) returned _ { draw called }
+  }
+
   pen = canvas.get_context("2d") else return
   var last_frame = await Window.next_frame()
   loop {
@@ -90,6 +94,8 @@ fn animate(canvas: HTMLCanvasElement) {
 }
 
 fn draw(pen: Pen) {
+  claim before scene.draw_cabin(_, cabin) { identical(cabin, game.cabin) }
+
   pixels_across = F64(pen.canvas.client_width) * min(window.device_pixel_ratio, 2.0)
   paint.prepare(pen, pixels_across.round().to_int_clamped(1, 4096))
   match game.pour {

@@ -4,7 +4,7 @@ import math { tau }
 import ../rules/blob { Blob }
 import ../rules/geometry { Line, Point, crossings, heading, part_in_front, point }
 import ./paint {
-  Pen, disc, fill_glowing, fill_with, oval, scatter, segment, stroke_with, trace_outline,
+  Pen, disc, fill_glowing, fill_with, oval, scatter, segment, stroke_with, trace_outline, write,
 }
 
 pub fn draw_shadow(pen: Pen, blob: Blob) {
@@ -13,6 +13,9 @@ pub fn draw_shadow(pen: Pen, blob: Blob) {
 }
 
 pub fn draw_blob(pen: Pen, blob: Blob, seconds: F64) {
+  claim before trace_outline(_, traced) { identical(traced, blob.outline()[..]) }
+  claim trace_outline called
+
   (outline, radius) = (blob.outline(), blob.radius())
   pen.save()
   trace_outline(pen, outline)
@@ -59,6 +62,12 @@ fn draw_shine(pen: Pen, blob: Blob, outline: [Point]) {
 
 // Marks where a press would cut, and shades one side so that the two are easier to compare.
 pub fn draw_seam(pen: Pen, blob: Blob, line: Line) {
+  claim before trace_outline(_, shaded) {
+    identical(shaded, part_in_front(blob.outline(), line)[..])
+  }
+
+  claim before segment(_, from, to) { is_on_seam(from, blob, line) and is_on_seam(to, blob, line) }
+
   outline = blob.outline()
   trace_outline(pen, part_in_front(outline, line))
   fill_with(pen, "rgb(214 70 0 / 0.22)")
@@ -70,17 +79,20 @@ pub fn draw_seam(pen: Pen, blob: Blob, line: Line) {
   pen.set_line_dash(List<F64>())
 }
 
+spec fn is_on_seam(place: Point, blob: Blob, line: Line) -> Bool {
+  any edge in crossings(blob.outline(), line) { identical(edge, place) }
+}
+
 // A number that wouldn't fit inside its blob goes just above it, or below if that's a wall.
 pub fn draw_drop_count(pen: Pen, blob: Blob) {
+  claim before write(_, text) { text == "{blob.drops}" }
+  claim write.calls.size == 1
+
   fits = blob.radius() > 26.0
   lift = (blob.radius() + 22.0) * (if blob.center.y < 80.0 { -1.0 } else { 1.0 })
   pen.font = "800 {(16.0 + blob.radius() * 0.26).clamp(26.0, 40.0).round()}px ui-rounded, system-ui, sans-serif"
   pen.text_align = :center
   pen.text_baseline = :middle
   pen.fill_style = if fits { "#6e2a00" } else { "#fff4dc" }
-  pen.fill_text(
-    "{blob.drops}",
-    blob.center.x,
-    blob.center.y + 2.0 - (if fits { 0.0 } else { lift }),
-  )
+  write(pen, "{blob.drops}", blob.center + point(0.0, 2.0 - (if fits { 0.0 } else { lift })))
 }

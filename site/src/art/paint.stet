@@ -75,6 +75,8 @@ pub fn segment(pen: Pen, from: Point, to: Point, color: Str, width: F64) {
   stroke_with(pen, color, width)
 }
 
+pub fn write(pen: Pen, text: Str, place: Point) { pen.fill_text(text, place.x, place.y) }
+
 // Fills the traced path with colors that run from one point to another, evenly spaced.
 pub fn fill_fading(pen: Pen, from: Point, to: Point, colors: [Str]) {
   fill_gradient(pen, pen.create_linear_gradient(from.x, from.y, to.x, to.y), colors)
