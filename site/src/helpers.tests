@@ -40,3 +40,8 @@ pub fn color_in_cabin(tab: BrowserTab, x: F64, y: F64) -> TestColor {
   (across, down) = pixel(tab, x, y)
   tab.color_at(cabin, across, down)
 }
+
+pub fn point_in_cabin(tab: BrowserTab, x: F64, y: F64) {
+  (across, down) = pixel(tab, x, y)
+  tab.point_at(cabin, across, down)
+}

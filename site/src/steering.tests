@@ -1,5 +1,5 @@
 import test_tabs { BrowserTab, wait }
-import ./helpers { cabin, color_in_cabin, open_game, pixel, plates, portions, result }
+import ./helpers { cabin, color_in_cabin, open_game, pixel, plates, point_in_cabin, portions, result }
 
 with test_tabs
 
@@ -14,11 +14,6 @@ fn open_unclipped() -> BrowserTab {
 fn has_loop_at(tab: BrowserTab, x: F64, y: F64) -> Bool {
   color = color_in_cabin(tab, x + 88.9, y - 144.9)
   (color.r, color.g, color.b) == (143, 245, 224)
-}
-
-fn point_in_cabin(tab: BrowserTab, x: F64, y: F64) {
-  (across, down) = pixel(tab, x, y)
-  tab.point_at(cabin, across, down)
 }
 
 fn click_here(tab: BrowserTab) {

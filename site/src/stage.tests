@@ -1,0 +1,146 @@
+// These play the same frames on the page and on a cabin of their own. The page's pixels have to
+// show that cabin, and a press has to cut as it does, so the picture and the cut are of the same
+// moment.
+import test_tabs { BrowserTab, TestColor, wait }
+import ./helpers { color_in_cabin, open_game, plates, point_in_cabin, portions }
+import ./rules/blob { Blob }
+import ./rules/breakfast { menu }
+import ./rules/cabin { Cabin }
+import ./rules/geometry { Line, Point, crossings, point }
+
+with test_tabs
+
+data Twins { tab: BrowserTab, cabin: Cabin }
+
+fn open_twins(position: Int) -> Twins {
+  tab = open_game()
+  tab.resize(1400, 900)
+  wait(100ms)
+  tab.click("{menu[position].title}, 0 of 3 stars")
+  Twins { tab, cabin: menu[position].set_out() }
+}
+
+fn Twins.play(edit self, frames: Int) {
+  wait(50ms * frames)
+  for _ in 0..frames { _ = @cabin.advance(0.05) }
+}
+
+fn Twins.lead_to(edit self, place: Point) {
+  point_in_cabin(@tab, place.x, place.y)
+  @cabin.lead_loop_to(place)
+}
+
+fn Twins.snip(edit self) {
+  before = @cabin.blobs.size
+  @tab.press("space")
+  @cabin.snip()
+  expect @cabin.blobs.size > before and portions(@tab) == @cabin.portions().map(drops => Int(drops))
+}
+
+fn Twins.color_at(self, place: Point) -> TestColor { color_in_cabin(@tab, place.x, place.y) }
+
+fn is_juice(color: TestColor) -> Bool { color.a == 255 and color.r > 220 and color.b < 160 }
+
+// Looks just inside and just outside the edge, wherever the thread isn't in the way.
+fn Twins.expect_outline(self, blob: Blob) {
+  outline = blob.outline()
+  var looked = 0
+  for i in 0..outline.size by 4 {
+    if @cabin.thread.line().distance_to(outline[i]).abs() < 28.0 { continue }
+    outward = (outline[i] - outline[i + 1]).perpendicular().normalize_or_zero() * 2.0
+    expect is_juice(@color_at(outline[i] - outward))
+      and not is_juice(@color_at(outline[i] + outward))
+    looked += 1
+  }
+
+  expect looked >= 8
+}
+
+// Walks along the line through the blob, apart from its rim and the number in its middle.
+fn Twins.expect_seam(self, blob: Blob, line: Line) {
+  [from, to] = crossings(blob.outline(), line) else panic("the line should cross the edge twice")
+  places = List
+    .filled_by(41, i => from.mix(to, 0.1 + 0.02 * F64(i)))
+    .filter(
+      place => (place.x - blob.center.x).abs() > 45.0 or (place.y - blob.center.y).abs() > 24.0
+    )
+  dots = places.count(place => @color_at(place).b > 200)
+  shaded = places.count(place => {
+    Int(@color_at(place + line.normal * 4.0).g) + 6 < @color_at(place - line.normal * 4.0).g
+  })
+
+  expect places.size >= 12 and 4 * dots >= places.size and 4 * shaded >= 3 * places.size
+}
+
+// Which digits these are is proved, so this only looks for their dark ink.
+fn Twins.expect_number(self, blob: Blob) {
+  row = List.filled_by(20, i => blob.center + point(2.0 * F64(i - 10), 2.0))
+  expect row.any(place => @color_at(place) == TestColor { r: 110, g: 42, b: 0, a: 255 })
+}
+
+// The knots are at the ends of the line, 170 units each way.
+fn Twins.expect_knots(self, line: Line) {
+  for side in [-170.0, 170.0] {
+    color = @color_at(line.through + line.normal.perpendicular() * side)
+    expect (color.r, color.g, color.b) == (143, 245, 224)
+  }
+}
+
+fn Twins.expect_picture_then_snip(edit self) {
+  [cut] = @cabin.cuts_on_offer() else panic("one blob should be in the loop")
+  for blob in @cabin.blobs {
+    @expect_outline(blob)
+    @expect_number(blob)
+  }
+
+  @expect_knots(@cabin.thread.line())
+  @expect_seam(cut.blob, @cabin.thread.line())
+  @snip()
+}
+
+// The loop covers some 30 units in the last frame, so a picture that's a frame old is far out.
+test "a press cuts what's painted, while a leaning loop is racing across the juice" {
+  set_time_limit(120s)
+  var twins = open_twins(2)
+  twins.lead_to(point(270.0, 220.0))
+  twins.play(3)
+  twins.expect_picture_then_snip()
+
+  // The loop now leans the other way, and the pieces are still flying apart.
+  twins.lead_to(twins.cabin.blobs[0].center + point(-40.0, -20.0))
+  twins.play(11)
+  expect twins.cabin.thread.angle < -0.5
+  twins.expect_picture_then_snip()
+}
+
+test "a press cuts what's painted, wherever a spinning loop has turned to" {
+  set_time_limit(120s)
+  var twins = open_twins(4)
+  twins.play(each(45, 110))
+  twins.lead_to(twins.cabin.blobs[0].center + point(30.0, 30.0))
+  twins.play(6)
+  twins.expect_picture_then_snip()
+}
+
+// Sofia's cup has its mouth at about (282, 673), and Lars's at (821, 645).
+test "portions cross over to the cups that suit them" {
+  set_time_limit(120s)
+  var twins = open_twins(1)
+  twins.play(102)
+  twins.snip()
+  expect twins.cabin.portions() == [80, 40]
+  twins.tab.click("Serve")
+
+  // They have all but arrived. A drop covers about half of a square of this grid, less the number.
+  wait(850ms)
+  juice_near = List.filled_by(2, cup => {
+    mouth = [point(282.0, 673.0), point(821.0, 645.0)][cup]
+    List
+      .filled_by(100, i => mouth + point(F64(i % 10) - 4.5, F64(i / 10) - 4.5) * 12.0)
+      .count(place => is_juice(twins.color_at(place)))
+  })
+
+  expect 14 <= juice_near[0] <= 25 and 33 <= juice_near[1] <= 47
+  wait(200ms)
+  expect plates(twins.tab) == ["Sofia 40 of 40 spot on", "Lars 80 of 80 spot on"]
+}
