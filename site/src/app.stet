@@ -14,6 +14,7 @@ import ./steering
 // Only the frame loop moves the game, and its own claim says that it then paints it.
 claim never uses game.advance except [stage.animate]
 claim never uses Cabin.advance except [game.advance]
+claim never uses Cabin.snip except [game.snip]
 
 view Page() {
   // Space presses whichever button has the focus. So a click hands the focus back to the cabin,

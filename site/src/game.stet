@@ -2,6 +2,7 @@
 import storage
 import ./effects
 import ./rules/breakfast { Breakfast, menu, mystery }
+import ./rules/cabin { Cabin }
 import ./rules/geometry { Point }
 import ./rules/pour { Pour }
 import ./rules/scores { Score, Scores }
@@ -12,6 +13,9 @@ pub live scores = @saved.value
 
 pub var breakfast: Breakfast = menu[0]
 pub var cabin = menu[0].set_out()
+
+// Until its first frame, a new cabin isn't on the screen, and so mustn't be cut.
+var is_painted = false
 
 // Once the juice has been served, the cabin stands still and this plays in its place.
 pub var pour: Pour? = none
@@ -44,10 +48,13 @@ pub fn start(chosen: Breakfast) {
 }
 
 pub fn start_over() {
-  @cabin = @breakfast.set_out()
-  @pour = none
-  effects.clear()
+  claim not @is_painted
+
   Window.focus("cabin")
+  effects.clear()
+  @cabin = @breakfast.set_out()
+  @is_painted = false
+  @pour = none
 }
 
 pub fn start_mystery() { start(mystery(Random.below(1_000_000_000))) }
@@ -61,7 +68,9 @@ pub fn start_next() {
   }
 }
 
+// The frame loop paints the game straight after this.
 pub fn advance(elapsed: F64) {
+  @is_painted = true
   @seconds += elapsed
   effects.advance(elapsed)
   if edit @pour is some(pour) {
@@ -78,9 +87,15 @@ pub fn lead_loop_to(place: Point) { @cabin.lead_loop_to(place) }
 pub fn nudge_loop(step: Point) { lead_loop_to(@cabin.thread.goal + step) }
 
 pub fn snip() {
-  if not @is_playing or not @cabin.can_snip() { return }
-  effects.snap(@cabin.cuts_on_offer(), @cabin.thread.line())
+  claim if not old @is_painted or old @pour is not none { Cabin.snip never called }
+
+  // Nothing moves between the press and the cut.
+  claim before Cabin.snip(cut) { identical(cut, old @cabin) }
+
+  if not @is_playing or not @is_painted or not @cabin.can_snip() { return }
+  cuts = @cabin.cuts_on_offer()
   @cabin.snip()
+  effects.snap(cuts, @cabin.thread.line())
 }
 
 pub fn serve() {

@@ -1,5 +1,7 @@
 import test_tabs { BrowserTab, wait }
-import ./helpers { cabin, color_in_cabin, open_game, pixel, plates, point_in_cabin, portions, result }
+import ./helpers {
+  cabin, color_in_cabin, open_game, pixel, plates, point_in_cabin, portions, result,
+}
 
 with test_tabs
 
