@@ -7,6 +7,8 @@ import ./help { Help }
 import ./menu { Menu }
 import ./panel { Panel }
 import ./rules/cabin { Cabin }
+import ./rules/pour { Pour }
+import ./rules/scores { Scores }
 import ./sound
 import ./stage { Stage }
 import ./steering
@@ -15,6 +17,13 @@ import ./steering
 claim never uses game.advance except [stage.animate]
 claim never uses Cabin.advance except [game.advance]
 claim never uses Cabin.snip except [game.snip]
+
+// A score is only recorded if a pour has just earned it.
+claim before Scores.record(_, _, score) {
+  any Pour.new returned poured {
+    score.stars == poured.serving.stars() and score.error == poured.serving.error
+  }
+}
 
 view Page() {
   // Space presses whichever button has the focus. So a click hands the focus back to the cabin,
