@@ -1,8 +1,8 @@
-// These play the same frames on the page and on a cabin of their own. The page's pixels have to
-// show that cabin, and a press has to cut as it does, so the picture and the cut are of the same
-// moment.
+// Most of these play the same frames on the page and on a cabin of their own. The pixels have to
+// show that cabin, and a press has to cut as it does.
+import sim { always }
 import test_tabs { BrowserTab, TestColor, wait }
-import ./helpers { color_in_cabin, open_game, plates, point_in_cabin, portions }
+import ./helpers { color_in_cabin, meter, open_game, plates, point_in_cabin, portions }
 import ./rules/blob { Blob }
 import ./rules/breakfast { menu }
 import ./rules/cabin { Cabin }
@@ -98,7 +98,20 @@ fn Twins.expect_picture_then_snip(edit self) {
   @snip()
 }
 
-// The loop covers some 30 units in the last frame, so a picture that's a frame old is far out.
+// The thread lights up when a press would cut, which is also when the meter shows figures. The test
+// browser paints again after each step, so only `always` can catch a picture that's a frame old.
+test "the picture is never a frame behind the game" {
+  set_time_limit(120s)
+  tab = open_game()
+  wait(1s)
+  expect meter(tab).is_empty()
+  always(
+    () => (color_in_cabin(tab, 517.0, 280.0).r > 200) == not meter(tab).is_empty(),
+    () => wait(3s),
+  )
+  expect not meter(tab).is_empty()
+}
+
 test "a press cuts what's painted, while a leaning loop is racing across the juice" {
   set_time_limit(120s)
   var twins = open_twins(2)
