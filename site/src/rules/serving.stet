@@ -1,5 +1,5 @@
 // The end of a breakfast: who got what, and how fair that was.
-import ./matching { is_best_match, match_to_cups, total_error }
+import ./matching { is_best_match, is_in_order, match_to_cups, total_error }
 
 // The most that anyone may be short by, in drops, for each number of stars.
 pub const three_star_shortfall = 2
@@ -20,6 +20,7 @@ pub fn serve(portions: [Size], cups: [Size]) -> Serving {
   claim result.drinks.map(drink => drink.wanted) == cups
   claim is_permutation(handed_out(result), with_zeros(portions, places))
   claim is_best_match(handed_out(result), with_zeros(cups, places))
+  claim is_in_order(handed_out(result), with_zeros(cups, places))
   claim result.error == total_error(handed_out(result), with_zeros(cups, places))
 
   // No juice goes missing on the way to the cups.
