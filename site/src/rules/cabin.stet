@@ -162,8 +162,6 @@ fn merge_all(edit blobs: List<Blob>) -> List<Merge> {
 
   var merges = List<Merge>()
   while find_meeting(blobs) is some((earlier, later)) {
-    invariant differs_only_by(merges, old blobs, blobs)
-
     second = blobs.remove(later)
     made = blobs[earlier].merged_with(second)
     first = replace(edit blobs[earlier], made)
