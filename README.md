@@ -37,20 +37,35 @@ for 9. An empty cup earns none. The browser keeps your best score at each of the
 
 ## The rules, and how they're kept
 
-The claims are in site/src/rules/, and cover calls that return.
+The claims cover calls that return. Those about the game itself are in site/src/rules/. None of them
+checks the floating-point geometry, so "measured", "found" and "overlap" below mean whatever that
+code answers.
 
 | Proved | Only tested |
 |-|-|
-| Juice is in whole drops, and no snip, merge or passing of time changes the total. That total is just what the cups hold, and serving loses none of it. | That a blob's area on the screen shows its drops. |
-| A snip gives each side of a blob in the loop its share by measured area, to the nearest drop, and leaves the other blobs' drops alone. | Measuring the areas, finding which blobs are in the loop, and that the outline that's cut is the one last painted. One test counts the canvas's pixels on each side. |
-| A press that makes more portions costs exactly one snip, and no other press costs any. The count never goes below zero, and waiting never adds to it. | That the loop opens again. |
-| After each step of time, no two blobs that were found to meet are left unmerged. | Finding that they meet, rebounding from the walls, and that smaller pieces wobble faster. |
-| No other way to match the portions to the cups has a smaller total error, and the error that's reported is that match's. Nobody with a smaller cup gets more than someone with a bigger one. | That each portion flies to the right cup, and that the page shows these figures. |
-| Stars follow the limits above, and recording a score never lowers the stars at any breakfast. | Saving and loading the scores. |
+| Juice is in whole drops, and no snip, merge or passing of time changes the total. A breakfast starts as one blob, with just what the cups hold. | That a blob's outline has the area of its drops. |
+| A snip gives each side of a blob in the loop its share by measured area, to the nearest drop, and leaves the other blobs' drops alone. The cuts that are worked out for the meter and the seams are the ones that a snip makes. | Measuring the areas, finding which blobs are in the loop, and the meter's figures on the page. |
+| A press that makes more portions costs exactly one snip, and no other press costs any. A press works whenever there's a snip left and the loop is open, and then shuts it. The count never goes below zero, and waiting never adds to it. | That the loop opens again after half a second. |
+| As time passes, a blob's drops only change by a merge, which adds up two blobs whose outlines overlap. After each step, no two that were found to meet are left unmerged. The pieces of a cut start with 1.2 seconds on their clock. | That all outlines that overlap are found to meet, apart from twins on that clock, and that it runs down on time. Drifting, rebounding from the walls, and that smaller pieces wobble faster. |
+| No other way to match the portions to the cups has a smaller total error, and the error that's reported is that match's. Nobody with a smaller cup gets more than someone with a bigger one. | That the page shows these figures. |
+| A pour serves just the portions that were in the cabin, and its flights are those same blobs. Each cup with a drink is sent one portion, of that size, and an empty cup is sent none. | That the page pours the cabin as it stands, the path of a flight, and how full the cups look. |
+| Stars follow the limits above. Recording a score keeps the better of it and the old one, by stars and then by error, and changes no other breakfast's. | That the page records it under the right breakfast, and saving and loading. |
+| A mystery order has a loop that can be led, and a snip for each cup. | That it can be won. |
 
-A simulated player also wins three stars at each of the eight breakfasts. It isn't tried on random
-orders. Page tests cover the mouse, touch and keys. No test reads the numbers painted on the blobs,
-or checks the faces, the glints or how the game sounds.
+The claims about the page are in app.stet, game.stet, stage.stet and art/. They rely on Stet's
+experimental model of a page, and stop at the calls that draw, short of the pixels.
+
+| Proved | Only tested |
+|-|-|
+| Only the frame loop lets time pass in the cabin, and it paints after that, before it waits for the next frame. Leading the loop doesn't move its line between frames. A press cuts the cabin as it stands, and cuts nothing after serving, or between starting a breakfast and its first frame. | That the canvas is never a frame behind, and that the mouse, touch and keys do what they should. |
+| Each blob afloat is traced from the outline that's cut, and the number written on it is its drops. A seam is drawn on just the blobs that a press would cut, with its shading and its ends on the cut's own line. | That the pixels show those outlines, seams and the loop, for loops that lean either way, move or spin. |
+| The page only records a score with the stars and the error of a pour that it has just made. | |
+
+A simulated player, who knows the exact shares, wins three stars at each of the eight breakfasts,
+and at a sample of mystery orders that includes the largest and the liveliest. No test reads the
+painted digits back, beyond finding their ink, or checks the faces, the glints or how the game
+sounds. No rule of the game is left to a check at run time, except that saved scores are refused if
+their stars aren't from 0 to 3.
 
 ## The code
 
