@@ -57,7 +57,7 @@ experimental model of a page, and stop at the calls that draw, short of the pixe
 
 | Proved | Only tested |
 |-|-|
-| Only the frame loop lets time pass in the cabin, and it paints after that, before it waits for the next frame. Leading the loop doesn't move its line between frames. A press cuts the cabin as it stands, and cuts nothing after serving, or between starting a breakfast and its first frame. | That the canvas is never a frame behind, and that the mouse, touch and keys do what they should. |
+| Only the frame loop lets time pass in the cabin, and it paints after that, before it waits for the next frame. Leading the loop doesn't move its line between frames. A press cuts the cabin as it stands, and cuts nothing after serving. Starting a breakfast marks it as not yet painted, and a press cuts nothing while it's so marked. | That the canvas is never a frame behind, that a frame clears that mark, and that the mouse, touch and keys do what they should. |
 | Each blob afloat is traced from the outline that's cut, and the number written on it is its drops. A seam is drawn on just the blobs that a press would cut, with its shading and its ends on the cut's own line. | That the pixels show those outlines, seams and the loop, for loops that lean either way, move or spin. |
 | The page only records a score with the stars and the error of a pour that it has just made. | |
 
