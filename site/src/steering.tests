@@ -83,6 +83,18 @@ test "a finger drags the loop from anywhere without snipping, and then a tap sni
   expect portions(tab).size == 2
 }
 
+test "a tap cuts the same, whether the finger lifts at once or a moment later" {
+  set_time_limit(120s)
+  tab = open_game()
+  wait(100ms)
+  tab.click("Extra fizzy, 0 of 3 stars")
+  wait(4.5s)
+  tab.finger_down(cabin, 100.0, 100.0)
+  wait(each(0ms, 200ms))
+  tab.finger_up()
+  expect portions(tab) == [51, 79]
+}
+
 test "a touch that's interrupted doesn't snip, and doesn't spoil the next" {
   set_time_limit(120s)
   tab = open_unclipped()
