@@ -1,7 +1,7 @@
 // Most of these play the same frames on the page and on a cabin of their own. The pixels have to
 // show that cabin, and a press has to cut as it does.
 import sim { always }
-import test_tabs { BrowserTab, TestColor, wait }
+import test_tabs { BrowserTab, TestColor, css, wait }
 import ./helpers { color_in_cabin, meter, open_game, plates, point_in_cabin, portions }
 import ./rules/blob { Blob }
 import ./rules/breakfast { menu }
@@ -133,6 +133,58 @@ test "a press cuts what's painted, wherever a spinning loop has turned to" {
   twins.lead_to(twins.cabin.blobs[0].center + point(30.0, 30.0))
   twins.play(6)
   twins.expect_picture_then_snip()
+}
+
+// Every way that there is to snip.
+type Press =
+  | mouse
+  | finger
+  | second_finger
+  | space
+  | mouse_on_button
+  | finger_on_button
+  | space_on_button
+  | enter_on_button
+
+// Makes the press, and lets go after `time`.
+fn hold(tab: BrowserTab, press: Press, time: Duration) {
+  match press {
+    :mouse | :mouse_on_button => {
+      tab.hover(if press == :mouse { helpers.cabin } else { "Snip" })
+      tab.pointer_down()
+      wait(time)
+      tab.pointer_up()
+    }
+    :finger | :second_finger | :finger_on_button => {
+      tab.finger_down(if press == :finger_on_button { "Snip" } else { helpers.cabin }, 20.0, 20.0)
+      if press == :second_finger { tab.finger_down(helpers.cabin, 200.0, 20.0, finger: 2) }
+      wait(time)
+      if press == :second_finger { tab.finger_up(finger: 2) }
+      tab.finger_up()
+    }
+    :space | :space_on_button | :enter_on_button => {
+      key = if press == :enter_on_button { "enter" } else { "space" }
+      tab.focus(if press == :space { helpers.cabin } else { "Snip" })
+      tab.key_down(key)
+      wait(time)
+      tab.key_repeat(key)
+      tab.key_up(key)
+    }
+  }
+}
+
+test "every kind of press makes one cut, of the juice as it was when the press began" {
+  set_time_limit(240s)
+  (position, frames) = each((1, 100), (6, 50))
+  press = Press.all[each(0..Press.all.size)]
+  var twins = open_twins(position)
+  twins.tab.resize(800, 520)  // No pixels are read, and a small window is quicker.
+  twins.play(frames)
+  twins.cabin.snip()
+  expect twins.cabin.blobs.size == 2
+  hold(twins.tab, press, 250ms)
+  expect portions(twins.tab) == twins.cabin.portions().map(drops => Int(drops))
+  expect twins.tab.count(css(".snips .spent")) == 1
 }
 
 // Sofia's cup has its mouth at about (282, 673), and Lars's at (821, 645).
