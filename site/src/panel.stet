@@ -1,6 +1,7 @@
 // The card beside the cabin, which has the briefing and the buttons.
 import icons { Icon }
 import ./game
+import ./sound
 import ./words
 
 pub view Panel() {
@@ -41,11 +42,12 @@ view Controls() {
 
   <div class="buttons">
     // A click only comes when the button is let go, which is too late for a snip. One with no
-    // count comes from the keyboard or a screen reader.
+    // count comes from a screen reader.
     <button
       class.primary={not @is_ready}
       disabled={not game.is_playing or game.cabin.snips_left == 0}
       on.pointerdown={if event.button == 0 { game.snip() }}
+      on.keydown={snip_by_key(event)}
       on.click={if event.click_count == 0 { game.snip() }}
     >
       <Icon name={icons.scissors}/>"Snip"
@@ -57,6 +59,14 @@ view Controls() {
       <Icon name={icons.rotate_ccw}/>"Start over"
     </button>
   </div>
+}
+
+// Left to the browser, Space would press the button as it came up.
+fn snip_by_key(event: KeyEvent) {
+  if event.key != " " and event.key != "Enter" { return }
+  event.prevent_default()
+  sound.wake()
+  if not event.repeat { game.snip() }
 }
 
 view Onward(has_star: Bool) {
