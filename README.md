@@ -31,6 +31,9 @@ for 9. An empty cup earns none. The browser keeps your best score at each of the
   led, since several pieces would seldom come back through a fixed loop without merging.
 - A snip cuts every blob that's in the loop. One that cuts nothing is free, and so is one that would
   shave off less than half a drop. The loop takes half a second to open again.
+- Every press cuts the juice as it was when the press began. Once the loop can be led, a finger may
+  be tapping or dragging, so the game stands still until it lifts, moves or has been down for 0.4
+  seconds. Only the first of those is a snip.
 - The two pieces of a cut can't merge with each other for 1.2 seconds, while they come apart.
 - The player chooses when to serve, at any time after the first cut.
 - A cup gets at most one portion. The total error counts every drop that's short, over or left over.

@@ -87,7 +87,7 @@ fn animate(canvas: HTMLCanvasElement) {
     now = await Window.next_frame()
     elapsed = min(now - last_frame, longest_frame_ms) / 1000.0
     last_frame = now
-    if help.is_open { continue }
+    if help.is_open or steering.waits_for_tap(elapsed) { continue }
     steering.follow_keys(elapsed)
     game.advance(elapsed)
   }

@@ -176,15 +176,18 @@ fn hold(tab: BrowserTab, press: Press, time: Duration) {
 test "every kind of press makes one cut, of the juice as it was when the press began" {
   set_time_limit(240s)
   (position, frames) = each((1, 100), (6, 50))
-  press = Press.all[each(0..Press.all.size)]
   var twins = open_twins(position)
   twins.tab.resize(800, 520)  // No pixels are read, and a small window is quicker.
-  twins.play(frames)
-  twins.cabin.snip()
-  expect twins.cabin.blobs.size == 2
-  hold(twins.tab, press, 250ms)
-  expect portions(twins.tab) == twins.cabin.portions().map(drops => Int(drops))
-  expect twins.tab.count(css(".snips .spent")) == 1
+  for press in Press.all {
+    twins.play(frames)
+    twins.cabin.snip()
+    expect twins.cabin.blobs.size == 2
+    hold(twins.tab, press, 250ms)
+    expect (press, portions(twins.tab)) == (press, twins.cabin.portions().map(drops => Int(drops)))
+    expect twins.tab.count(css(".snips .spent")) == 1
+    twins.tab.press("r")
+    twins.cabin = menu[position].set_out()
+  }
 }
 
 // Sofia's cup has its mouth at about (282, 673), and Lars's at (821, 645).

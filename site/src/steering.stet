@@ -4,13 +4,14 @@ import ./game
 import ./rules/geometry { Point, point }
 import ./sound
 
-// A finger that stays within this many pixels is tapping, and not dragging.
+// A finger is tapping, and not dragging, if it stays within this many pixels and lifts this soon.
 const tap_slop = 8.0
+const longest_tap_seconds = 0.4
 
 // How fast the arrow keys lead the loop, in the cabin's units a second.
 const key_speed = 340.0
 
-data Finger { id: Int, last_place: Point, is_tap: Bool = true }
+data Finger { id: Int, last_place: Point, is_tap: Bool, seconds_down: F64 = 0.0 }
 
 var finger: Finger? = none
 var held_arrows = Set<Text>()
@@ -22,7 +23,8 @@ fn units_per_pixel(event: PointerEvent) -> F64 { scene_width / event.width }
 fn is_mouse(event: PointerEvent) -> Bool { not event.touch and not event.pen }
 
 // A snip is all timing, so it comes as the press begins. The exception is a finger that may be
-// about to drag the loop, which snips when it lifts. A second finger doesn't have to wait.
+// about to drag the loop. That snips when it lifts, and the game waits for it, so the outline is
+// still the one that it landed on. A second finger doesn't have to wait.
 pub fn press(event: PointerEvent) {
   if event.button != 0 { return }
   if is_mouse(event) { sound.wake() }
@@ -32,7 +34,8 @@ pub fn press(event: PointerEvent) {
     first.is_tap = false
     game.snip()
   } else {
-    @finger = Finger { id: event.id, last_place: place_of(event) }
+    is_tap = game.is_playing and game.cabin.can_snip()
+    @finger = Finger { id: event.id, last_place: place_of(event), is_tap }
   }
 }
 
@@ -48,6 +51,14 @@ pub fn move(event: PointerEvent) {
   if held.id != event.id or (held.is_tap and step.length() < tap_slop) { return }
   game.nudge_loop(step * units_per_pixel(event))
   @finger = Finger { id: event.id, last_place: place_of(event), is_tap: false }
+}
+
+// Counts a frame's time against the finger, and returns whether that may still be a tap.
+pub fn waits_for_tap(seconds: F64) -> Bool {
+  edit held = @finger else return false
+  held.seconds_down += seconds
+  if held.seconds_down > longest_tap_seconds { held.is_tap = false }
+  held.is_tap
 }
 
 pub fn lift(event: PointerEvent) {

@@ -95,6 +95,34 @@ test "a tap cuts the same, whether the finger lifts at once or a moment later" {
   expect portions(tab) == [51, 79]
 }
 
+test "a finger that rests doesn't snip, and holds the juice up for only 0.4 seconds" {
+  set_time_limit(120s)
+  tab = open_game()
+  wait(100ms)
+  tab.click("Extra fizzy, 0 of 3 stars")
+  wait(4s)
+  tab.finger_down(cabin, 100.0, 100.0)
+  wait(900ms)
+  tab.finger_up()
+  expect portions(tab) == [130]
+  tab.press("space")
+  expect portions(tab) == [51, 79]
+}
+
+test "a tap that begins while the loop is shut doesn't cut when it opens" {
+  set_time_limit(120s)
+  tab = open_unclipped()
+  point_in_cabin(tab, 340.0, 240.0)
+  tab.press("space")
+  wait(400ms)
+  tab.finger_down(cabin, 100.0, 100.0)
+  wait(200ms)
+  tab.finger_up()
+  expect portions(tab) == [120]
+  tab.tap(cabin)
+  expect portions(tab).size == 2
+}
+
 test "a touch that's interrupted doesn't snip, and doesn't spoil the next" {
   set_time_limit(120s)
   tab = open_unclipped()
