@@ -97,6 +97,15 @@ test "a fresh piece merges at once with anything but its twin" {
   expect others.map(other => pieces[0].meets(other)) == [false, true, true, true]
 }
 
+test "a piece that merges with a neighbor doesn't take its twin along" {
+  blobs = [round_blob(90, middle), round_blob(30, point(645.0, 280.0))]
+  var cabin = Cabin { ..cabin_with(middle, 1), blobs }
+  cabin.snip()
+  expect cabin.portions() == [45, 45, 30]
+  pass(edit cabin, 1.1)
+  expect cabin.portions() == [45, 75]
+}
+
 test "only a loop that isn't clipped can be led, and never out of the cabin" {
   var clipped = cabin_with(middle, 1), loose = cabin_with(middle, 1, rigging: :loose)
   clipped.lead_loop_to(point(2000.0, 100.0))
