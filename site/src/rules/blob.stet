@@ -98,6 +98,8 @@ pub fn Blob.split(self, line: Line) -> (Blob, Blob)? {
     a.parting?.seconds_left == 1.2 and identical(a.parting, b.parting)
   }
 
+  claim if result is some((a, b)) { keeps_apart_like(a, self) and keeps_apart_like(b, self) }
+
   shares = divide(@drops, @outline(), line)
   behind = try Drops.of(shares.behind)
   in_front = try Drops.of(shares.in_front)
@@ -117,11 +119,24 @@ fn Blob.piece(self, drops: Drops, side: Line) -> Blob {
   }
 }
 
+// Whether the two have juice from opposite sides of a cut that's still coming apart.
+fn Blob.is_parting_from(self, other: Blob) -> Bool {
+  @parting is not none and @parting == other.parting
+}
+
+// Juice stays apart from the other side of a cut, whichever blob it goes on to be in.
+spec fn keeps_apart_like(heir: Blob, source: Blob) -> Bool {
+  every other: Blob {
+    if source.is_parting_from(other) { heir.is_parting_from(other) }
+  }
+}
+
 pub fn Blob.meets(self, other: Blob) -> Bool {
   // Nothing merges across a gap.
   claim if result { overlap(@outline(), other.outline()) }
+  claim if @is_parting_from(other) { not result }
 
-  if @parting is not none and @parting == other.parting { return false }
+  if @is_parting_from(other) { return false }
 
   // Comparing outlines is slow.
   is_near = (@center - other.center).length() <= @farthest_reach() + other.farthest_reach()
@@ -140,6 +155,7 @@ fn Blob.farthest_reach(self) -> F64 {
 // The new blob keeps the pair's momentum, and starts in the shape that they made together.
 pub fn Blob.merged_with(self, other: Blob) -> Blob {
   claim result.drops == @drops + other.drops
+  claim keeps_apart_like(result, self) and keeps_apart_like(result, other)
 
   drops = @drops + other.drops
   weight = F64(other.drops) / F64(drops)

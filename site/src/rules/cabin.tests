@@ -1,4 +1,4 @@
-import ./geometry { point }
+import ./geometry { heading, point }
 import ./thread { Rigging }
 import ./wobble { Wobble }
 
@@ -104,6 +104,29 @@ test "a piece that merges with a neighbor doesn't take its twin along" {
   expect cabin.portions() == [45, 45, 30]
   pass(edit cabin, 1.1)
   expect cabin.portions() == [45, 75]
+}
+
+data Neighbor { size: u8, turn: u8, gap: u8 }
+
+test "no blob has both sides of a cut for 1.2 seconds" (near: Neighbor, offset: i8, again: Bool) {
+  juice = round_blob(90, middle + point(F64(offset) / 2.0, 0.0))
+  var neighbor = round_blob(near.size % 60 + 1, middle)
+  distance = juice.radius() + neighbor.radius() + F64(near.gap % 8)
+  neighbor.center = juice.center + heading(F64(near.turn)) * distance
+  total_drops = juice.drops + neighbor.drops
+  var cabin = Cabin { ..cabin_with(middle, 2), blobs: [juice, neighbor], total_drops }
+  cuts = cabin.cuts_on_offer()
+  cabin.snip()
+  for _ in 0..23 {
+    _ = cabin.advance(0.05)
+    if again { cabin.snip() }
+
+    // Whichever blob is largest, it has to be without one side of each cut.
+    for cut in cuts {
+      smaller = min(cut.shares.behind, cut.shares.in_front)
+      expect cabin.portions().all(drops => drops + smaller <= total_drops)
+    }
+  }
 }
 
 test "only a loop that isn't clipped can be led, and never out of the cabin" {
