@@ -35,6 +35,7 @@ for 9. An empty cup earns none. The browser keeps your best score at each of the
   be tapping or dragging, so the game stands still until it lifts, moves or has been down for 0.4
   seconds. Only the first of those is a snip.
 - The two pieces of a cut can't merge with each other for 1.2 seconds, while they come apart.
+  That still holds if one of them is cut again, or merges with a third.
 - The player chooses when to serve, at any time after the first cut.
 - A cup gets at most one portion. The total error counts every drop that's short, over or left over.
 

@@ -34,7 +34,8 @@ pub data Blob {
   center: Point,
   velocity: Point,
   wobble: Wobble,
-  parting: Parting? = none,
+  // The cuts that any of its juice is still coming apart from.
+  partings: List<Parting> = [],
 }
 
 // The radius that it would have if it were round.
@@ -73,10 +74,8 @@ pub fn Blob.advance(edit self, seconds: F64, air: Air) {
   @velocity = cruising.mix(@velocity, (-seconds / drag_seconds).exp())
   @center += @velocity * seconds
   @rebound()
-  if edit @parting is some(parting) {
-    parting.seconds_left -= seconds
-    if parting.seconds_left <= 0.0 { @parting = none }
-  }
+  for edit parting in @partings { parting.seconds_left -= seconds }
+  @partings.retain(parting => parting.seconds_left > 0.0)
 }
 
 fn Blob.rebound(edit self) {
@@ -95,7 +94,7 @@ pub fn Blob.split(self, line: Line) -> (Blob, Blob)? {
   claim if result is some((a, b)) { a.drops == fair.behind and b.drops == fair.in_front }
   claim if result is some((a, b)) { a.drops + b.drops == @drops }
   claim if result is some((a, b)) {
-    a.parting?.seconds_left == 1.2 and identical(a.parting, b.parting)
+    a.partings.last()?.seconds_left == 1.2 and identical(a.partings, b.partings)
   }
 
   claim if result is some((a, b)) { keeps_apart_like(a, self) and keeps_apart_like(b, self) }
@@ -115,13 +114,13 @@ fn Blob.piece(self, drops: Drops, side: Line) -> Blob {
     center,
     velocity: @velocity + side.normal * (parting_speed * (1.0 - F64(drops) / F64(@drops))),
     wobble: Wobble.resembling(angle => reach(part, center, heading(angle))),
-    parting: Parting { cut_at: @center, seconds_left: parting_seconds },
+    partings: @partings + [Parting { cut_at: @center, seconds_left: parting_seconds }],
   }
 }
 
 // Whether the two have juice from opposite sides of a cut that's still coming apart.
 fn Blob.is_parting_from(self, other: Blob) -> Bool {
-  @parting is not none and @parting == other.parting
+  @partings.any(parting => other.partings.has(parting))
 }
 
 // Juice stays apart from the other side of a cut, whichever blob it goes on to be in.
@@ -165,5 +164,6 @@ pub fn Blob.merged_with(self, other: Blob) -> Blob {
     max(reach(mine, center, heading(angle)), reach(theirs, center, heading(angle)))
   })
 
-  Blob { drops, center, velocity: @velocity.mix(other.velocity, weight), wobble }
+  velocity = @velocity.mix(other.velocity, weight)
+  Blob { drops, center, velocity, wobble, partings: @partings + other.partings }
 }
