@@ -1,4 +1,4 @@
-import test_tabs { BrowserTab, css, wait }
+import test_tabs { BrowserTab, css, open_blank_tab, wait }
 import ./helpers {
   cabin, color_in_cabin, meter, open_game, plates, portions, result, serve_first_breakfast,
 }
@@ -84,6 +84,22 @@ test "the largest crew and the buttons fit on a phone, either way up" {
     serve = tab.bounding_box("Serve")
     expect tab.bounding_box(cabin).y >= 0.0 and serve.y + serve.height <= F64(height)
   }
+}
+
+// Looks for the juice where it starts, for empty space below that, and for Imani's helmet.
+fn is_scene_in_place(tab: BrowserTab) -> Bool {
+  places = [(310.0, 225.0), (310.0, 460.0), (233.0, 662.0)]
+  places.map(((x, y)) => color_in_cabin(tab, x, y).a) == [255, 0, 255]
+}
+
+// A new canvas is 300 pixels wide already.
+test "the picture is whole when it's first painted 300 pixels wide" {
+  set_time_limit(120s)
+  tab = open_blank_tab()
+  tab.resize(316, 640)
+  tab.visit("/")
+  wait(100ms)
+  expect tab.bounding_box(cabin).width == 300.0 and is_scene_in_place(tab)
 }
 
 fn is_juice_at(tab: BrowserTab, x: F64, y: F64) -> Bool {
