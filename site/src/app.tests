@@ -102,6 +102,26 @@ test "the picture is whole when it's first painted 300 pixels wide" {
   expect tab.bounding_box(cabin).width == 300.0 and is_scene_in_place(tab)
 }
 
+test "the picture is whole in any window that it opens in, and after that's resized" {
+  set_time_limit(120s)
+  windows = [
+    (256, 640, 1.25), (315, 640, 1.0), (390, 800, 3.0), (680, 600, 1.0), (800, 380, 2.0),
+    (1920, 1080, 1.0),
+  ]
+  tab = open_blank_tab()
+  for i, (width, height, pixel_ratio) in windows {
+    tab.resize(width, height, pixel_ratio: pixel_ratio)
+    if i > 0 {
+      wait(50ms)
+      expect is_scene_in_place(tab)
+    }
+
+    tab.visit("/")
+    wait(100ms)
+    expect is_scene_in_place(tab)
+  }
+}
+
 fn is_juice_at(tab: BrowserTab, x: F64, y: F64) -> Bool {
   color = color_in_cabin(tab, x, y)
   color.r > 230 and color.g > 130 and color.b < 110 and color.a == 255
