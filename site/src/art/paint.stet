@@ -19,9 +19,10 @@ pub type Pen = CanvasRenderingContext2D
 // Gives the canvas this many pixels across, clears it, and sets its pen to the scene's units.
 pub fn prepare(pen: Pen, pixels_across: Int) {
   scale = F64(pixels_across) / scene_width
-  if pen.canvas.width != pixels_across {
+  pixels_down = (scene_height * scale).round().to_int_clamped()
+  if pen.canvas.width != pixels_across or pen.canvas.height != pixels_down {
     pen.canvas.width = pixels_across
-    pen.canvas.height = (scene_height * scale).round()
+    pen.canvas.height = pixels_down
   }
 
   pen.set_transform(scale, 0.0, 0.0, scale, wall * scale, wall * scale)
