@@ -29,6 +29,9 @@ pub fn Scores.stars_at(self, breakfast: Breakfast) -> Stars {
 
 // More stars beat fewer, and after that a smaller error wins.
 pub fn Scores.record(edit self, id: Str, score: Score) {
+  // What was saved may have come from anywhere.
+  claim never panics
+
   claim @best.get(id) is some(kept) and is_as_good(kept, score)
   claim if (old @best).get(id) is some(before) {
     @best.get(id) is some(kept) and is_as_good(kept, before)
