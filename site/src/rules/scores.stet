@@ -48,7 +48,7 @@ pub fn Scores.record(edit self, id: Str, score: Score) {
     @best.get(name) is some(after) and after.stars >= before.stars
   }
 
-  if @best.get(id) is some(best) and (best.stars, -best.error) >= (score.stars, -score.error) {
+  if @best.get(id) is some(best) and (best.stars, score.error) >= (score.stars, best.error) {
     return
   }
 
