@@ -6,6 +6,7 @@ import ./game
 import ./help { Help }
 import ./menu { Menu }
 import ./panel { Panel }
+import ./rules/breakfast { Breakfast }
 import ./rules/cabin { Cabin }
 import ./rules/pour { Pour }
 import ./rules/scores { Scores }
@@ -17,11 +18,17 @@ import ./steering
 claim never uses game.advance except [stage.animate]
 claim never uses Cabin.advance except [game.advance]
 claim never uses Cabin.snip except [game.snip]
+claim never uses Pour.new except [game.pour_out]
 
-// A score is only recorded if a pour has just earned it.
-claim before Scores.record(_, _, score) {
-  any Pour.new returned poured {
-    score.stars == poured.serving.stars() and score.error == poured.serving.error
+// A score is only recorded if a pour has just earned it, and under the breakfast that was poured.
+claim before Scores.record(_, id, score) {
+  any Breakfast.cups(served) returned cups {
+    served.id == id
+      and any Pour.new(_, filled) returned poured {
+        filled == cups
+          and score.stars == poured.serving.stars()
+          and score.error == poured.serving.error
+      }
   }
 }
 

@@ -88,6 +88,7 @@ pub fn nudge_loop(step: Point) { lead_loop_to(@cabin.thread.goal + step) }
 
 pub fn snip() {
   claim if not old @is_painted or old @pour is not none { Cabin.snip never called }
+  claim if old @is_painted and old @pour is none and old @cabin.can_snip() { Cabin.snip called }
 
   // Nothing moves between the press and the cut.
   claim before Cabin.snip(cut) { identical(cut, old @cabin) }
@@ -100,9 +101,18 @@ pub fn snip() {
 
 pub fn serve() {
   if not @can_serve { return }
-  poured = Pour(@cabin, @breakfast.cups())
+  poured = pour_out()
   score = Score { stars: poured.serving.stars(), error: poured.serving.error }
   @pour = poured
   id = @breakfast.id else return
   @saved.change(it => it.record(id, score))
+}
+
+// This is apart from `serve`, since a claim on calls can't see past a live value.
+fn pour_out() -> Pour {
+  claim before Pour.new(served, cups) {
+    identical(served, old @cabin) and cups == (old @breakfast).cups()
+  }
+
+  Pour(@cabin, @breakfast.cups())
 }

@@ -95,6 +95,7 @@ fn animate(canvas: HTMLCanvasElement) {
 
 fn draw(pen: Pen) {
   claim before scene.draw_cabin(_, cabin) { identical(cabin, game.cabin) }
+  claim scene.draw_cabin called or scene.draw_pour called
 
   pixels_across = F64(pen.canvas.client_width) * min(window.device_pixel_ratio, 2.0)
   paint.prepare(pen, pixels_across.round().to_int_clamped(1, 4096))
