@@ -93,6 +93,13 @@ pub fn Blob.split(self, line: Line) -> (Blob, Blob)? {
   claim (result is none) == (fair.behind == 0 or fair.in_front == 0)
   claim if result is some((a, b)) { a.drops == fair.behind and b.drops == fair.in_front }
   claim if result is some((a, b)) { a.drops + b.drops == @drops }
+
+  // Each share is left on the side that it was measured on.
+  claim if result is some((a, b)) {
+    identical(a.center, centroid(part_in_front(@outline(), line.flipped())))
+      and identical(b.center, centroid(part_in_front(@outline(), line)))
+  }
+
   claim if result is some((a, b)) {
     a.partings.last()?.seconds_left == 1.2 and identical(a.partings, b.partings)
   }
