@@ -12,6 +12,22 @@ in Chromium.
     stet test           # runs the tests, and needs Chromium
     stet release        # writes the site to site/dist
 
+## Open questions for the owner
+
+1. **Should juice that's left over count as error?** It does now. So with cups of 66, 42 and 12, and
+   portions of 50, 30, 28 and 12, Comet's cup of 12 gets the 28 and the exact 12 is left over. The
+   total is 56 either way round. Counting only the cups would give Comet the 12, but would sometimes
+   leave someone short when there's a bigger portion to spare.
+2. **Should a blob that sticks out past the end of the loop be cut?** It isn't now, even with the
+   thread across most of it. No seam shows, and the press is free. It could be cut along the whole
+   line instead.
+3. **Should a click just after closing the help be ignored?** A double click on "Back to breakfast"
+   lands its second half on the cabin, which snips. Ignoring it would also lose a quick click that
+   was meant.
+4. **Is it all right for a finger to stop the game for up to 0.4 seconds?** That's how a tap cuts
+   what it landed on, but it also holds up the start of a drag. The alternative is to snip as the
+   finger lands, and lead the loop some other way.
+
 ## How to play
 
 | To | Mouse | Touch | Keys |
@@ -48,12 +64,12 @@ code answers.
 | Proved | Only tested |
 |-|-|
 | Juice is in whole drops, and no snip, merge or passing of time changes the total. A breakfast starts as one blob, with just what the cups hold. | That a blob's outline has the area of its drops. |
-| A snip gives each side of a blob in the loop its share by measured area, to the nearest drop, and leaves the other blobs' drops alone. The cuts that are worked out for the meter and the seams are the ones that a snip makes. | Measuring the areas, finding which blobs are in the loop, and the meter's figures on the page. |
+| A snip gives each side of a blob in the loop its share by measured area, to the nearest drop, and leaves the other blobs' drops alone. Each piece starts on the side that its share came from. The cuts that are worked out for the meter and the seams are the ones that a snip makes. | Measuring the areas, finding which blobs are in the loop, and the meter's figures on the page. |
 | A press that makes more portions costs exactly one snip, and no other press costs any. A press works whenever there's a snip left and the loop is open, and then shuts it. The count never goes below zero, and waiting never adds to it. | That the loop opens again after half a second. |
-| As time passes, a blob's drops only change by a merge, which adds up two blobs whose outlines overlap. After each step, no two that were found to meet are left unmerged. The pieces of a cut start with 1.2 seconds on their clock. | That all outlines that overlap are found to meet, apart from twins on that clock, and that it runs down on time. Drifting, rebounding from the walls, and that smaller pieces wobble faster. |
+| As time passes, a blob's drops only change by a merge, which adds up two blobs whose outlines overlap. After each step, no two that were found to meet are left unmerged. Splitting a blob gives its pieces a shared clock of 1.2 seconds, and blobs that share one never meet. Splitting and merging hand every clock on. | That all outlines that overlap are found to meet, apart from those that share a clock. That nothing else touches the clocks, and that they run down on time. Drifting, rebounding from the walls, and that smaller pieces wobble faster. |
 | No other way to match the portions to the cups has a smaller total error, and the error that's reported is that match's. Nobody with a smaller cup gets more than someone with a bigger one. | That the page shows these figures. |
-| A pour serves just the portions that were in the cabin, and its flights are those same blobs. Each cup with a drink is sent one portion, of that size, and an empty cup is sent none. | That the page pours the cabin as it stands, the path of a flight, and how full the cups look. |
-| Stars follow the limits above. Recording a score keeps the better of it and the old one, by stars and then by error, and changes no other breakfast's. | That the page records it under the right breakfast, and saving and loading. |
+| A pour serves just the portions that were in the cabin, and its flights are those same blobs. Each cup with a drink is sent one portion, of that size, and an empty cup is sent none. | The path of a flight, and how full the cups look. |
+| Stars follow the limits above. Recording a score keeps the better of it and the old one, by stars and then by error, and changes no other breakfast's. It never panics, whatever was saved. | Saving and loading. |
 | A mystery order has a loop that can be led, and a snip for each cup. | That it can be won. |
 
 The claims about the page are in app.stet, game.stet, stage.stet and art/. They rely on Stet's
@@ -61,14 +77,15 @@ experimental model of a page, and stop at the calls that draw, short of the pixe
 
 | Proved | Only tested |
 |-|-|
-| Only the frame loop lets time pass in the cabin, and it paints after that, before it waits for the next frame. Leading the loop doesn't move its line between frames. A press cuts the cabin as it stands, and cuts nothing after serving. Starting a breakfast marks it as not yet painted, and a press cuts nothing while it's so marked. | That the canvas is never a frame behind, that a frame clears that mark, and that the mouse, touch and keys do what they should. |
-| Each blob afloat is traced from the outline that's cut, and the number written on it is its drops. A seam is drawn on just the blobs that a press would cut, with its shading and its ends on the cut's own line. | That the pixels show those outlines, seams and the loop, for loops that lean either way, move or spin. |
-| The page only records a score with the stars and the error of a pour that it has just made. | |
+| Only the frame loop lets time pass in the cabin, and it paints the cabin or the pour after that, before it waits for the next frame. Leading the loop doesn't move its line between frames. A press cuts the cabin as it stands, and cuts nothing after serving. Otherwise it always snaps a painted loop that's open and has a snip left. Starting a breakfast marks it as not yet painted, and a press cuts nothing while it's so marked. | That the canvas is never a frame behind, that a frame clears that mark, and that the mouse, touch and keys do what they should, which includes cutting the juice as it was when each kind of press began. |
+| Each blob afloat is traced from the outline that's cut, and the number written on it is its drops. A seam is drawn on just the blobs that a press would cut, with its shading and its ends on the cut's own line. | That the pixels show those outlines, seams and the loop, for loops that lean either way, move or spin. That the picture fits windows of several sizes. |
+| The page only pours the cabin as it stands, into the cups of the breakfast that's being played. It only records a score with the stars and the error of a pour that it has just made, and under the breakfast whose cups those were. | That Serve does pour, and does record the score. |
 
 A simulated player, who knows the exact shares, wins three stars at each of the eight breakfasts,
 and at a sample of mystery orders that includes the largest and the liveliest. No test reads the
 painted digits back, beyond finding their ink, or checks the faces, the glints or how the game
-sounds. No rule of the game is left to a check at run time, except that saved scores are refused if
+sounds. "As it stands" means as last painted, and nothing allows for a screen that shows it late.
+No rule of the game is left to a check at run time, except that saved scores are refused if
 their stars aren't from 0 to 3.
 
 ## The code
