@@ -12,22 +12,6 @@ in Chromium.
     stet test           # runs the tests, and needs Chromium
     stet release        # writes the site to site/dist
 
-## Open questions for the owner
-
-1. **Should juice that's left over count as error?** It does now. So with cups of 66, 42 and 12, and
-   portions of 50, 30, 28 and 12, Comet's cup of 12 gets the 28 and the exact 12 is left over. The
-   total is 56 either way round. Counting only the cups would give Comet the 12, but would sometimes
-   leave someone short when there's a bigger portion to spare.
-2. **Should a blob that sticks out past the end of the loop be cut?** It isn't now, even with the
-   thread across most of it. No seam shows, and the press is free. It could be cut along the whole
-   line instead.
-3. **Should a click just after closing the help be ignored?** A double click on "Back to breakfast"
-   lands its second half on the cabin, which snips. Ignoring it would also lose a quick click that
-   was meant.
-4. **Is it all right for a finger to stop the game for up to 0.4 seconds?** That's how a tap cuts
-   what it landed on, but it also holds up the start of a drag. The alternative is to snip as the
-   finger lands, and lead the loop some other way.
-
 ## How to play
 
 | To | Mouse | Touch | Keys |
@@ -47,13 +31,15 @@ for 9. An empty cup earns none. The browser keeps your best score at each of the
   led, since several pieces would seldom come back through a fixed loop without merging.
 - A snip cuts every blob that's in the loop. One that cuts nothing is free, and so is one that would
   shave off less than half a drop. The loop takes half a second to open again.
+- A blob that sticks out past the end of the loop isn't cut, even with the thread across most of it.
 - Every press cuts the juice as it was when the press began. Once the loop can be led, a finger may
-  be tapping or dragging, so the game stands still until it lifts, moves or has been down for 0.4
-  seconds. Only the first of those is a snip.
+  be tapping or dragging, so it holds the game still for up to 0.4 seconds, until it lifts or
+  moves. It only snips if it lifts in that time.
 - The two pieces of a cut can't merge with each other for 1.2 seconds, while they come apart.
   That still holds if one of them is cut again, or merges with a third.
 - The player chooses when to serve, at any time after the first cut.
 - A cup gets at most one portion. The total error counts every drop that's short, over or left over.
+  It's the smallest portions that are left over, which wastes the least juice.
 
 ## The rules, and how they're kept
 

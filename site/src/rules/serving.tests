@@ -20,6 +20,11 @@ test "with too many portions, the smallest are left over and count as error" {
   expect serving.error == 10
 }
 
+test "the smallest portion is left over, even if it would just fill a cup" {
+  serving = serve([50, 30, 28, 12], [66, 42, 12])
+  expect amounts(serving) == [50, 30, 28] and serving.leftovers == [12] and serving.error == 56
+}
+
 fn stars_when_short_by(drops: Size) -> Stars { serve([60 - drops, 60 + drops], [60, 60]).stars() }
 
 expect [0, 2, 3, 5, 6, 9, 10].map(drops => stars_when_short_by(drops)) == [3, 3, 2, 2, 1, 1, 0]
