@@ -1,3 +1,4 @@
+import ./geometry { Point, overlap }
 import ./serving { serve }
 
 expect Set.of(menu.filter_map(breakfast => breakfast.id)).size == menu.size
@@ -76,4 +77,26 @@ test "a mystery order has enough snips, no twins, and juice that fits the loop" 
   expect 3 <= breakfast.orders.size <= 5 and breakfast.snips >= breakfast.orders.size - 1
   expect Set.of(breakfast.orders.map(order => order.member)).size == breakfast.orders.size
   expect breakfast.set_out().total_drops <= 170
+}
+
+// Plays Unclipped with the loop led to one place, and snips after this many frames.
+fn cut_at_unclipped(place: Point, frames: Int) -> Cabin {
+  var cabin = menu[2].set_out()
+  cabin.lead_loop_to(place)
+  play(edit cabin, frames)
+  cabin.snip()
+  cabin
+}
+
+fn play(edit cabin: Cabin, frames: Int) {
+  for _ in 0..frames { _ = cabin.advance(0.05) }
+}
+
+test "a cut by the right wall comes apart, and stays cut" {
+  var cabin = cut_at_unclipped(point(893.0, 380.0), 375)
+  expect cabin.portions() == [60, 60]
+  play(edit cabin, 24)
+  expect cabin.blobs is [left, right] and not overlap(left.outline(), right.outline())
+  play(edit cabin, 16)
+  expect cabin.portions() == [60, 60] and cabin.snips_left == 2
 }
