@@ -100,3 +100,24 @@ test "a cut by the right wall comes apart, and stays cut" {
   play(edit cabin, 16)
   expect cabin.portions() == [60, 60] and cabin.snips_left == 2
 }
+
+test "no cut is undone within 2 seconds, whenever it's made in the first 50 of a breakfast" {
+  set_time_limit(120s)
+  var cabin = menu[each(2..8)].set_out()
+  offset = each(0.0, -30.0, 30.0, -60.0, 60.0)
+  var cuts = 0, undone = 0
+  for frame in 1..=1005 {
+    cabin.lead_loop_to(cabin.blobs[0].center + cabin.thread.line().normal * offset)
+    play(edit cabin, 1)
+    if frame < 10 or frame % 5 != 0 { continue }
+    var cut = copy cabin
+    cut.snip()
+    if cut.portions() is not [(10..), (10..)] { continue }
+    play(edit cut, 40)
+    cuts += 1
+    if cut.blobs.size != 2 { undone += 1 }
+  }
+
+  expect undone == 0
+  expect if offset == 0.0 { cuts == 200 } else { cuts >= 100 }
+}

@@ -1,4 +1,5 @@
-import ./geometry { heading, point }
+import ./blob { cabin_height, cabin_width }
+import ./geometry { heading, overlap, point }
 import ./thread { Rigging }
 import ./wobble { Wobble }
 
@@ -127,6 +128,91 @@ test "no blob has both sides of a cut for 1.2 seconds" (near: Neighbor, offset: 
       expect cabin.portions().all(drops => drops + smaller <= total_drops)
     }
   }
+}
+
+// Where a blob is between two opposite walls. One that's near a wall may be squashed into it.
+type Spot = near_first(u8) | near_second(u8) | between(u8)
+
+fn Spot.along(self, length: F64, radius: F64) -> F64 {
+  match self {
+    :near_first(n) => radius * (0.4 + F64(n % 16) / 10.0)
+    :near_second(n) => length - radius * (0.4 + F64(n % 16) / 10.0)
+    :between(n) => radius + (length - 2.0 * radius) * F64(n) / 255.0
+  }
+}
+
+data LoneCut {
+  size: u8,
+  x: Spot,
+  y: Spot,
+  course: u8,
+  is_flying: Bool,
+  breeze: u8,
+  fizz: u8,
+  variation: u8,
+  turn: u8,
+  offset: i8,
+}
+
+// This has from 20 to 170 drops, in any air that a breakfast has, with the loop at any angle.
+fn LoneCut.cabin(self) -> Cabin {
+  air = Air { breeze: 58.0 - F64(@breeze % 35), fizz: 2.0 - F64(@fizz % 11) / 10.0 }
+  var juice = round_blob(Drops(170 - @size % 151), middle)
+  juice.center =
+    point(@x.along(cabin_width, juice.radius()), @y.along(cabin_height, juice.radius()))
+  juice.velocity = heading(F64(@course)) * (if @is_flying { 130.0 } else { air.breeze })
+  juice.wobble = Wobble(@variation, air.fizz)
+  off_center = heading(F64(@turn) * 0.45) * (juice.radius() * F64(@offset) / 200.0)
+  var thread = Loop(:spinning, juice.center + off_center)
+  thread.advance(F64(@turn))
+  Cabin(juice, thread, 1, air)
+}
+
+test "a lone blob's pieces glide clear by 1.2 seconds, and stay clear until 2" (
+  cuts: [LoneCut; 4],
+) {
+  set_time_limit(120s)
+  for cut in cuts {
+    for frame_rate in [20, 60] { expect_to_glide_clear(cut.cabin(), frame_rate) }
+  }
+}
+
+fn expect_to_glide_clear(take cabin: Cabin, frame_rate: Int) {
+  cabin.snip()
+  if cabin.portions() is not [(10..), (10..)] { return }
+  for frame in 1..=2 * frame_rate {
+    before = copy cabin.blobs
+    expect cabin.advance(1.0 / F64(frame_rate)).is_empty()
+
+    // A cut's own push can send a small piece off at 300 units a second.
+    for i, blob in cabin.blobs {
+      expect (blob.center - before[i].center).length() * F64(frame_rate) < 400.0
+    }
+
+    if 10 * frame >= 12 * frame_rate {
+      expect not overlap(cabin.blobs[0].outline(), cabin.blobs[1].outline())
+    }
+  }
+}
+
+test "in open space, each piece of a cut drifts just as it would alone" (
+  variation: u8,
+  offset: i8,
+) {
+  juice = Blob {
+    ..round_blob(120, middle + point(F64(offset) / 2.0, 0.0)),
+    wobble: Wobble(variation, 1.0),
+  }
+
+  var cabin = Cabin { ..cabin_with(middle, 1, rigging: :loose), blobs: [juice] }
+  cabin.snip()
+  var alone = copy cabin.blobs
+  pass(edit cabin, 2.5)
+  for edit blob in alone {
+    for _ in 0..50 { blob.advance(0.05, cabin.air) }
+  }
+
+  expect cabin.blobs == alone
 }
 
 test "only a loop that isn't clipped can be led, and never out of the cabin" {
