@@ -1,6 +1,8 @@
 // One floating ball of juice: its outline, how it drifts, and how it splits and merges.
 import math { pi, tau }
-import ./geometry { Line, Point, area, centroid, heading, overlap, part_in_front, point, reach }
+import ./geometry {
+  Line, Point, area, centroid, gap_between, heading, overlap, part_in_front, point, reach,
+}
 import ./shares { divide }
 import ./wobble { Wobble }
 
@@ -18,6 +20,15 @@ const squash = 0.8
 const parting_speed = 190.0
 const parting_seconds = 1.2
 
+// By then there has to be this gap between them, and it's kept until just after 2 seconds. Before
+// then they may overlap by as much as `clearing_speed` would undo in the time that's left.
+const clear_gap = 3.0
+const clear_seconds = 2.1
+const clearing_speed = 80.0
+
+// The fastest that a piece slides out of its twin's way, on top of its own speed.
+const sliding_speed = 160.0
+
 // How long the air takes to undo about two thirds of a change in speed.
 const drag_seconds = 0.6
 
@@ -27,14 +38,14 @@ pub type Drops = Size where it >= 1
 pub data Air { breeze: F64, fizz: F64 = 1.0 }
 
 // The two pieces of a cut have the same `cut_at`, which is where their parent was.
-pub data Parting { cut_at: Point, seconds_left: F64 }
+pub data Parting { cut_at: Point, seconds_ago: F64 = 0.0 }
 
 pub data Blob {
   drops: Drops,
   center: Point,
   velocity: Point,
   wobble: Wobble,
-  // The cuts that any of its juice is still coming apart from.
+  // The cuts that any of its juice has been through in the last `clear_seconds`.
   partings: List<Parting> = [],
 }
 
@@ -74,8 +85,8 @@ pub fn Blob.advance(edit self, seconds: F64, air: Air) {
   @velocity = cruising.mix(@velocity, (-seconds / drag_seconds).exp())
   @center += @velocity * seconds
   @rebound()
-  for edit parting in @partings { parting.seconds_left -= seconds }
-  @partings.retain(parting => parting.seconds_left > 0.0)
+  for edit parting in @partings { parting.seconds_ago += seconds }
+  @partings.retain(parting => parting.seconds_ago < clear_seconds)
 }
 
 fn Blob.rebound(edit self) {
@@ -101,7 +112,7 @@ pub fn Blob.split(self, line: Line) -> (Blob, Blob)? {
   }
 
   claim if result is some((a, b)) {
-    a.partings.last()?.seconds_left == 1.2 and identical(a.partings, b.partings)
+    a.partings.last()?.seconds_ago == 0.0 and identical(a.partings, b.partings)
   }
 
   claim if result is some((a, b)) { keeps_apart_like(a, self) and keeps_apart_like(b, self) }
@@ -121,13 +132,36 @@ fn Blob.piece(self, drops: Drops, side: Line) -> Blob {
     center,
     velocity: @velocity + side.normal * (parting_speed * (1.0 - F64(drops) / F64(@drops))),
     wobble: Wobble.resembling(angle => reach(part, center, heading(angle))),
-    partings: @partings + [Parting { cut_at: @center, seconds_left: parting_seconds }],
+    partings: @partings + [Parting { cut_at: @center }],
   }
+}
+
+// A wall can send a piece back after its twin, and a big lobe can swing out at it. So if the two
+// aren't coming clear in time, the cut's push is renewed. Otherwise this does nothing.
+pub fn Blob.make_way_for(edit self, other: Blob, seconds: F64) {
+  claim @drops == old @drops
+
+  // If they've been on opposite sides of several cuts, it's the latest that counts.
+  age = @partings.filter(parting => other.partings.has(parting)).map(cut => cut.seconds_ago).min()
+    else return
+  away = (@center - other.center).normalize() else return
+  wanted_gap = clear_gap - clearing_speed * max(parting_seconds - age, 0.0)
+  lag = wanted_gap - gap_between(other.outline(), @outline(), away)
+  if lag <= 0.0 { return }
+
+  // Each does its half whatever it weighs, since a light one may be trapped against a wall.
+  @velocity += away * max(parting_speed / 2.0 - @velocity.dot(away), 0.0)
+
+  // That only helps from the next frame on.
+  @center += away * min(lag, sliding_speed * seconds)
+  @rebound()
 }
 
 // Whether the two have juice from opposite sides of a cut that's still coming apart.
 fn Blob.is_parting_from(self, other: Blob) -> Bool {
-  @partings.any(parting => other.partings.has(parting))
+  claim result == any cut in @partings { cut.seconds_ago < 1.2 and other.partings.has(cut) }
+
+  @partings.any(parting => parting.seconds_ago < parting_seconds and other.partings.has(parting))
 }
 
 // Juice stays apart from the other side of a cut, whichever blob it goes on to be in.

@@ -141,6 +141,13 @@ fn all_drifted(blobs: [Blob], seconds: F64, air: Air, thread: Loop) -> List<Blob
 
   var moved: List<Blob> = blobs
   for edit blob in moved { blob.advance(seconds, air_at(blob.center, air, thread)) }
+  drifted = copy moved
+  for i, edit blob in moved {
+    for j, other in drifted {
+      if j != i { blob.make_way_for(other, seconds) }
+    }
+  }
+
   moved
 }
 

@@ -1,3 +1,4 @@
+import math { tau }
 import ./blob { cabin_height, cabin_width }
 import ./geometry { heading, overlap, point }
 import ./thread { Rigging }
@@ -162,10 +163,8 @@ fn LoneCut.cabin(self) -> Cabin {
     point(@x.along(cabin_width, juice.radius()), @y.along(cabin_height, juice.radius()))
   juice.velocity = heading(F64(@course)) * (if @is_flying { 130.0 } else { air.breeze })
   juice.wobble = Wobble(@variation, air.fizz)
-  off_center = heading(F64(@turn) * 0.45) * (juice.radius() * F64(@offset) / 200.0)
-  var thread = Loop(:spinning, juice.center + off_center)
-  thread.advance(F64(@turn))
-  Cabin(juice, thread, 1, air)
+  off_center = heading(F64(@turn)) * (juice.radius() * F64(@offset) / 200.0)
+  Cabin(juice, loop_facing(F64(@turn), juice.center + off_center), 1, air)
 }
 
 test "a lone blob's pieces glide clear by 1.2 seconds, and stay clear until 2" (
@@ -175,6 +174,33 @@ test "a lone blob's pieces glide clear by 1.2 seconds, and stay clear until 2" (
   for cut in cuts {
     for frame_rate in [20, 60] { expect_to_glide_clear(cut.cabin(), frame_rate) }
   }
+}
+
+fn wobbling(drops: Drops, variation: Int, seconds: F64, air: Air) -> Blob {
+  var wobble = Wobble(variation, air.fizz)
+  wobble.advance(seconds, drops, air.fizz)
+  Blob { ..round_blob(drops, middle), wobble }
+}
+
+// This cut and the next were among the hardest of 200,000 random ones.
+test "a small piece that's trapped against the wall comes clear" {
+  air = Air { breeze: 38.3, fizz: 1.6 }
+  (center, velocity) = (point(231.2, 108.2), point(-127.6, -25.1))
+  juice = Blob { ..wobbling(144, 61, 23.995, air), center, velocity }
+  expect_to_glide_clear(Cabin(juice, loop_facing(-2.253, point(176.1, 40.3)), 1, air), 20)
+}
+
+test "a piece at the wall stays clear of a fizzy lobe that swings out at it" {
+  air = Air { breeze: 38.0, fizz: 2.0 }
+  (center, velocity) = (point(102.7, 142.8), point(74.4, -106.6))
+  juice = Blob { ..wobbling(149, 190, 13.795, air), center, velocity }
+  expect_to_glide_clear(Cabin(juice, loop_facing(-0.65, point(109.4, 137.7)), 1, air), 20)
+}
+
+fn loop_facing(angle: F64, center: Point) -> Loop {
+  var thread = Loop(:spinning, center)
+  thread.advance((angle + tau) / 0.45)
+  thread
 }
 
 fn expect_to_glide_clear(take cabin: Cabin, frame_rate: Int) {

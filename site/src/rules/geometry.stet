@@ -82,3 +82,12 @@ pub fn encloses(outline: [Point], place: Point) -> Bool {
 pub fn overlap(a: [Point], b: [Point]) -> Bool {
   a.any(corner => encloses(b, corner)) or b.any(corner => encloses(a, corner))
 }
+
+// The empty distance from one outline to another that lies this way from it. It's negative if
+// their extents in that direction overlap.
+pub fn gap_between(from: [Point], to: [Point], direction: Point) -> F64 {
+  var end = -F64.infinity(), start = F64.infinity()
+  for corner in from { end = max(end, corner.dot(direction)) }
+  for corner in to { start = min(start, corner.dot(direction)) }
+  start - end
+}
