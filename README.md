@@ -55,7 +55,7 @@ code answers.
 | Juice is in whole drops, and no snip, merge or passing of time changes the total. A breakfast starts as one blob, with just what the cups hold. | That a blob's outline has the area of its drops. |
 | A snip gives each side of a blob in the loop its share by measured area, to the nearest drop, and leaves the other blobs' drops alone. Each piece starts on the side that its share came from. The cuts that are worked out for the meter and the seams are the ones that a snip makes. | Measuring the areas, finding which blobs are in the loop, and the meter's figures on the page. |
 | A press that makes more portions costs exactly one snip, and no other press costs any. A press works whenever there's a snip left and the loop is open, and then shuts it. The count never goes below zero, and waiting never adds to it. | That the loop opens again after half a second. |
-| As time passes, a blob's drops only change by a merge, which adds up two blobs whose outlines overlap. After each step, no two that were found to meet are left unmerged. Splitting a blob gives its pieces a shared clock of 1.2 seconds, and blobs that share one never meet. Splitting and merging hand every clock on. | That all outlines that overlap are found to meet, apart from those that share a clock. That nothing else touches the clocks, and that they run down on time. That a cut's pieces glide clear, and stay clear for 2 seconds. Drifting, rebounding from the walls, and that smaller pieces wobble faster. |
+| As time passes, a blob's drops only change by a merge, which adds up two blobs whose outlines overlap. After each step, no two that were found to meet are left unmerged. Splitting a blob gives its pieces a shared clock of 1.2 seconds, and blobs that share one never meet. Splitting and merging hand every clock on, and drifting only runs it down by the time that passed, whatever the blob touches. | That all outlines that overlap are found to meet, apart from those that share a clock. That the code which calls the splitting and merging leaves the clocks alone. That a cut's pieces glide clear, and stay clear for 2 seconds. Drifting, rebounding from the walls, and that smaller pieces wobble faster. |
 | No other way to match the portions to the cups has a smaller total error, and the error that's reported is that match's. Nobody with a smaller cup gets more than someone with a bigger one. | That the page shows these figures. |
 | A pour serves just the portions that were in the cabin, and its flights are those same blobs. Each cup with a drink is sent one portion, of that size, and an empty cup is sent none. | The path of a flight, and how full the cups look. |
 | Stars follow the limits above. Recording a score keeps the better of it and the old one, by stars and then by error, and changes no other breakfast's. It never panics, whatever was saved. | Saving and loading. |

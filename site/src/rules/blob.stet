@@ -80,6 +80,9 @@ pub fn inside_cabin(place: Point, margin: F64) -> Point {
 pub fn Blob.advance(edit self, seconds: F64, air: Air) {
   claim @drops == old @drops
 
+  // Only time runs a cut's clock down, whatever walls the blob meets.
+  claim identical(@partings, aged(old @partings, seconds))
+
   @wobble.advance(seconds, @drops, air.fizz)
   cruising = (@velocity.normalize() else point(1.0, 0.0)) * air.breeze
   @velocity = cruising.mix(@velocity, (-seconds / drag_seconds).exp())
@@ -87,6 +90,10 @@ pub fn Blob.advance(edit self, seconds: F64, air: Air) {
   @rebound()
   for edit parting in @partings { parting.seconds_ago += seconds }
   @partings.retain(parting => parting.seconds_ago < clear_seconds)
+}
+
+pub spec fn aged(partings: [Parting], seconds: F64) -> [Parting] {
+  partings.map(cut => Parting { ..cut, seconds_ago: cut.seconds_ago + seconds }).filter(cut => cut.seconds_ago < 2.1)
 }
 
 fn Blob.rebound(edit self) {
@@ -139,7 +146,7 @@ fn Blob.piece(self, drops: Drops, side: Line) -> Blob {
 // A wall can send a piece back after its twin, and a big lobe can swing out at it. So if the two
 // aren't coming clear in time, the cut's push is renewed. Otherwise this does nothing.
 pub fn Blob.make_way_for(edit self, other: Blob, seconds: F64) {
-  claim @drops == old @drops
+  claim @drops == old @drops and identical(@partings, old @partings)
 
   // If they've been on opposite sides of several cuts, it's the latest that counts.
   age = @partings.filter(parting => other.partings.has(parting)).map(cut => cut.seconds_ago).min()

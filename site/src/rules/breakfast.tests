@@ -101,6 +101,14 @@ test "a cut by the right wall comes apart, and stays cut" {
   expect cabin.portions() == [60, 60] and cabin.snips_left == 2
 }
 
+test "a cut by the left wall stays cut while a piece rebounds" {
+  var cabin = cut_at_unclipped(point(100.0, 357.0), 915)
+  for _ in 0..=40 {
+    expect cabin.portions() == [58, 62]
+    play(edit cabin, 1)
+  }
+}
+
 test "no cut is undone within 2 seconds, whenever it's made in the first 50 of a breakfast" {
   set_time_limit(120s)
   var cabin = menu[each(2..8)].set_out()

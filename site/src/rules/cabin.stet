@@ -1,5 +1,5 @@
 // A breakfast in progress: the juice that's afloat, the loop and the snips that are left.
-import ./blob { Air, Blob, Drops }
+import ./blob { Air, Blob, Drops, aged }
 import ./geometry { Point }
 import ./shares { Shares, divide }
 import ./thread { Loop, loop_radius }
@@ -138,6 +138,7 @@ pub fn Cabin.advance(edit self, seconds: F64) -> List<Merge> {
 
 fn all_drifted(blobs: [Blob], seconds: F64, air: Air, thread: Loop) -> List<Blob> {
   claim drops_in(result) == drops_in(blobs)
+  claim every i, blob in blobs { identical(result[i].partings, aged(blob.partings, seconds)) }
 
   var moved: List<Blob> = blobs
   for edit blob in moved { blob.advance(seconds, air_at(blob.center, air, thread)) }

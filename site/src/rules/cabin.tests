@@ -73,21 +73,22 @@ test "blobs that touch merge in one step, and a bystander keeps its drops" {
   expect cabin.portions() == [113, 7]
 }
 
-// Puts every blob back in the middle before each frame, and returns when they first merge.
-fn seconds_until_merge(take cabin: Cabin, frame: F64) -> F64 {
+// Puts every blob back in one place before each frame, and returns when they first merge.
+fn seconds_until_merge(take cabin: Cabin, frame: F64, place: Point) -> F64 {
   for frames in 1..1000 {
-    for edit blob in cabin.blobs { blob.center = middle }
+    for edit blob in cabin.blobs { blob.center = place }
     if not cabin.advance(frame).is_empty() { return F64(frames) * frame }
   }
 
   panic("they never merged")
 }
 
-test "the pieces of a cut can't merge for 1.2 seconds, and then can, at any frame rate" {
+test "the pieces of a cut can't merge for 1.2 seconds, and then can, at any wall or frame rate" {
   frame = 1.0 / F64(each(20, 60, 144))
+  place = point(each(40.0, 500.0, 960.0), each(40.0, 280.0, 520.0))
   var cabin = cabin_with(middle, 1)
   cabin.snip()
-  expect 1.1999 < seconds_until_merge(cabin, frame) < 1.2001 + frame
+  expect 1.1999 < seconds_until_merge(cabin, frame, place) < 1.2001 + frame
 }
 
 test "a fresh piece merges at once with anything but its twin" {
