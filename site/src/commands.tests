@@ -1,5 +1,5 @@
 import test_tabs { css, wait }
-import ./helpers { cabin, meter, open_game, portions, result, title }
+import ./helpers { cabin, click_here, meter, open_game, portions, result, title }
 
 with test_tabs
 
@@ -65,6 +65,25 @@ test "the help pauses the game, and can't be used to snip at leisure" {
   expect portions(tab) == [120] and meter(tab) == ["100", "20"]
   tab.press("space")
   expect portions(tab) == [100, 20]
+}
+
+test "a double click on Back to breakfast doesn't spend a snip" {
+  set_time_limit(120s)
+  tab = open_game()
+  tab.resize(1366, 768)
+  wait(6s)
+  tab.click("How to play")
+  tab.hover("Back to breakfast")
+  click_here(tab)
+  wait(150ms)
+  click_here(tab)
+  expect portions(tab) == [120] and tab.is_visible("2 snips left")
+
+  // The meter only has figures while the loop is open.
+  expect meter(tab).size == 2
+  wait(450ms)
+  click_here(tab)
+  expect portions(tab).size == 2
 }
 
 test "turning the sound off is remembered" {

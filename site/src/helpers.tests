@@ -45,3 +45,8 @@ pub fn point_in_cabin(tab: BrowserTab, x: F64, y: F64) {
   (across, down) = pixel(tab, x, y)
   tab.point_at(cabin, across, down)
 }
+
+pub fn click_here(tab: BrowserTab) {
+  tab.pointer_down()
+  tab.pointer_up()
+}

@@ -1,6 +1,6 @@
 import test_tabs { BrowserTab, wait }
 import ./helpers {
-  cabin, color_in_cabin, open_game, pixel, plates, point_in_cabin, portions, result,
+  cabin, click_here, color_in_cabin, open_game, pixel, plates, point_in_cabin, portions, result,
 }
 
 with test_tabs
@@ -16,11 +16,6 @@ fn open_unclipped() -> BrowserTab {
 fn has_loop_at(tab: BrowserTab, x: F64, y: F64) -> Bool {
   color = color_in_cabin(tab, x + 88.9, y - 144.9)
   (color.r, color.g, color.b) == (143, 245, 224)
-}
-
-fn click_here(tab: BrowserTab) {
-  tab.pointer_down()
-  tab.pointer_up()
 }
 
 test "the loop comes to the mouse" {
