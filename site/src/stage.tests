@@ -2,7 +2,7 @@
 // show that cabin, and a press has to cut as it does.
 import sim { always }
 import test_tabs { BrowserTab, TestColor, css, wait }
-import ./helpers { color_in_cabin, meter, open_game, plates, point_in_cabin, portions }
+import ./helpers { click_here, color_in_cabin, meter, open_game, plates, point_in_cabin, portions }
 import ./rules/blob { Blob }
 import ./rules/breakfast { menu }
 import ./rules/cabin { Cabin }
@@ -188,6 +188,79 @@ test "every kind of press makes one cut, of the juice as it was when the press b
     twins.tab.press("r")
     twins.cabin = menu[position].set_out()
   }
+}
+
+// Every way that there is to close the help.
+type Exit = click_button | tap_button | click_outside | tap_outside | enter | escape
+
+fn open_and_close_help(tab: BrowserTab, exit: Exit) {
+  tab.click("How to play")
+  match exit {
+    :click_button => tab.click("Back to breakfast")
+    :tap_button => tab.tap("Back to breakfast")
+    :click_outside => {
+      tab.point_at(css("dialog"), -10.0, 100.0)
+      click_here(tab)
+    }
+    :tap_outside => {
+      tab.finger_down(css("dialog"), -10.0, 100.0)
+      tab.finger_up()
+    }
+    :enter => tab.press_in("Back to breakfast", "enter")
+    :escape => tab.press("escape")
+  }
+
+  expect tab.count(css("dialog")) == 0
+}
+
+// The juice is in the loop from these frames on, at a clipped loop and at a loose one.
+fn open_with_juice_in_loop(is_clipped: Bool) -> BrowserTab {
+  var twins = open_twins(if is_clipped { 1 } else { 6 })
+  twins.tab.resize(800, 520)
+  twins.play(if is_clipped { 100 } else { 50 })
+  twins.tab
+}
+
+test "for half a second after a click or a tap closes the help, no click or tap snips" {
+  set_time_limit(120s)
+  tab = open_with_juice_in_loop(each(true, false))
+  open_and_close_help(tab, each(Exit.click_button, :tap_button, :click_outside, :tap_outside))
+  for pause in [450ms, 100ms] {
+    for press in [Press.mouse, :finger, :second_finger, :mouse_on_button, :finger_on_button] {
+      hold(tab, press, 0ms)
+      expect (press, portions(tab).size) == (press, 1)
+    }
+
+    wait(pause)
+  }
+
+  // None of those shut the loop, or this would find it still opening.
+  hold(tab, :finger, 0ms)
+  expect portions(tab).size == 2
+}
+
+test "a tap that begins just after the help closes doesn't snip when it lifts later" {
+  set_time_limit(120s)
+  tab = open_with_juice_in_loop(false)
+  open_and_close_help(tab, :tap_button)
+  wait(400ms)
+  hold(tab, :finger, 200ms)
+  expect portions(tab).size == 1
+}
+
+test "a key snips as soon as the help closes, and so does a click if a key closed it" {
+  set_time_limit(120s)
+  (exit, press) = each(
+    (Exit.click_button, Press.space),
+    (:click_outside, :space_on_button),
+    (:tap_button, :enter_on_button),
+    (:enter, :mouse),
+    (:escape, :finger),
+  )
+  tab = open_with_juice_in_loop(false)
+  open_and_close_help(tab, exit)
+  hold(tab, press, 0ms)
+  expect portions(tab).size == 2
 }
 
 // Sofia's cup has its mouth at about (282, 673), and Lars's at (821, 645).

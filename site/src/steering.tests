@@ -150,3 +150,21 @@ test "a finger snips as it lands when the loop is clipped" {
   tab.finger_down(cabin, 100.0, 100.0)
   expect portions(tab) == [100, 20]
 }
+
+test "the mouse and a finger can lead the loop as soon as the help closes" {
+  set_time_limit(120s)
+  tab = open_unclipped()
+  tab.click("How to play")
+  tab.click("Back to breakfast")
+  if each(false, true) {
+    (from_x, from_y) = pixel(tab, 500.0, 280.0)
+    (to_x, to_y) = pixel(tab, 800.0, 450.0)
+    tab.finger_down(cabin, from_x, from_y)
+    tab.finger_move(cabin, to_x, to_y)
+  } else {
+    point_in_cabin(tab, 800.0, 450.0)
+  }
+
+  wait(1s)
+  expect has_loop_at(tab, 800.0, 450.0)
+}
