@@ -8,8 +8,12 @@ import ./steering
 
 pub var is_open = false
 
+// The dialog doesn't say whether it's being closed by Escape, or by a press outside it.
+var was_pointer_last = false
+
 pub fn open() {
   steering.let_go()
+  @was_pointer_last = false
   @is_open = true
 }
 
@@ -17,6 +21,7 @@ pub fn open() {
 action close() {
   skip if running
 
+  if @was_pointer_last { steering.wait_out_double_click() }
   @is_open = false
   await next_draw()
   Window.focus("cabin")
@@ -24,7 +29,13 @@ action close() {
 
 pub view Help() {
   if @is_open {
-    <dialog.Dialog class="help" aria-label="How to play" on.close={close()}>
+    <dialog.Dialog
+      class="help"
+      aria-label="How to play"
+      on.close={close()}
+      on.pointerdown={@was_pointer_last = true}
+      on.keydown={@was_pointer_last = false}
+    >
       <h2 tabindex="-1" autofocus>"How to play"</h2>
       <div class="parts">
         <Rules/>

@@ -2,6 +2,7 @@
 import icons { Icon }
 import ./game
 import ./sound
+import ./steering
 import ./words
 
 pub view Panel() {
@@ -46,9 +47,9 @@ view Controls() {
     <button
       class.primary={not @is_ready}
       disabled={not game.is_playing or game.cabin.snips_left == 0}
-      on.pointerdown={if event.button == 0 { game.snip() }}
+      on.pointerdown={if event.button == 0 { steering.snip_by_pointer() }}
       on.keydown={snip_by_key(event)}
-      on.click={if event.click_count == 0 { game.snip() }}
+      on.click={if event.click_count == 0 { steering.snip_by_pointer() }}
     >
       <Icon name={icons.scissors}/>"Snip"
     </button>

@@ -8,6 +8,8 @@ import ./sound
 const tap_slop = 8.0
 const longest_tap_seconds = 0.4
 
+const double_click_time = 500ms
+
 // How fast the arrow keys lead the loop, in the cabin's units a second.
 const key_speed = 340.0
 
@@ -22,6 +24,17 @@ fn units_per_pixel(event: PointerEvent) -> F64 { scene_width / event.width }
 
 fn is_mouse(event: PointerEvent) -> Bool { not event.touch and not event.pen }
 
+// While this runs, a click or a tap may be the rest of a double click on something else.
+pub action wait_out_double_click() {
+  restart if running
+
+  await sleep(double_click_time)
+}
+
+pub fn snip_by_pointer() {
+  if not wait_out_double_click.running { game.snip() }
+}
+
 // A snip is all timing, so it comes as the press begins. The exception is a finger that may be
 // about to drag the loop. That snips when it lifts, and the game waits for it, so the outline is
 // still the one that it landed on. A second finger doesn't have to wait.
@@ -29,12 +42,12 @@ pub fn press(event: PointerEvent) {
   if event.button != 0 { return }
   if is_mouse(event) { sound.wake() }
   if is_mouse(event) or game.breakfast.rigging == :clipped {
-    game.snip()
+    snip_by_pointer()
   } else if edit @finger is some(first) {
     first.is_tap = false
-    game.snip()
+    snip_by_pointer()
   } else {
-    is_tap = game.is_playing and game.cabin.can_snip()
+    is_tap = game.is_playing and game.cabin.can_snip() and not wait_out_double_click.running
     @finger = Finger { id: event.id, last_place: place_of(event), is_tap }
   }
 }
@@ -62,7 +75,7 @@ pub fn waits_for_tap(seconds: F64) -> Bool {
 }
 
 pub fn lift(event: PointerEvent) {
-  if @finger is some(held) and held.id == event.id and held.is_tap { game.snip() }
+  if @finger is some(held) and held.id == event.id and held.is_tap { snip_by_pointer() }
   cancel(event)
 }
 

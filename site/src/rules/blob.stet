@@ -93,7 +93,9 @@ pub fn Blob.advance(edit self, seconds: F64, air: Air) {
 }
 
 pub spec fn aged(partings: [Parting], seconds: F64) -> [Parting] {
-  partings.map(cut => Parting { ..cut, seconds_ago: cut.seconds_ago + seconds }).filter(cut => cut.seconds_ago < 2.1)
+  partings
+    .map(cut => Parting { ..cut, seconds_ago: cut.seconds_ago + seconds })
+    .filter(cut => cut.seconds_ago < 2.1)
 }
 
 fn Blob.rebound(edit self) {
