@@ -1,4 +1,4 @@
-import test_tabs { css, open_blank_tab, wait }
+import test_tabs { BrowserTab, becomes_true, css, open_blank_tab, wait }
 import ./helpers { open_game, plates, portions, result, serve_first_breakfast, title }
 
 with test_tabs
@@ -19,6 +19,32 @@ test "stars are kept, a worse try doesn't lose them, and a reload carries on" {
   tab.reload()
   expect title(tab) == "By eye" and tab.is_visible("2 of 24 stars")
   expect plates(tab) == ["Sofia wants 40", "Lars wants 80"]
+}
+
+// Serves the first breakfast for three stars, and stops while the juice is on its way.
+fn begin_perfect_pour(tab: BrowserTab) {
+  wait(7.25s)
+  tab.press("space")
+  expect portions(tab) == [60, 60]
+  tab.press("s")
+  wait(100ms)
+  expect tab.is_visible("Pouring…")
+}
+
+// The total, and the stars that are lit at the first breakfast.
+fn menu_stars(tab: BrowserTab) -> (Text, Int) {
+  lit = tab.count(css(".menu button:first-of-type .lit"))
+  expect tab.is_visible("Half and half, {lit} of 3 stars")
+  (tab.texts(css(".menu header p")).join(""), lit)
+}
+
+test "the menu doesn't show new stars until the juice lands" {
+  set_time_limit(120s)
+  tab = open_game()
+  begin_perfect_pour(tab)
+  expect menu_stars(tab) == ("0 of 24 stars", 0)
+  expect becomes_true(1s, () => tab.is_visible("A perfect pour!"))
+  expect menu_stars(tab) == ("3 of 24 stars", 3)
 }
 
 test "Next goes on to the following breakfast" {
