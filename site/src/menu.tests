@@ -1,3 +1,4 @@
+import sim { always }
 import test_tabs { BrowserTab, becomes_true, css, open_blank_tab, wait }
 import ./helpers { open_game, plates, portions, result, serve_first_breakfast, title }
 
@@ -44,6 +45,44 @@ test "the menu doesn't show new stars until the juice lands" {
   begin_perfect_pour(tab)
   expect menu_stars(tab) == ("0 of 24 stars", 0)
   expect becomes_true(1s, () => tab.is_visible("A perfect pour!"))
+  expect menu_stars(tab) == ("3 of 24 stars", 3)
+}
+
+test "nothing on the page changes during a pour, whatever the best score was before" {
+  set_time_limit(120s)
+  before = each(0, 1, 3)
+  tab = open_game()
+  best = `"thirds":{"stars":2,"error":8},"halves":{"error":4,"stars":` + "{before}"
+  tab.store(:local, "juice-in-orbit.scores", `{"best":{` + best + "}}}")
+  begin_perfect_pour(tab)
+  pouring = tab.screen()
+  expect menu_stars(tab) == ("{before + 2} of 24 stars", before)
+  always(
+    () => if result(tab).is_empty() {
+      tab.screen() == pouring
+    } else {
+      menu_stars(tab) == ("5 of 24 stars", 3)
+    },
+    () => wait(1s),
+  )
+  expect result(tab)[0] == "A perfect pour!"
+}
+
+type Departure = next | start_over | choose_another | reload
+
+test "someone who leaves during the pour keeps that score, and sees it at once" {
+  set_time_limit(120s)
+  tab = open_game()
+  begin_perfect_pour(tab)
+  match each(Departure.all) {
+    :next => tab.press("n")
+    :start_over => tab.press("r")
+    :choose_another => tab.click("Extra fizzy, 0 of 3 stars")
+    :reload => tab.reload()
+  }
+
+  expect menu_stars(tab) == ("3 of 24 stars", 3)
+  tab.reload()
   expect menu_stars(tab) == ("3 of 24 stars", 3)
 }
 
