@@ -43,6 +43,8 @@ for 9. An empty cup earns none. The browser keeps your best score at each of the
   seconds and don't merge within 2, even at a wall or in a corner. Pieces that fall behind get the
   cut's push again, and glide apart. The others just drift.
 - The player chooses when to serve, at any time after the first cut.
+- The menu's stars and their total change when the juice lands. The score is saved as it's served,
+  so someone who leaves or reloads during the pour keeps it, and sees it at once.
 - A cup gets at most one portion. The total error counts every drop that's short, over or left over.
   It's the smallest portions that are left over, which wastes the least juice.
 
@@ -70,7 +72,7 @@ experimental model of a page, and stop at the calls that draw, short of the pixe
 |-|-|
 | Only the frame loop lets time pass in the cabin, and it paints the cabin or the pour after that, before it waits for the next frame. Leading the loop doesn't move its line between frames. A press cuts the cabin as it stands, and cuts nothing after serving. Otherwise it always snaps a painted loop that's open and has a snip left. Starting a breakfast marks it as not yet painted, and a press cuts nothing while it's so marked. | That the canvas is never a frame behind, that a frame clears that mark, and that the mouse, touch and keys do what they should, which includes cutting the juice as it was when each kind of press began, and the half second after the help closes. |
 | Each blob afloat is traced from the outline that's cut, and the number written on it is its drops. A seam is drawn on just the blobs that a press would cut, with its shading and its ends on the cut's own line. | That the pixels show those outlines, seams and the loop, for loops that lean either way, move or spin. That the picture fits windows of several sizes. |
-| The page only pours the cabin as it stands, into the cups of the breakfast that's being played. It only records a score with the stars and the error of a pour that it has just made, and under the breakfast whose cups those were. | That Serve does pour, and does record the score. |
+| The page only pours the cabin as it stands, into the cups of the breakfast that's being played. It only records a score with the stars and the error of a pour that it has just made, and under the breakfast whose cups those were. | That Serve does pour, and does record the score at once, and that the menu keeps it back until the juice lands. |
 
 A simulated player, who knows the exact shares, wins three stars at each of the eight breakfasts,
 and at a sample of mystery orders that includes the largest and the liveliest. No test reads the

@@ -33,6 +33,15 @@ pub live outcome: Serving? = if @pour is some(pour) and pour.has_landed() {
   none
 }
 
+// A score is saved as it's served, so that leaving can't lose it. Until the juice lands, the menu
+// goes on showing these stars for that breakfast.
+var stars_before_pour = 0
+
+pub fn stars_shown_at(listed: Breakfast) -> Int {
+  is_pouring = not @is_playing and @outcome is none and listed.id == @breakfast.id
+  if is_pouring { @stars_before_pour } else { @scores.stars_at(listed) }
+}
+
 // The place on the menu of the breakfast that's being played, or none for a mystery order.
 pub live position = menu.find_where(listed => listed.id == @breakfast.id)
 
@@ -104,6 +113,7 @@ pub fn serve() {
   poured = pour_out()
   score = Score { stars: poured.serving.stars(), error: poured.serving.error }
   @pour = poured
+  @stars_before_pour = @scores.stars_at(@breakfast)
   id = @breakfast.id else return
   @saved.change(it => it.record(id, score))
 }

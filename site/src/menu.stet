@@ -8,10 +8,10 @@ pub view Menu() {
   <nav class="menu" aria-label="Breakfasts">
     <header>
       <h2>"Breakfasts"</h2>
-      <p>"{menu.sum(listed => game.scores.stars_at(listed))} of {3 * menu.size} stars"</p>
+      <p>"{menu.sum(listed => game.stars_shown_at(listed))} of {3 * menu.size} stars"</p>
     </header>
     for i, listed in menu key i {
-      stars = game.scores.stars_at(listed)
+      stars = game.stars_shown_at(listed)
       <button
         class="plain"
         aria-label="{listed.title}, {stars} of 3 stars"
