@@ -10,9 +10,11 @@ import ./rules/breakfast { Breakfast }
 import ./rules/cabin { Cabin }
 import ./rules/pour { Pour }
 import ./rules/scores { Scores }
-import ./sound
+import ./sound { BrowserSpeaker, Speaker }
 import ./stage { Stage }
 import ./steering
+
+with Speaker = BrowserSpeaker {}
 
 // Only the frame loop moves the game, and its own claim says that it then paints it.
 claim never uses game.advance except [stage.animate]

@@ -5,13 +5,17 @@ import storage
 live muted = storage.slot("juice-in-orbit.muted", false)
 pub live is_muted = @muted.value
 
-var audio: AudioContext? = none
+pub data Tone { from: F64, to: F64, length: F64, delay: F64, volume: F64 }
+
+// A speaker is silent until it has been woken.
+pub port Speaker {
+  wake()
+  play(tone: Tone)
+}
 
 // A browser only allows sound that's set up during a click or a key press. A finger that's still
 // down doesn't count, so this can't be left until the first snip.
-pub fn wake() {
-  if @audio is none and window.supports("AudioContext") { @audio = AudioContext() }
-}
+pub fn wake() { Speaker.wake() }
 
 pub fn toggle() { @muted.set(not @is_muted) }
 
@@ -39,18 +43,31 @@ pub fn verdict(stars: Int) {
 fn pitch_of(drops: Int) -> F64 { 2400.0 / (F64(drops) + 4.0).sqrt() }
 
 fn tone(from: F64, to: F64, length: F64 = 0.16, delay: F64 = 0.0, volume: F64 = 0.2) {
-  if @is_muted { return }
-  context = @audio else return
-  start = context.current_time + delay
-  voice = OscillatorNode(context, type: :sine)
-  voice.frequency.set_value_at_time(from, start)
-  voice.frequency.exponential_ramp_to_value_at_time(to, start + length)
-  loudness = GainNode(context)
-  loudness.gain.set_value_at_time(0.001, start)
-  loudness.gain.exponential_ramp_to_value_at_time(volume, start + 0.01)
-  loudness.gain.exponential_ramp_to_value_at_time(0.001, start + length)
-  voice.connect(loudness)
-  loudness.connect(context.destination)
-  voice.start(start)
-  voice.stop(start + length)
+  if not @is_muted { Speaker.play(Tone { from, to, length, delay, volume }) }
+}
+
+var audio: AudioContext? = none
+
+pub data BrowserSpeaker {}
+
+pub BrowserSpeaker is Speaker {
+  fn wake(self) {
+    if sound.audio is none and window.supports("AudioContext") { sound.audio = AudioContext() }
+  }
+
+  fn play(self, tone: Tone) {
+    context = sound.audio else return
+    start = context.current_time + tone.delay
+    voice = OscillatorNode(context, type: :sine)
+    voice.frequency.set_value_at_time(tone.from, start)
+    voice.frequency.exponential_ramp_to_value_at_time(tone.to, start + tone.length)
+    loudness = GainNode(context)
+    loudness.gain.set_value_at_time(0.001, start)
+    loudness.gain.exponential_ramp_to_value_at_time(tone.volume, start + 0.01)
+    loudness.gain.exponential_ramp_to_value_at_time(0.001, start + tone.length)
+    voice.connect(loudness)
+    loudness.connect(context.destination)
+    voice.start(start)
+    voice.stop(start + tone.length)
+  }
 }
