@@ -26,3 +26,15 @@ test "a snip twangs, and then each piece rings" {
   tab.click(cabin)
   expect portions(tab) == [80, 40] and pitches() == [1900, 262, 362]
 }
+
+test "a first click on Snip sounds like any other snip, unless the sound was turned off" {
+  set_time_limit(120s)
+  was_turned_off = each(false, true)
+  tab = open_game()
+  tab.store(:local, "juice-in-orbit.muted", "{was_turned_off}")
+  tab.reload()
+  wait(6s)
+  tab.click("Snip")
+  expect portions(tab) == [80, 40]
+  expect pitches() == if was_turned_off { [] } else { [1900, 262, 362] }
+}
