@@ -50,3 +50,44 @@ pub fn click_here(tab: BrowserTab) {
   tab.pointer_down()
   tab.pointer_up()
 }
+
+// Every way that there is to snip.
+pub type Press =
+  | mouse
+  | finger
+  | second_finger
+  | space
+  | mouse_on_button
+  | finger_on_button
+  | space_on_button
+  | enter_on_button
+  | screen_reader
+
+// Makes the press, and lets go after `time`.
+pub fn hold(tab: BrowserTab, press: Press, time: Duration) {
+  match press {
+    :mouse | :mouse_on_button => {
+      tab.hover(if press == :mouse { cabin } else { "Snip" })
+      tab.pointer_down()
+      wait(time)
+      tab.pointer_up()
+    }
+    :finger | :second_finger | :finger_on_button => {
+      tab.finger_down(if press == :finger_on_button { "Snip" } else { cabin }, 20.0, 20.0)
+      if press == :second_finger { tab.finger_down(cabin, 200.0, 20.0, finger: 2) }
+      wait(time)
+      if press == :second_finger { tab.finger_up(finger: 2) }
+      tab.finger_up()
+    }
+    :space | :space_on_button | :enter_on_button => {
+      key = if press == :enter_on_button { "enter" } else { "space" }
+      tab.focus(if press == :space { cabin } else { "Snip" })
+      tab.key_down(key)
+      wait(time)
+      tab.key_repeat(key)
+      tab.key_up(key)
+    }
+    // Its click has a count of 0.
+    :screen_reader => tab.fire_event("Snip", "click", detail: "0")
+  }
+}

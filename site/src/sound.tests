@@ -1,5 +1,5 @@
-import test_tabs { wait }
-import ./helpers { cabin, open_game, portions }
+import test_tabs { BrowserTab, wait }
+import ./helpers { Press, cabin, hold, open_game, portions }
 
 // Like a browser, this plays nothing until it has been woken.
 shared type FakeSpeaker { is_awake: Bool = false, heard: List<Tone> = [] }
@@ -37,4 +37,25 @@ test "a first click on Snip sounds like any other snip, unless the sound was tur
   tab.click("Snip")
   expect portions(tab) == [80, 40]
   expect pitches() == if was_turned_off { [] } else { [1900, 262, 362] }
+}
+
+// Someone who comes back with a star at the first two breakfasts starts at a loose loop.
+fn return_to_unclipped() -> BrowserTab {
+  tab = open_game()
+  best = `{"best":{"halves":{"stars":1,"error":0},"thirds":{"stars":1,"error":0}}}`
+  tab.store(:local, "juice-in-orbit.scores", best)
+  tab.reload()
+  tab
+}
+
+test "the first press of a visit is heard, unless it's a finger that snips as it lands" {
+  set_time_limit(120s)
+  press = each(Press.all)
+  tab = return_to_unclipped()
+  wait(4s)
+  hold(tab, press, 0ms)
+  expect portions(tab).size == 2
+
+  // A browser allows no sound until a finger lifts.
+  expect pitches().size == if press is :second_finger | :finger_on_button { 0 } else { 3 }
 }

@@ -2,7 +2,9 @@
 // show that cabin, and a press has to cut as it does.
 import sim { always }
 import test_tabs { BrowserTab, TestColor, css, wait }
-import ./helpers { click_here, color_in_cabin, meter, open_game, plates, point_in_cabin, portions }
+import ./helpers {
+  Press, click_here, color_in_cabin, hold, meter, open_game, plates, point_in_cabin, portions,
+}
 import ./rules/blob { Blob }
 import ./rules/breakfast { menu }
 import ./rules/cabin { Cabin }
@@ -133,44 +135,6 @@ test "a press cuts what's painted, wherever a spinning loop has turned to" {
   twins.lead_to(twins.cabin.blobs[0].center + point(30.0, 30.0))
   twins.play(6)
   twins.expect_picture_then_snip()
-}
-
-// Every way that there is to snip.
-type Press =
-  | mouse
-  | finger
-  | second_finger
-  | space
-  | mouse_on_button
-  | finger_on_button
-  | space_on_button
-  | enter_on_button
-
-// Makes the press, and lets go after `time`.
-fn hold(tab: BrowserTab, press: Press, time: Duration) {
-  match press {
-    :mouse | :mouse_on_button => {
-      tab.hover(if press == :mouse { helpers.cabin } else { "Snip" })
-      tab.pointer_down()
-      wait(time)
-      tab.pointer_up()
-    }
-    :finger | :second_finger | :finger_on_button => {
-      tab.finger_down(if press == :finger_on_button { "Snip" } else { helpers.cabin }, 20.0, 20.0)
-      if press == :second_finger { tab.finger_down(helpers.cabin, 200.0, 20.0, finger: 2) }
-      wait(time)
-      if press == :second_finger { tab.finger_up(finger: 2) }
-      tab.finger_up()
-    }
-    :space | :space_on_button | :enter_on_button => {
-      key = if press == :enter_on_button { "enter" } else { "space" }
-      tab.focus(if press == :space { helpers.cabin } else { "Snip" })
-      tab.key_down(key)
-      wait(time)
-      tab.key_repeat(key)
-      tab.key_up(key)
-    }
-  }
 }
 
 test "every kind of press makes one cut, of the juice as it was when the press began" {
