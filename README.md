@@ -42,6 +42,8 @@ for 9. An empty cup earns none. The browser keeps your best score at each of the
 - When a lone blob is cut into pieces of at least 10 drops, they're clear of each other at 1.2
   seconds and don't merge within 2, even at a wall or in a corner. Pieces that fall behind get the
   cut's push again, and glide apart. The others just drift.
+- The first snip of a visit sounds like any other, unless the sound is off. The exception is a first
+  touch that snips as the finger lands, since a browser allows no sound until it lifts.
 - The player chooses when to serve, at any time after the first cut.
 - The menu's stars and their total change when the juice lands. The score is saved as it's served,
   so someone who leaves or reloads during the pour keeps it, and sees it at once.

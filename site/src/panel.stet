@@ -47,9 +47,9 @@ view Controls() {
     <button
       class.primary={not @is_ready}
       disabled={not game.is_playing or game.cabin.snips_left == 0}
-      on.pointerdown={if event.button == 0 { steering.snip_by_pointer() }}
+      on.pointerdown={if event.button == 0 { steering.snip_by_pointer(event) }}
       on.keydown={snip_by_key(event)}
-      on.click={if event.click_count == 0 { steering.snip_by_pointer() }}
+      on.click={if event.click_count == 0 { steering.snip_by_pointer(event) }}
     >
       <Icon name={icons.scissors}/>"Snip"
     </button>

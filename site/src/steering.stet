@@ -31,7 +31,8 @@ pub action wait_out_double_click() {
   await sleep(double_click_time)
 }
 
-pub fn snip_by_pointer() {
+pub fn snip_by_pointer(event: PointerEvent) {
+  if is_mouse(event) { sound.wake() }
   if not wait_out_double_click.running { game.snip() }
 }
 
@@ -40,12 +41,11 @@ pub fn snip_by_pointer() {
 // still the one that it landed on. A second finger doesn't have to wait.
 pub fn press(event: PointerEvent) {
   if event.button != 0 { return }
-  if is_mouse(event) { sound.wake() }
   if is_mouse(event) or game.breakfast.rigging == :clipped {
-    snip_by_pointer()
+    snip_by_pointer(event)
   } else if edit @finger is some(first) {
     first.is_tap = false
-    snip_by_pointer()
+    snip_by_pointer(event)
   } else {
     is_tap = game.is_playing and game.cabin.can_snip() and not wait_out_double_click.running
     @finger = Finger { id: event.id, last_place: place_of(event), is_tap }
@@ -75,7 +75,8 @@ pub fn waits_for_tap(seconds: F64) -> Bool {
 }
 
 pub fn lift(event: PointerEvent) {
-  if @finger is some(held) and held.id == event.id and held.is_tap { snip_by_pointer() }
+  sound.wake()
+  if @finger is some(held) and held.id == event.id and held.is_tap { snip_by_pointer(event) }
   cancel(event)
 }
 
