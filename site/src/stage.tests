@@ -2,6 +2,7 @@
 // show that cabin, and a press has to cut as it does.
 import sim { always }
 import test_tabs { BrowserTab, TestColor, css, wait }
+import ./digits { read_number }
 import ./helpers {
   Press, click_here, color_in_cabin, hold, meter, open_game, plates, point_in_cabin, portions,
 }
@@ -74,10 +75,13 @@ fn Twins.expect_seam(self, blob: Blob, line: Line) {
   expect places.size >= 12 and 4 * dots >= places.size and 4 * shaded >= 3 * places.size
 }
 
-// Which digits these are is proved, so this only looks for their dark ink.
+const dark_ink = TestColor { r: 110, g: 42, b: 0, a: 255 }
+const light_ink = TestColor { r: 255, g: 244, b: 220, a: 255 }
+
+// Reading the digits is slow, so this only looks for their ink.
 fn Twins.expect_number(self, blob: Blob) {
   row = List.filled_by(20, i => blob.center + point(2.0 * F64(i - 10), 2.0))
-  expect row.any(place => @color_at(place) == TestColor { r: 110, g: 42, b: 0, a: 255 })
+  expect row.any(place => @color_at(place) == dark_ink)
 }
 
 // The knots are at the ends of the line, 170 units each way.
@@ -135,6 +139,43 @@ test "a press cuts what's painted, wherever a spinning loop has turned to" {
   twins.lead_to(twins.cabin.blobs[0].center + point(30.0, 30.0))
   twins.play(6)
   twins.expect_picture_then_snip()
+}
+
+// A number that doesn't fit inside its blob is above it.
+fn Twins.painted_numbers(self) -> List<Text> {
+  @cabin.blobs.map(blob => {
+    (lift, ink) = if blob.drops < 8 { (blob.radius() + 22.0, light_ink) } else { (0.0, dark_ink) }
+    read_number(@tab, blob.center.x, blob.center.y - lift, ink)
+  })
+}
+
+test "the number that's painted on each piece is its drops" {
+  set_time_limit(120s)
+  var twins = open_twins(0)
+  twins.play(1)
+  expect twins.painted_numbers() == ["120"]
+  twins.play(119)
+  twins.snip()
+  twins.play(12)
+  expect twins.cabin.blobs[0].center.x < twins.cabin.blobs[1].center.x
+  expect twins.painted_numbers() == ["80", "40"]
+
+  twins.play(8)
+  twins.snip()
+  twins.play(14)
+  expect twins.painted_numbers() == ["76", "4", "40"]
+}
+
+// With the test above, this covers all ten digits.
+test "the number that's painted on fizzy juice is its drops too" {
+  set_time_limit(120s)
+  var twins = open_twins(5)
+  twins.play(1)
+  expect twins.painted_numbers() == ["130"]
+  twins.play(93)
+  twins.snip()
+  twins.play(12)
+  expect twins.painted_numbers() == ["59", "71"]
 }
 
 test "every kind of press makes one cut, of the juice as it was when the press began" {
