@@ -75,10 +75,11 @@ experimental model of a page, and stop at the calls that draw, short of the pixe
 | Only the frame loop lets time pass in the cabin, and it paints the cabin or the pour after that, before it waits for the next frame. Leading the loop doesn't move its line between frames. A press cuts the cabin as it stands, and cuts nothing after serving. Otherwise it always snaps a painted loop that's open and has a snip left. Starting a breakfast marks it as not yet painted, and a press cuts nothing while it's so marked. | That the canvas is never a frame behind, that a frame clears that mark, and that the mouse, touch and keys do what they should, which includes cutting the juice as it was when each kind of press began, and the half second after the help closes. |
 | Each blob afloat is traced from the outline that's cut, and the number written on it is its drops. A seam is drawn on just the blobs that a press would cut, with its shading and its ends on the cut's own line. | That the pixels show those outlines, seams and the loop, for loops that lean either way, move or spin. That the painted digits read as that number. That the picture fits windows of several sizes. |
 | The page only pours the cabin as it stands, into the cups of the breakfast that's being played. It only records a score with the stars and the error of a pour that it has just made, and under the breakfast whose cups those were. | That Serve does pour, and does record the score at once, and that the menu keeps it back until the juice lands. |
+| When the served crew are drawn, each face is given the verdict on that astronaut's own drink. | Which verdict a drink gets, and that the pixels show the mouth for it. |
 
 A simulated player, who knows the exact shares, wins three stars at each of the eight breakfasts,
 and at a sample of mystery orders that includes the largest and the liveliest. No test checks the
-faces or the glints, and the sound is only tested as far as the tones that a snip asks the speaker
+glints or the eyes, and the sound is only tested as far as the tones that a snip asks the speaker
 for. "As it stands" means as last painted, and nothing allows for a screen that shows it late.
 No rule of the game is left to a check at run time, except that saved scores are refused if
 their stars aren't from 0 to 3.

@@ -26,6 +26,10 @@ table look_of(member: Member) -> Look {
 pub data Face { verdict: Verdict?, gaze: Point, is_blinking: Bool }
 
 pub fn draw(pen: Pen, member: Member, face: Face) {
+  claim draw_eyes called and draw_mouth called
+  claim before draw_eyes(_, drawn) { identical(drawn, face) }
+  claim before draw_mouth(_, verdict) { verdict == face.verdict }
+
   look = look_of(member)
   draw_suit(pen, look)
   trace_circle(pen, point(0.0, 0.0), 44.0)

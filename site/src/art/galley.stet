@@ -56,6 +56,12 @@ pub fn draw_waiting(pen: Pen, orders: [Order], sights: [Point], seconds: F64) {
 }
 
 pub fn draw_served(pen: Pen, orders: [Order], drinks: [Drink], filled: F64, seconds: F64) {
+  // Everyone is drawn, and each face shows how its own astronaut fared.
+  claim every i in 0..drinks.size { draw_member(index: i) called }
+  claim before draw_member(_, crew, index, face) {
+    crew == orders and drinks.get(index) is some(drink) and face.verdict == some(drink.verdict())
+  }
+
   for i, drink in drinks {
     face = Face {
       verdict: drink.verdict(),
@@ -74,6 +80,11 @@ fn is_blinking(index: Int, seconds: F64) -> Bool {
 }
 
 fn draw_member(pen: Pen, orders: [Order], index: Int, face: Face, seconds: F64) {
+  claim astronaut.draw called
+  claim before astronaut.draw(_, member, drawn) {
+    orders.get(index)?.member == member and identical(drawn, face)
+  }
+
   head = head_place(orders, index, seconds)
   hand = point(cup_mouth(orders, index).x, cup_floor + 8.0)
   segment(pen, head + point(26.0, 66.0), hand + point(-22.0, 4.0), "#b9c2d9", 20.0)
