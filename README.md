@@ -36,7 +36,7 @@ for 9. An empty cup earns none. The browser keeps your best score at each of the
   be tapping or dragging, so it holds the game still for up to 0.4 seconds, until it lifts or
   moves. It only snips if it lifts in that time.
 - For half a second after a click or a tap closes the help, no click or tap snaps the loop, so a
-  double click costs nothing. Keys, and leading the loop, work at once.
+  double click costs no snip. Keys, and leading the loop, work at once.
 - The two pieces of a cut can't merge with each other for 1.2 seconds, while they come apart.
   That still holds if one of them is cut again, or merges with a third.
 - When a lone blob is cut into pieces of at least 10 drops, they're clear of each other at 1.2
@@ -72,7 +72,7 @@ experimental model of a page, and stop at the calls that draw, short of the pixe
 
 | Proved | Only tested |
 |-|-|
-| Only the frame loop lets time pass in the cabin, and it paints the cabin or the pour after that, before it waits for the next frame. Leading the loop doesn't move its line between frames. A press cuts the cabin as it stands, and cuts nothing after serving. Otherwise it always snaps a painted loop that's open and has a snip left. Starting a breakfast marks it as not yet painted, and a press cuts nothing while it's so marked. | That the canvas is never a frame behind, that a frame clears that mark, and that the mouse, touch and keys do what they should, which includes cutting the juice as it was when each kind of press began, and the half second after the help closes. |
+| Only the frame loop lets time pass in the cabin, and it paints the cabin or the pour after that, before it waits for the next frame. Leading the loop doesn't move its line between frames. A press that the input code passes on cuts the cabin as it stands, and cuts nothing after serving. Otherwise it always snaps a painted loop that's open and has a snip left. Starting a breakfast marks it as not yet painted, and a press cuts nothing while it's so marked. | That the canvas is never a frame behind, that a frame clears that mark, and that the mouse, touch and keys do what they should, which includes cutting the juice as it was when each kind of press began, and passing on every press but a click or a tap just after the help closes. |
 | Each blob afloat is traced from the outline that's cut, and the number written on it is its drops. A seam is drawn on just the blobs that a press would cut, with its shading and its ends on the cut's own line. | That the pixels show those outlines, seams and the loop, for loops that lean either way, move or spin. That the painted digits read as that number. That the picture fits windows of several sizes. |
 | The page only pours the cabin as it stands, into the cups of the breakfast that's being played. It only records a score with the stars and the error of a pour that it has just made, and under the breakfast whose cups those were. | That Serve does pour, and does record the score at once, and that the menu keeps it back until the juice lands. |
 | When the served crew are drawn, each face is given the verdict on that astronaut's own drink. | Which verdict a drink gets, and that the pixels show the mouth for it. |
