@@ -86,6 +86,17 @@ test "a double click on Back to breakfast doesn't spend a snip" {
   expect portions(tab).size == 2
 }
 
+test "Space straight after Back to breakfast cuts the juice that was paused" {
+  set_time_limit(120s)
+  tab = open_game()
+  tab.resize(1366, 768)
+  wait(6s)
+  tab.click("How to play")
+  tab.click("Back to breakfast")
+  tab.press("space")
+  expect portions(tab) == [80, 40]
+}
+
 test "turning the sound off is remembered" {
   set_time_limit(120s)
   tab = open_game()
