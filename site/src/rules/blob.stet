@@ -26,8 +26,8 @@ const clear_gap = 3.0
 const clear_seconds = 2.1
 const clearing_speed = 80.0
 
-// The fastest that a piece slides out of its twin's way, on top of its own speed.
-const sliding_speed = 160.0
+// Sliding out of its twin's way never takes a piece past this speed, so it doesn't seem to jump.
+const gliding_speed = 300.0
 
 // How long the air takes to undo about two thirds of a change in speed.
 const drag_seconds = 0.6
@@ -158,11 +158,11 @@ pub fn Blob.make_way_for(edit self, other: Blob, seconds: F64) {
   lag = wanted_gap - gap_between(other.outline(), @outline(), away)
   if lag <= 0.0 { return }
 
+  // A push only helps from the next frame on, so it slides as well.
+  @center += away * min(lag, max(gliding_speed - @velocity.length(), 0.0) * seconds)
+
   // Each does its half whatever it weighs, since a light one may be trapped against a wall.
   @velocity += away * max(parting_speed / 2.0 - @velocity.dot(away), 0.0)
-
-  // That only helps from the next frame on.
-  @center += away * min(lag, sliding_speed * seconds)
   @rebound()
 }
 

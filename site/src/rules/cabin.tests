@@ -198,6 +198,23 @@ test "a piece at the wall stays clear of a fizzy lobe that swings out at it" {
   expect_to_glide_clear(Cabin(juice, loop_facing(-0.65, point(109.4, 137.7)), 1, air), 20)
 }
 
+test "a piece that's already flying out of a corner doesn't jump" {
+  cut = LoneCut {
+    size: 0,
+    x: :near_second(4),
+    y: :near_second(0),
+    course: 0,
+    is_flying: true,
+    breeze: 0,
+    fizz: 0,
+    variation: 5,
+    turn: 1,
+    offset: 0,
+  }
+
+  expect_to_glide_clear(cut.cabin(), each(20, 60))
+}
+
 fn loop_facing(angle: F64, center: Point) -> Loop {
   var thread = Loop(:spinning, center)
   thread.advance((angle + tau) / 0.45)
