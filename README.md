@@ -2,7 +2,7 @@
 
 Breakfast has escaped on a space station. Snip a floating ball of orange juice at the right point
 in its wobble, serve the pieces before they merge again, and see who got shortchanged. There are
-eight breakfasts, and then random orders without end.
+eight breakfasts, random orders without end, and a tour of duty on which the crew remember.
 
 It's a canvas game written in Stet. Stet's pages are experimental, and this one has only been tried
 in Chromium.
@@ -25,6 +25,41 @@ R starts over, N goes to the next breakfast, M switches the sound, and ? pauses 
 Stars go by whoever came off worst: three if nobody is more than 2 drops short, two for 5 and one
 for 9. An empty cup earns none. The browser keeps your best score at each of the eight.
 
+## A tour of duty
+
+A tour is one morning after another, harder each time, until the crew mutiny.
+
+| Astronaut | Imani | Kenji | Sofia | Lars | Priya | Comet |
+|-|-|-|-|-|-|-|
+| Daily ration | 30 | 24 | 36 | 32 | 18 | 10 |
+| First morning | 1 | 1 | 1 | 3 | 6 | 9 |
+
+- What each has drunk, plus what they're owed or less what they're ahead, always equals their
+  rations for the mornings served. Leftovers count for nobody.
+- Today's cup is the ration, plus what's owed or less what's ahead, but never under 5 drops. The
+  name plates give that balance as of the morning's start, until the juice lands.
+- Between equal cups, the bigger portion goes to whoever is owed more, and then to whoever comes
+  first in the table.
+- A morning brings a snip for each cup. Yesterday's unspent snips carry over, with one more for three
+  stars, but at most 3 in all.
+- The loop can be led, and spins on every fourth morning. The fans and the fizz rise evenly from
+  those of Half and half, until on morning 15 they match Fans on full and Extra fizzy. The juice's
+  course differs by morning and by tour, and a reload doesn't change it.
+- There are no second tries. R is Give up, which pauses and asks first. N and the Tour button do
+  nothing until the juice lands, and neither does R during a pour.
+- A morning with no star ends the tour, as giving up does. The score is the mornings that earned a
+  star, with their stars breaking ties. The best is saved at every Serve, and the menu keeps back
+  the new morning and the new best until the juice lands.
+- The closing card lists everyone who has had a ration, or the first three if nothing was served.
+  It isn't kept, so after leaving a tour that has ended, even during its last pour, Tour starts a
+  new one.
+- Leaving or reloading never undoes a snip, a merge or a serving, and no morning counts twice. Tour
+  resumes with the juice and the loop as they were at the last snip or merge.
+- A tour is played in one tab at a time. When another tab moves it on, a tab that's in the middle of
+  a morning goes back to the breakfast that a visit opens with, and Tour picks it up again.
+- A saved tour that can't be read, or that these rules rule out, is dropped. The best tour and the
+  breakfasts' scores are kept.
+
 ## Where the brief was silent
 
 - The loop is clipped in place for two breakfasts, so those are all timing. After that it can be
@@ -35,8 +70,9 @@ for 9. An empty cup earns none. The browser keeps your best score at each of the
 - Every press cuts the juice as it was when the press began. Once the loop can be led, a finger may
   be tapping or dragging, so it holds the game still for up to 0.4 seconds, until it lifts or
   moves. It only snips if it lifts in that time.
-- For half a second after a click or a tap closes the help, no click or tap snaps the loop, so a
-  double click costs no snip. Keys, and leading the loop, work at once.
+- For half a second after a click or a tap closes the help, or declines giving up, no click or tap
+  snaps the loop, or presses Serve, Start over, Give up or the menu. That includes one that begins
+  in that time and ends later. Keys, and leading the loop, work at once.
 - The two pieces of a cut can't merge with each other for 1.2 seconds, while they come apart.
   That still holds if one of them is cut again, or merges with a third.
 - When a lone blob is cut into pieces of at least 10 drops, they're clear of each other at 1.2
