@@ -46,6 +46,7 @@ view Page() {
       commands.key_down(event)
     }
     on.keyup={steering.key_up(event)}
+    on.pointerdown={steering.note_press()}
     on.click={
       sound.wake()
       if event.click_count > 0 { Window.focus("cabin") }

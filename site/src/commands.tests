@@ -1,5 +1,5 @@
 import test_tabs { css, wait }
-import ./helpers { cabin, click_here, meter, open_game, portions, result, title }
+import ./helpers { cabin, click_here, close_help_over, meter, open_game, portions, result, title }
 
 with test_tabs
 
@@ -84,6 +84,38 @@ test "a double click on Back to breakfast doesn't spend a snip" {
   wait(450ms)
   click_here(tab)
   expect portions(tab).size == 2
+}
+
+test "for half a second after a click closes the help, Serve, Start over and the menu ignore clicks" {
+  set_time_limit(120s)
+  tab = open_game()
+  wait(4.4s)
+  tab.press("space")
+  button = each("Serve", "Start over", "Full house, 0 of 3 stars", "Mystery order")
+  close_help_over(tab, button)
+  wait(150ms)
+  click_here(tab)
+  tab.tap(button)
+
+  // This press begins within the half second, and ends after it.
+  wait(300ms)
+  tab.hover(button)
+  tab.pointer_down()
+  wait(150ms)
+  tab.pointer_up()
+  expect portions(tab) == [100, 20]
+  tab.click(button)
+  expect portions(tab) != [100, 20]
+}
+
+test "a key presses Serve as soon as a click has closed the help" {
+  set_time_limit(120s)
+  tab = open_game()
+  wait(4.4s)
+  tab.press("space")
+  close_help_over(tab, "Serve")
+  tab.press_in("Serve", "enter")
+  expect tab.is_visible("Pouring…")
 }
 
 test "Space straight after Back to breakfast cuts the juice that was paused" {

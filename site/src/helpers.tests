@@ -51,6 +51,16 @@ pub fn click_here(tab: BrowserTab) {
   tab.pointer_up()
 }
 
+// Opens the help, and closes it by a click outside it, over this button.
+pub fn close_help_over(tab: BrowserTab, button: Str) {
+  under = tab.bounding_box(button)
+  tab.click("How to play")
+  help = tab.bounding_box(css("dialog"))
+  tab.point_at(css("dialog"), under.x + under.width - 5.0 - help.x, under.y + 10.0 - help.y)
+  click_here(tab)
+  expect tab.count(css("dialog")) == 0
+}
+
 // Every way that there is to snip.
 pub type Press =
   | mouse

@@ -3,6 +3,7 @@ import icons { Icon }
 import ./game
 import ./rules/breakfast { menu }
 import ./stars { Stars }
+import ./steering
 
 pub view Menu() {
   <nav class="menu" aria-label="Breakfasts">
@@ -17,7 +18,7 @@ pub view Menu() {
         aria-label="{listed.title}, {stars} of 3 stars"
         aria-current={game.position == i}
         data-tip={listed.title}
-        on.click={game.start(listed)}
+        on.click={if not steering.is_stray(event) { game.start(listed) }}
       >
         <b>"{i + 1}"</b><Stars count={stars}/>
       </button>
@@ -25,7 +26,7 @@ pub view Menu() {
     <button
       class="plain mystery"
       aria-current={game.position is none}
-      on.click={game.start_mystery()}
+      on.click={if not steering.is_stray(event) { game.start_mystery() }}
     >
       <Icon name={icons.dices}/>"Mystery order"
     </button>

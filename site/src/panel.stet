@@ -53,10 +53,10 @@ view Controls() {
     >
       <Icon name={icons.scissors}/>"Snip"
     </button>
-    <button class.primary={@is_ready} disabled={not game.can_serve} on.click={game.serve()}>
+    <button class.primary={@is_ready} disabled={not game.can_serve} on.click={if not steering.is_stray(event) { game.serve() }}>
       <Icon name={icons.cup_soda}/>"Serve"
     </button>
-    <button class="ghost minor" disabled={not game.is_playing} on.click={game.start_over()}>
+    <button class="ghost minor" disabled={not game.is_playing} on.click={if not steering.is_stray(event) { game.start_over() }}>
       <Icon name={icons.rotate_ccw}/>"Start over"
     </button>
   </div>

@@ -31,6 +31,16 @@ pub action wait_out_double_click() {
   await sleep(double_click_time)
 }
 
+// A click comes when its press ends, which may be after the wait.
+var did_press_begin_in_wait = false
+
+pub fn note_press() { @did_press_begin_in_wait = wait_out_double_click.running }
+
+// Whether a button should ignore this click. One with no count comes from a key or a screen reader.
+pub fn is_stray(click: PointerEvent) -> Bool {
+  click.click_count > 0 and (wait_out_double_click.running or @did_press_begin_in_wait)
+}
+
 pub fn snip_by_pointer(event: PointerEvent) {
   if is_mouse(event) { sound.wake() }
   if not wait_out_double_click.running { game.snip() }
