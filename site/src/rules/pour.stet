@@ -15,9 +15,11 @@ pub type Pour {
   seconds: F64 = 0.0,
 }
 
-pub fn Pour.new(cabin: Cabin, cups: [Size]) -> Pour {
+pub fn Pour.new(cabin: Cabin, cups: [Size], owed: [Int] = []) -> Pour {
+  require owed.size <= cups.size
+
   // What's served and what flies are both the juice that was afloat.
-  claim result.serving == serve(cabin.portions(), cups)
+  claim result.serving == serve(cabin.portions(), cups, owed)
   claim identical(result.flights.map(flight => flight.blob), cabin.blobs)
   claim result.serving.drinks.sum(drink => drink.got) + result.serving.leftovers.sum()
     == cabin.total_drops
@@ -33,7 +35,7 @@ pub fn Pour.new(cabin: Cabin, cups: [Size]) -> Pour {
     result.flights.count(flight => flight.cup == cup) == (if drink.got > 0 { 1 } else { 0 })
   }
 
-  serving = serve(cabin.portions(), cups)
+  serving = serve(cabin.portions(), cups, owed)
   var flights = cabin.blobs.map(blob => Flight { blob, cup: none })
   spec amounts = serving.drinks.map(drink => drink.got)
   prove without_a_cup(flights) == cabin.portions()

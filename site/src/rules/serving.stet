@@ -15,13 +15,24 @@ pub data Serving { drinks: List<Drink>, leftovers: List<Size>, error: Int }
 
 // To make the lists equally long, an empty cup counts as getting a portion of no drops, and a
 // leftover as going in a cup that holds none. So every drop that's left over adds to the error.
-pub fn serve(portions: [Size], cups: [Size]) -> Serving {
+// `owed` has what each cup's astronaut is owed, or is empty if nobody keeps count.
+pub fn serve(portions: [Size], cups: [Size], owed: [Int] = []) -> Serving {
+  require owed.size <= cups.size
   spec places = max(portions.size, cups.size)
   claim result.drinks.map(drink => drink.wanted) == cups
   claim is_permutation(handed_out(result), with_zeros(portions, places))
   claim is_best_match(handed_out(result), with_zeros(cups, places))
   claim is_in_order(handed_out(result), with_zeros(cups, places))
   claim result.error == total_error(handed_out(result), with_zeros(cups, places))
+
+  // Between equal cups, more goes to whoever is owed more, and then to whoever comes first.
+  claim every a in 0..owed.size {
+    every b in 0..owed.size {
+      if cups[a] == cups[b] and (owed[a] > owed[b] or (owed[a] == owed[b] and a < b)) {
+        result.drinks[a].got >= result.drinks[b].got
+      }
+    }
+  }
 
   // No juice goes missing on the way to the cups.
   claim handed_out(result).sum() == portions.sum()
@@ -35,11 +46,21 @@ pub fn serve(portions: [Size], cups: [Size]) -> Serving {
 
   count = max(portions.size, cups.size)
   sizes = padded(cups, count)
-  poured = match_to_cups(padded(portions, count), sizes)
+  poured = match_to_cups(padded(portions, count), ranks(sizes, owed))
   drinks = List.filled_by(cups.size, i => Drink { wanted: cups[i], got: poured[i] })
   serving = Serving { drinks, leftovers: poured[cups.size..], error: error_of(poured, sizes) }
   prove handed_out(serving) == poured
   serving
+}
+
+// Stands in for the cups' sizes. It keeps their order, and sets equal cups apart by what's owed.
+fn ranks(cups: [Size], owed: [Int]) -> List<Size> {
+  needs = List.filled_by(cups.size, i => need(cups, owed, i))
+  needs.map(mine => needs.count(other => other < mine))
+}
+
+fn need(cups: [Size], owed: [Int], at: Int) -> (Int, Int, Int) {
+  if at < owed.size { (cups[at], owed[at], -at) } else { (cups[at], 0, 0) }
 }
 
 spec fn handed_out(serving: Serving) -> [Size] {

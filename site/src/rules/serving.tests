@@ -38,3 +38,35 @@ test "a drink is judged by how far it is from the cup" {
   expect verdicts
     == [:empty, :short, :a_little_short, :a_little_short, :content, :content, :swamped]
 }
+
+test "between equal cups, the bigger portion goes to whoever is owed more" {
+  portions: List<Size> =
+    each([28, 30, 32], [28, 32, 30], [30, 28, 32], [30, 32, 28], [32, 28, 30], [32, 30, 28])
+  expect amounts(serve(portions, [30, 30, 30], [0, 6, -6])) == [30, 32, 28]
+  expect amounts(serve(portions, [30, 30, 30], [-1, 0, -1])) == [30, 32, 28]
+  expect amounts(serve(portions, [30, 30, 30], [0, 0, 0])) == [32, 30, 28]
+}
+
+test "being owed more never beats having a bigger cup" {
+  expect amounts(serve([33, 34, 23], [33, 23, 34], [3, -1, -2])) == [33, 23, 34]
+}
+
+test "between equal cups, whoever is owed least goes without, and leftovers are still the smallest" {
+  expect amounts(serve([40, 50], [30, 30, 30], [0, 6, -6])) == [40, 50, 0]
+  serving = serve([29, 2, 31], [30, 30], [-3, -2])
+  expect amounts(serving) == [29, 31] and serving.leftovers == [2] and serving.error == 4
+}
+
+type Few = Size where 1 <= it <= 4
+
+test "where nobody keeps count, cups are matched by size alone" (
+  some_portions: List<Few>,
+  some_cups: List<Few>,
+) {
+  portions: List<Size> = some_portions.map(drops => Size(drops))
+  cups: List<Size> = some_cups.map(drops => Size(drops))
+  count = max(portions.size, cups.size)
+  serving = serve(portions, cups)
+  expect amounts(serving) + serving.leftovers
+    == match_to_cups(padded(portions, count), padded(cups, count))
+}
