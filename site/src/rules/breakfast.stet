@@ -18,18 +18,20 @@ pub table Member | label: Str {
 pub data Order { member: Member, drops: Drops }
 
 pub data Breakfast {
-  // The best score is saved under this, so it must never change. A mystery order has none.
+  // The best score is saved under this, so it must never change. Only those on the menu have one.
   id: Text?,
   title: Text,
   briefing: Text,
   orders: List<Order>,
+  // On a tour, this has what's owed with each order, which is negative for someone who is ahead.
+  owed: List<Int> = [],
   snips: Size,
   rigging: Rigging = :loose,
   air: Air = Air { breeze: 32.0 },
   // The angle at which the juice sets off.
   course: F64 = 0.0,
   shows_shares: Bool = false,
-} where not orders.is_empty()
+} where not orders.is_empty() and owed.size <= orders.size
 
 pub fn Breakfast.cups(self) -> List<Size> {
   claim result.size == @orders.size

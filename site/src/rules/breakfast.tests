@@ -1,5 +1,6 @@
 import ./geometry { Point, overlap }
 import ./serving { serve }
+import ./tour { Tour }
 
 expect Set.of(menu.filter_map(breakfast => breakfast.id)).size == menu.size
 
@@ -65,6 +66,21 @@ test "the most extreme mystery orders can be served for three stars" {
     ),
   ]
   for extreme in extremes { expect extreme is some(breakfast) and can_be_won(breakfast) }
+}
+
+// Nobody is ever owed more than 9, so that makes the most juice that a morning can have.
+test "a tour's mornings can be served for three stars, even with everyone owed 9" {
+  set_time_limit(120s)
+  var tour = Tour(each(1, 2))
+  morning = each(1, 4, 9, 12, 15, 16)
+  owed: Size = each(0, 9)
+  while tour.morning() < morning {
+    cups = tour.breakfast().cups()
+    short_by: Size = if tour.morning() == morning - 1 { owed } else { 0 }
+    tour.record(serve(cups.map(drops => Size(drops - short_by)), cups), 0)
+  }
+
+  expect can_be_won(tour.breakfast())
 }
 
 test "the simulated player can't win without enough snips" {
