@@ -1,4 +1,5 @@
 // One floating ball of juice: its outline, how it drifts, and how it splits and merges.
+import json { Json }
 import math { pi, tau }
 import ./geometry {
   Line, Point, area, centroid, gap_between, heading, overlap, part_in_front, point, reach,
@@ -39,6 +40,7 @@ pub data Air { breeze: F64, fizz: F64 = 1.0 }
 
 // The two pieces of a cut have the same `cut_at`, which is where their parent was.
 pub data Parting { cut_at: Point, seconds_ago: F64 = 0.0 }
+pub Parting is Json
 
 pub data Blob {
   drops: Drops,
@@ -47,6 +49,14 @@ pub data Blob {
   wobble: Wobble,
   // The cuts that any of its juice has been through in the last `clear_seconds`.
   partings: List<Parting> = [],
+}
+pub Blob is Json
+
+// Whether a blob that was saved could have come from play. The push of every cut in a breakfast
+// adds up to far less than this speed.
+pub fn Blob.is_possible(self) -> Bool {
+  is_in_cabin(@center) and @velocity.length() < 50.0 * parting_speed and @wobble.is_possible()
+    and @partings.all(parting => 0.0 <= parting.seconds_ago < clear_seconds)
 }
 
 // The radius that it would have if it were round.
@@ -76,6 +86,9 @@ fn between_walls(center: Point, spokes: [Point], scale: F64) -> List<Point> {
 pub fn inside_cabin(place: Point, margin: F64) -> Point {
   point(place.x.clamp(margin, cabin_width - margin), place.y.clamp(margin, cabin_height - margin))
 }
+
+// This allows for rounding.
+pub fn is_in_cabin(place: Point) -> Bool { (inside_cabin(place, 0.0) - place).length() < 1.0 }
 
 pub fn Blob.advance(edit self, seconds: F64, air: Air) {
   claim @drops == old @drops

@@ -1,4 +1,5 @@
 // A breakfast in progress: the juice that's afloat, the loop and the snips that are left.
+import json { Json }
 import ./blob { Air, Blob, Drops, aged }
 import ./geometry { Point }
 import ./shares { Shares, divide }
@@ -24,6 +25,31 @@ pub fn Cabin.new(juice: Blob, thread: Loop, snips: Size, air: Air) -> Cabin {
   claim identical(result.blobs, [juice]) and identical(result.thread, thread)
 
   Cabin { blobs: [juice], thread, snips_left: snips, total_drops: juice.drops, air }
+}
+
+// All that playing changes in a cabin.
+pub data Snapshot { blobs: List<Blob>, thread: Loop, snips_left: Size }
+pub Snapshot is Json
+
+pub fn Cabin.snapshot(self) -> Snapshot {
+  claim identical(result, Snapshot { blobs: @blobs, thread: @thread, snips_left: @snips_left })
+
+  Snapshot { blobs: @blobs, thread: @thread, snips_left: @snips_left }
+}
+
+// This cabin as it was saved later on, or none if its juice or its loop couldn't be like that.
+pub fn Cabin.restored(self, saved: Snapshot) -> Cabin? {
+  claim if result is some(cabin) {
+    identical(cabin.snapshot(), saved) and cabin.total_drops == @total_drops
+  }
+
+  Snapshot { blobs, thread, snips_left } = saved
+  if blobs.sum(blob => blob.drops) != @total_drops or not blobs.all(blob => blob.is_possible()) {
+    return none
+  }
+
+  if thread.rigging != @thread.rigging or not thread.is_possible() { return none }
+  Cabin { ..self, blobs, thread, snips_left }
 }
 
 pub fn Cabin.portions(self) -> List<Size> {

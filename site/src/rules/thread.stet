@@ -1,5 +1,6 @@
 // The loop of thread. It's seen from the side, so it cuts along a short straight line.
-import ./blob { Blob, inside_cabin }
+import json { Json }
+import ./blob { Blob, inside_cabin, is_in_cabin }
 import ./geometry { Line, Point, crossings, heading }
 
 // Half the length of the line that the open loop cuts along.
@@ -15,6 +16,7 @@ const lag_seconds = 0.12
 // each snap, so that the pieces of two cuts fly off on different paths. A spinning one can be led
 // too, and never stops turning.
 pub type Rigging = clipped | loose | spinning
+pub Rigging is Json
 
 const loose_lean = 0.55
 const spin_rate = 0.45
@@ -27,10 +29,18 @@ pub type Loop {
   pub readonly seconds_until_open: F64 = 0.0,
   resting_angle: F64,
 }
+pub Loop is Json
 
 pub fn Loop.new(rigging: Rigging, center: Point) -> Loop {
   angle = if rigging == :loose { loose_lean } else { 0.0 }
   Loop { rigging, center, angle, goal: center, resting_angle: angle }
+}
+
+// Whether a loop that was saved could have come from play.
+pub fn Loop.is_possible(self) -> Bool {
+  is_in_cabin(@center) and is_in_cabin(@goal) and 0.0 <= @seconds_until_open <= reopening_seconds
+    and (@resting_angle - @angle).abs() < 3.0 * loose_lean
+    and (@rigging != :loose or @resting_angle.abs() == loose_lean)
 }
 
 pub fn Loop.line(self) -> Line { Line { through: @center, normal: heading(@angle) } }

@@ -1,5 +1,6 @@
 // How a weightless drop quivers. Its shape is a circle plus a few standing waves, each with its own
 // number of lobes and its own pitch.
+import json { Json }
 import math { tau }
 import ./geometry { heading, point }
 
@@ -12,6 +13,7 @@ table Mode | lobes: F64 | resting_depth: F64 | deepest: F64 | turn_rate: F64 {
   five     | 5.0        | 0.015              | 0.07         | -0.4
   six      | 6.0        | 0.0                | 0.04         | 0.3
 }
+Mode is Json
 
 // How long the slowest wave of a single drop takes to swing there and back.
 const one_drop_seconds = 0.36
@@ -21,8 +23,17 @@ const settling_seconds = 1.4
 
 // `facing` is the angle at which one of the lobes points, and `phase` is how far the swing has got.
 data Wave { mode: Mode, depth: F64, facing: F64, phase: F64 }
+Wave is Json
 
 pub type Wobble { waves: List<Wave> }
+pub Wobble is Json
+
+// Whether a wobble that was saved could have come from play. A new one's angles are many turns.
+pub fn Wobble.is_possible(self) -> Bool {
+  @waves.map(wave => wave.mode) == Mode.all and @waves.all(wave => {
+    0.0 <= wave.depth <= wave.mode.deepest and wave.facing.abs() + wave.phase.abs() < 1e9
+  })
+}
 
 // A settled wobble. Each `variation` starts in a different shape. A `fizz` of 1 is plain juice.
 pub fn Wobble.new(variation: Int, fizz: F64) -> Wobble {
