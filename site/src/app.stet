@@ -1,6 +1,7 @@
 // Juice in Orbit: snip a floating ball of juice into a fair drink for each astronaut.
 import icons { Icon }
 import widgets/tooltips
+import ./closing { Closing }
 import ./commands
 import ./game
 import ./help { Help }
@@ -55,7 +56,10 @@ view Page() {
     <main class="game">
       <Masthead/>
       <Stage/>
-      <aside on.keydown={keep_space(event)}><Panel/><Menu/></aside>
+      <aside on.keydown={keep_space(event)}>
+        if game.closed_tour is some(tour) { <Closing tour={tour}/> } else { <Panel/> }
+        <Menu/>
+      </aside>
     </main>
     <Help/>
     <tooltips.Tooltips/>

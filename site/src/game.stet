@@ -1,5 +1,6 @@
 // The game's state, and what the player can do to it.
 import storage
+import ./duty { Standing }
 import ./effects
 import ./rules/breakfast { Breakfast, menu, mystery }
 import ./rules/cabin { Cabin }
@@ -7,6 +8,7 @@ import ./rules/geometry { Point }
 import ./rules/pour { Pour }
 import ./rules/scores { Score, Scores }
 import ./rules/serving { Serving }
+import ./rules/tour { Tour }
 
 live saved = storage.slot("juice-in-orbit.scores", Scores())
 pub live scores = @saved.value
@@ -33,16 +35,29 @@ pub live outcome: Serving? = if @pour is some(pour) and pour.has_landed() {
   none
 }
 
+live is_pouring = @pour is not none and @outcome is none
+
 // A score is saved as it's served, so that leaving can't lose it. Until the juice lands, the menu
-// goes on showing these stars for that breakfast.
+// goes on showing these stars for that breakfast, and this of tours.
 var stars_before_pour = 0
+var standing_before_pour = Standing {}
 
 pub fn stars_shown_at(listed: Breakfast) -> Int {
-  is_pouring = not @is_playing and @outcome is none and listed.id == @breakfast.id
-  if is_pouring { @stars_before_pour } else { @scores.stars_at(listed) }
+  is_kept_back = @is_pouring and listed.id == @breakfast.id
+  if is_kept_back { @stars_before_pour } else { @scores.stars_at(listed) }
 }
 
-// The place on the menu of the breakfast that's being played, or none for a mystery order.
+pub live standing_shown = if @is_pouring { @standing_before_pour } else { duty.standing }
+
+// The tour that has just ended, once that can be told.
+pub live closed_tour: Tour? = if duty.tour?.ending is none or @is_pouring {
+  none
+} else {
+  duty.tour
+}
+
+// The place on the menu of the breakfast that's being played, or none for a mystery order or a
+// tour.
 pub live position = menu.find_where(listed => listed.id == @breakfast.id)
 
 // Someone who comes back carries on at the first breakfast that has no star.
@@ -52,16 +67,30 @@ task resume {
 }
 
 pub fn start(chosen: Breakfast) {
-  @breakfast = chosen
-  start_over()
+  claim not @is_painted
+
+  duty.leave()
+  bring_out(chosen, chosen.set_out())
 }
 
 pub fn start_over() {
+  if not duty.is_on_tour { start(@breakfast) }
+}
+
+// Carries on with the tour, or begins a new one. A morning can't be skipped, or begun again.
+pub fn start_tour() {
+  if duty.is_on_tour and (@is_playing or @is_pouring) { return }
+  (morning, juice) = duty.report()
+  bring_out(morning, juice)
+}
+
+fn bring_out(chosen: Breakfast, juice: Cabin) {
   claim not @is_painted
 
   Window.focus("cabin")
   effects.clear()
-  @cabin = @breakfast.set_out()
+  @breakfast = chosen
+  @cabin = juice
   @is_painted = false
   @pour = none
 }
@@ -70,7 +99,9 @@ pub fn start_mystery() { start(mystery(Random.below(1_000_000_000))) }
 
 // After the menu there are mystery orders without end.
 pub fn start_next() {
-  if @position is some(at) and menu.get(at + 1) is some(next) {
+  if duty.is_on_tour {
+    start_tour()
+  } else if @position is some(at) and menu.get(at + 1) is some(next) {
     start(next)
   } else {
     start_mystery()
@@ -87,7 +118,9 @@ pub fn advance(elapsed: F64) {
     pour.advance(elapsed)
     if pour.has_landed() and not had_landed { effects.land(@breakfast.orders, pour.serving) }
   } else {
-    for merge in @cabin.advance(elapsed) { effects.merge(merge.made) }
+    merges = @cabin.advance(elapsed)
+    for merge in merges { effects.merge(merge.made) }
+    if not merges.is_empty() { duty.keep_juice(@cabin) }
   }
 }
 
@@ -106,6 +139,7 @@ pub fn snip() {
   cuts = @cabin.cuts_on_offer()
   @cabin.snip()
   effects.snap(cuts, @cabin.thread.line())
+  duty.keep_juice(@cabin)
 }
 
 pub fn serve() {
@@ -114,15 +148,19 @@ pub fn serve() {
   score = Score { stars: poured.serving.stars(), error: poured.serving.error }
   @pour = poured
   @stars_before_pour = @scores.stars_at(@breakfast)
+  @standing_before_pour = duty.standing
+  duty.keep_serving(@cabin)
   id = @breakfast.id else return
   @saved.change(it => it.record(id, score))
 }
 
 // This is apart from `serve`, since a claim on calls can't see past a live value.
 fn pour_out() -> Pour {
-  claim before Pour.new(served, cups) {
-    identical(served, old @cabin) and cups == (old @breakfast).cups()
+  claim before Pour.new(served, cups, owed) {
+    identical(served, old @cabin)
+      and cups == (old @breakfast).cups()
+      and owed == (old @breakfast).owed
   }
 
-  Pour(@cabin, @breakfast.cups())
+  Pour(@cabin, @breakfast.cups(), @breakfast.owed)
 }

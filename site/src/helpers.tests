@@ -1,4 +1,8 @@
+import json
 import test_tabs { BrowserTab, TestColor, css, open_tab, wait }
+import ./rules/blob { Blob, Drops }
+import ./rules/geometry { point }
+import ./rules/logbook { Entry, Logbook }
 
 pub const cabin = css("#cabin")
 
@@ -100,4 +104,57 @@ pub fn hold(tab: BrowserTab, press: Press, time: Duration) {
     // Its click has a count of 0.
     :screen_reader => tab.fire_event("Snip", "click", detail: "0")
   }
+}
+
+pub const tour_key = "juice-in-orbit.tour"
+
+pub fn standing(tab: BrowserTab) -> List<Text> { tab.texts(css("#standing p")) }
+pub fn closing(tab: BrowserTab) -> List<Text> { tab.texts(css(".closing :is(h2, p, li)")) }
+
+pub fn saved_tour(tab: BrowserTab) -> Logbook {
+  json.decode<Logbook>(tab.stored(:local, tour_key) else panic("no tour is saved"))
+}
+
+// Saves this tour as an earlier visit would have, and presses Tour.
+pub fn resume_tour(tab: BrowserTab, logbook: Logbook) {
+  tab.store(:local, tour_key, json.encode(logbook))
+  tab.reload()
+  tab.click("Tour")
+}
+
+// A tour that has served 25, 27 and 38 on its first morning, with a snip left.
+pub fn on_second_morning() -> Logbook {
+  Logbook { seed: 1, served: [Entry { portions: [25, 27, 38], snips_left: 1 }] }
+}
+
+// Every morning before this one is served exactly.
+pub fn on_morning(morning: Int) -> Logbook {
+  var logbook = Logbook { seed: 1 }
+  for _ in 1..morning {
+    (today, _) = logbook.resume() else panic("the tour was dropped")
+    logbook.served.push(Entry { portions: today.cups(), snips_left: 0 })
+  }
+
+  logbook
+}
+
+// The same tour with its juice in these portions, which are well apart.
+pub fn cut_into(logbook: Logbook, portions: [Drops], snips_left: Size) -> Logbook {
+  (_, uncut) = logbook.resume() else panic("the tour was dropped")
+  blobs = List.filled_by(portions.size, i => Blob {
+    ..uncut.blobs[0],
+    drops: portions[i],
+    center: point(200.0 + 300.0 * F64(i % 3), 150.0 + 260.0 * F64(i / 3)),
+  })
+
+  var afloat = uncut.snapshot()
+  afloat.blobs = blobs
+  afloat.snips_left = snips_left
+  Logbook { ..logbook, afloat }
+}
+
+// Cuts the juice of the tour that's under way into these portions, and serves them.
+pub fn serve_on_tour(tab: BrowserTab, portions: [Drops], snips_left: Size) {
+  resume_tour(tab, cut_into(saved_tour(tab), portions, snips_left))
+  tab.click("Serve")
 }

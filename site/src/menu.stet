@@ -1,9 +1,11 @@
 // The list of breakfasts, with the stars that each has earned.
 import icons { Icon }
+import ./duty
 import ./game
 import ./rules/breakfast { menu }
 import ./stars { Stars }
 import ./steering
+import ./words
 
 pub view Menu() {
   <nav class="menu" aria-label="Breakfasts">
@@ -25,10 +27,21 @@ pub view Menu() {
     }
     <button
       class="plain mystery"
-      aria-current={game.position is none}
+      aria-current={game.position is none and not duty.is_on_tour}
       on.click={if not steering.is_stray(event) { game.start_mystery() }}
     >
       <Icon name={icons.dices}/>"Mystery order"
     </button>
+    <button
+      class="plain tour"
+      aria-current={duty.is_on_tour}
+      aria-describedby="standing"
+      on.click={if not steering.is_stray(event) { game.start_tour() }}
+    >
+      <Icon name={icons.rocket}/>"Tour"
+    </button>
+    <div id="standing">
+      for line in words.standing(game.standing_shown.morning, game.standing_shown.best) { <p>{line}</p> }
+    </div>
   </nav>
 }

@@ -1,5 +1,6 @@
 // The card beside the cabin, which has the briefing and the buttons.
 import icons { Icon }
+import ./duty
 import ./game
 import ./sound
 import ./steering
@@ -8,7 +9,7 @@ import ./words
 pub view Panel() {
   live hint = match game.outcome {
     some(serving) => words.next_goal(serving)
-    none if game.is_playing => words.hint(game.breakfast, game.cabin)
+    none if game.is_playing => words.hint(game.breakfast, game.cabin, not duty.is_on_tour)
     none => "Pouring…"
   }
 
@@ -17,10 +18,10 @@ pub view Panel() {
     <p class="briefing">{game.breakfast.briefing}</p>
     <Snips/>
     <p class="hint" role="status">{@hint}</p>
-    if game.outcome is some(serving) {
-      <Onward has_star={serving.stars() > 0}/>
-    } else {
-      <Controls/>
+    match game.outcome {
+      none => <Controls/>
+      some(_) if duty.is_on_tour => <NextMorning/>
+      some(serving) => <Onward has_star={serving.stars() > 0}/>
     }
     <p class="keys" class.idle={not game.is_playing}>
       <kbd>"Space"</kbd>" snip"<kbd>"S"</kbd>" serve"<kbd>"R"</kbd>" restart"
@@ -56,9 +57,11 @@ view Controls() {
     <button class.primary={@is_ready} disabled={not game.can_serve} on.click={if not steering.is_stray(event) { game.serve() }}>
       <Icon name={icons.cup_soda}/>"Serve"
     </button>
-    <button class="ghost minor" disabled={not game.is_playing} on.click={if not steering.is_stray(event) { game.start_over() }}>
-      <Icon name={icons.rotate_ccw}/>"Start over"
-    </button>
+    if not duty.is_on_tour {
+      <button class="ghost minor" disabled={not game.is_playing} on.click={if not steering.is_stray(event) { game.start_over() }}>
+        <Icon name={icons.rotate_ccw}/>"Start over"
+      </button>
+    }
   </div>
 }
 
@@ -83,5 +86,14 @@ view Onward(has_star: Bool) {
         "Your best: {best.stars.with_noun("star", "stars")}, {words.in_drops(best.error)} of error"
       }
     </p>
+  </div>
+}
+
+// Next is in Serve's place, so that a double click doesn't go on to press Snip.
+view NextMorning() {
+  <div class="buttons">
+    <button class="primary second" autofocus on.click={game.start_next()}>
+      "Next"<Icon name={icons.arrow_right}/>
+    </button>
   </div>
 }

@@ -24,6 +24,7 @@ h2, p { margin: 0 }
 h2 { color: var(--juice); font-size: 1.6em }
 .figures { display: flex; flex-wrap: wrap; gap: 0 1.2em; justify-content: center; color: #b9c2d9; font-size: 0.9em }
 .figures b { color: white }
+.carried { color: var(--thread); font-weight: 700 }
 
 @keyframes arrive {
   from { opacity: 0; scale: 0.7 }

@@ -1,4 +1,5 @@
 // The card that hangs in the emptied cabin, and says who got shortchanged.
+import ./duty
 import ./game
 import ./rules/serving { Serving }
 import ./stars { Stars }
@@ -15,5 +16,8 @@ pub view Result(serving: Serving) {
         <span>"Left over: " <b>{words.in_drops(serving.leftovers.sum())}</b></span>
       }
     </p>
+    if duty.tour is some(tour) and tour.ending is none {
+      <p class="carried">{words.carried_over(tour.carried_snips)}</p>
+    }
   </section>
 }

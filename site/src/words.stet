@@ -1,9 +1,11 @@
 // The sentences that the page builds from the state of a game.
 import ./rules/breakfast { Breakfast, Order }
 import ./rules/cabin { Cabin }
+import ./rules/ledger { Ledger, first_morning, rations }
 import ./rules/serving {
   Drink, Serving, one_star_shortfall, three_star_shortfall, two_star_shortfall,
 }
+import ./rules/tour { TourScore }
 
 // Joins items as in "a, b and c".
 fn listed(items: [Text]) -> Text {
@@ -18,9 +20,9 @@ pub fn juice_afloat(portions: [Size]) -> Text {
 }
 
 // What to do next.
-pub fn hint(breakfast: Breakfast, cabin: Cabin) -> Text {
+pub fn hint(breakfast: Breakfast, cabin: Cabin, can_start_over: Bool) -> Text {
   if cabin.snips_left < breakfast.snips {
-    return progress(cabin.blobs.size, breakfast.orders.size, cabin.snips_left)
+    return progress(cabin.blobs.size, breakfast.orders.size, cabin.snips_left, can_start_over)
   }
 
   if breakfast.rigging == :clipped {
@@ -30,15 +32,17 @@ pub fn hint(breakfast: Breakfast, cabin: Cabin) -> Text {
   }
 }
 
-fn progress(portions: Int, cups: Int, snips_left: Int) -> Text {
+fn progress(portions: Int, cups: Int, snips_left: Int, can_start_over: Bool = true) -> Text {
   advice = if portions == cups {
     "Serve them before they meet!"
   } else if portions > cups {
     "Let some merge, or the rest will be left over."
   } else if snips_left > 0 {
     "Keep snipping."
-  } else {
+  } else if can_start_over {
     "You're out of snips, so serve or start over."
+  } else {
+    "You're out of snips, so serve or give up."
   }
 
   "{portions.with_noun("portion", "portions")} for {cups} cups. {advice}"
@@ -74,4 +78,35 @@ pub fn next_goal(serving: Serving) -> Text {
     2 => "For three stars, nobody can be more than {three_star_shortfall} drops short."
     else => "That's all three stars. Can you get every cup spot on?"
   }
+}
+
+pub fn balance(owed: Int) -> Text? {
+  if owed == 0 { return none }
+  if owed > 0 { "owed {owed}" } else { "{-owed} ahead" }
+}
+
+pub fn carried_over(snips: Int) -> Text { "{snips.with_noun("snip carries", "snips carry")} over" }
+
+pub fn tour_score(score: TourScore) -> Text {
+  "{score.mornings.with_noun("morning", "mornings")}, {score.stars.with_noun("star", "stars")}"
+}
+
+pub fn standing(morning: Int?, best: TourScore) -> List<Text> {
+  [
+    if morning is some(number) {
+      "Morning {number} is under way"
+    } else {
+      "Play until the crew mutiny"
+    },
+    if best.mornings == 0 { "No best yet" } else { "Best: {tour_score(best)}" },
+  ]
+}
+
+// This leaves out a newcomer who has yet to be served.
+pub fn drunk_on(ledger: Ledger) -> List<Text> {
+  ledger.accounts
+    .filter(account => first_morning(account.member) <= max(ledger.mornings, 1))
+    .map(
+      account => "{account.member.label} drank {account.drunk} of {rations(account.member, ledger.mornings)}"
+    )
 }

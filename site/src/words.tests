@@ -30,3 +30,9 @@ expect after_fizzy([51, 35, 24, 20]) == "Kenji was shortchanged by 1 drop."
 
 expect after_fizzy([60, 30, 22, 18])
   == "Imani was shortchanged by 5 drops, Kenji by 3 and Priya by 2."
+
+expect progress(1, 2, 0, false) == "1 portion for 2 cups. You're out of snips, so serve or give up."
+expect [3, 0, -2].map(owed => balance(owed)) == ["owed 3", none, "2 ahead"]
+
+expect [0, 1, 3].map(snips => carried_over(snips))
+  == ["0 snips carry over", "1 snip carries over", "3 snips carry over"]

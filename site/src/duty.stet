@@ -1,0 +1,60 @@
+// The tour that this tab is on, and what the browser keeps of it.
+import storage
+import ./rules/breakfast { Breakfast }
+import ./rules/cabin { Cabin }
+import ./rules/logbook { Logbook }
+import ./rules/tour { Tour, TourScore }
+
+live saved = storage.slot<Logbook?>("juice-in-orbit.tour", none)
+
+// This is kept apart, so that it outlasts a tour that's dropped.
+live saved_best = storage.slot("juice-in-orbit.best-tour", TourScore {})
+pub live best = @saved_best.value
+
+// This is none at any other breakfast.
+var logbook: Logbook? = none
+
+// The page shows what the logbook gives, just as it would after a reload. So this moves on to the
+// next morning as soon as one is served.
+pub live tour: Tour? = if @logbook is some(logbook) { logbook.replay() } else { none }
+pub live is_on_tour = @logbook is not none
+
+// What the menu says of tours.
+pub data Standing { morning: Int? = none, best: TourScore = TourScore {} }
+
+pub live standing = Standing { morning: morning_under_way(@saved.value), best: @best }
+
+fn morning_under_way(kept: Logbook?) -> Int? {
+  found = try kept
+  if found.resume() is none { none } else { found.served.size + 1 }
+}
+
+// Takes up the saved tour, or a new one if that can't go on, and returns its morning.
+pub fn report() -> (Breakfast, Cabin) {
+  @saved.read_again()
+  if morning_under_way(@saved.value) is none {
+    @saved.set(Logbook { seed: Random.below(1_000_000_000) })
+  }
+
+  @logbook = @saved.value
+  @logbook?.resume() else panic("a new tour has a first morning")
+}
+
+pub fn leave() { @logbook = none }
+
+// These do nothing at any other breakfast.
+pub fn keep_juice(cabin: Cabin) {
+  if @logbook is some(logbook) { save(logbook.with_juice(cabin)) }
+}
+
+pub fn keep_serving(cabin: Cabin) {
+  next = @logbook?.with_serving(cabin) else return
+  save(next)
+  score = next.replay()?.score else panic("a morning was served against the rules")
+  @saved_best.change(it => it.keep_better(score))
+}
+
+fn save(next: Logbook) {
+  @saved.set(next)
+  @logbook = next
+}
