@@ -1,11 +1,12 @@
 // The tour that this tab is on, and what the browser keeps of it.
 import storage
+import ./game
 import ./rules/breakfast { Breakfast }
 import ./rules/cabin { Cabin }
 import ./rules/logbook { Logbook }
 import ./rules/tour { Tour, TourScore }
 
-live saved = storage.slot<Logbook?>("juice-in-orbit.tour", none)
+live saved = storage.slot<Logbook?>("juice-in-orbit.tour", none, on.outside_change: stand_aside())
 
 // This is kept apart, so that it outlasts a tour that's dropped.
 live saved_best = storage.slot("juice-in-orbit.best-tour", TourScore {})
@@ -44,17 +45,29 @@ pub fn leave() { @logbook = none }
 
 // These do nothing at any other breakfast.
 pub fn keep_juice(cabin: Cabin) {
-  if @logbook is some(logbook) { save(logbook.with_juice(cabin)) }
+  if @logbook is some(logbook) { _ = save(logbook.with_juice(cabin)) }
 }
 
 pub fn keep_serving(cabin: Cabin) {
   next = @logbook?.with_serving(cabin) else return
-  save(next)
   score = next.replay()?.score else panic("a morning was served against the rules")
-  @saved_best.change(it => it.keep_better(score))
+  if save(next) { @saved_best.change(it => it.keep_better(score)) }
 }
 
-fn save(next: Logbook) {
-  @saved.set(next)
-  @logbook = next
+// Returns false if another tab has moved the tour on, since saving would undo that.
+fn save(next: Logbook) -> Bool {
+  seen = @logbook
+  is_saved = @saved.change(it => {
+    if it != seen { return false }
+    it = next
+    true
+  })
+
+  if is_saved { @logbook = next } else { game.leave_tour() }
+  is_saved
+}
+
+// Two tabs mustn't both play a morning, or one's merges would spoil the other's cuts.
+fn stand_aside() {
+  if @is_on_tour and game.is_playing and @saved.value != @logbook { game.leave_tour() }
 }

@@ -61,10 +61,16 @@ pub live closed_tour: Tour? = if duty.tour?.ending is none or @is_pouring {
 pub live position = menu.find_where(listed => listed.id == @breakfast.id)
 
 // Someone who comes back carries on at the first breakfast that has no star.
+fn opening_breakfast() -> Breakfast {
+  menu.first_where(listed => @scores.stars_at(listed) == 0) else menu[0]
+}
+
 task resume {
-  @breakfast = menu.first_where(listed => @scores.stars_at(listed) == 0) else menu[0]
+  @breakfast = opening_breakfast()
   @cabin = @breakfast.set_out()
 }
+
+pub fn leave_tour() { start(opening_breakfast()) }
 
 pub fn start(chosen: Breakfast) {
   claim not @is_painted
@@ -149,8 +155,7 @@ pub fn serve() {
   @pour = poured
   @stars_before_pour = @scores.stars_at(@breakfast)
   @standing_before_pour = duty.standing
-  duty.keep_serving(@cabin)
-  id = @breakfast.id else return
+  id = @breakfast.id else return duty.keep_serving(@cabin)
   @saved.change(it => it.record(id, score))
 }
 
