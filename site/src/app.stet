@@ -4,6 +4,7 @@ import widgets/tooltips
 import ./closing { Closing }
 import ./commands
 import ./game
+import ./giving_up { Question }
 import ./help { Help }
 import ./menu { Menu }
 import ./panel { Panel }
@@ -62,6 +63,7 @@ view Page() {
       </aside>
     </main>
     <Help/>
+    <Question/>
     <tooltips.Tooltips/>
   </div>
 }

@@ -19,6 +19,7 @@ var logbook: Logbook? = none
 // next morning as soon as one is served.
 pub live tour: Tour? = if @logbook is some(logbook) { logbook.replay() } else { none }
 pub live is_on_tour = @logbook is not none
+pub live has_given_up = @logbook?.has_given_up else false
 
 // What the menu says of tours.
 pub data Standing { morning: Int? = none, best: TourScore = TourScore {} }
@@ -52,6 +53,10 @@ pub fn keep_serving(cabin: Cabin) {
   next = @logbook?.with_serving(cabin) else return
   score = next.replay()?.score else panic("a morning was served against the rules")
   if save(next) { @saved_best.change(it => it.keep_better(score)) }
+}
+
+pub fn keep_giving_up() {
+  if @logbook is some(logbook) { _ = save(Logbook { ..logbook, has_given_up: true }) }
 }
 
 // Returns false if another tab has moved the tour on, since saving would undo that.

@@ -2,6 +2,7 @@
 import storage
 import ./duty { Standing }
 import ./effects
+import ./giving_up
 import ./rules/breakfast { Breakfast, menu, mystery }
 import ./rules/cabin { Cabin }
 import ./rules/geometry { Point }
@@ -25,7 +26,7 @@ pub var pour: Pour? = none
 // How long the page has been playing, which drives the scenery.
 pub var seconds = 0.0
 
-pub live is_playing = @pour is none
+pub live is_playing = @pour is none and not duty.has_given_up
 pub live can_serve = @is_playing and @cabin.snips_left < @breakfast.snips
 
 // Who got what is kept back until the juice has reached the cups.
@@ -70,7 +71,10 @@ task resume {
   @cabin = @breakfast.set_out()
 }
 
-pub fn leave_tour() { start(opening_breakfast()) }
+pub fn leave_tour() {
+  giving_up.withdraw()
+  start(opening_breakfast())
+}
 
 pub fn start(chosen: Breakfast) {
   claim not @is_painted
@@ -88,6 +92,12 @@ pub fn start_tour() {
   if duty.is_on_tour and (@is_playing or @is_pouring) { return }
   (morning, juice) = duty.report()
   bring_out(morning, juice)
+}
+
+pub live can_give_up = duty.is_on_tour and not @is_pouring and @closed_tour is none
+
+pub fn give_up() {
+  if @can_give_up { duty.keep_giving_up() }
 }
 
 fn bring_out(chosen: Breakfast, juice: Cabin) {
@@ -123,7 +133,7 @@ pub fn advance(elapsed: F64) {
     had_landed = pour.has_landed()
     pour.advance(elapsed)
     if pour.has_landed() and not had_landed { effects.land(@breakfast.orders, pour.serving) }
-  } else {
+  } else if @is_playing {
     merges = @cabin.advance(elapsed)
     for merge in merges { effects.merge(merge.made) }
     if not merges.is_empty() { duty.keep_juice(@cabin) }
@@ -135,8 +145,9 @@ pub fn lead_loop_to(place: Point) { @cabin.lead_loop_to(place) }
 pub fn nudge_loop(step: Point) { lead_loop_to(@cabin.thread.goal + step) }
 
 pub fn snip() {
-  claim if not old @is_painted or old @pour is not none { Cabin.snip never called }
-  claim if old @is_painted and old @pour is none and old @cabin.can_snip() { Cabin.snip called }
+  spec is_in_play = old @is_painted and old @pour is none and not old duty.has_given_up
+  claim if not is_in_play { Cabin.snip never called }
+  claim if is_in_play and old @cabin.can_snip() { Cabin.snip called }
 
   // Nothing moves between the press and the cut.
   claim before Cabin.snip(cut) { identical(cut, old @cabin) }

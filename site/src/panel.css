@@ -22,7 +22,6 @@ h2 { font-size: 1.35rem }
 
 .buttons { display: grid; grid-template-columns: repeat(2, minmax(0, 1fr)); gap: 0.4rem 0.6rem }
 .buttons button { min-height: 3.1rem; padding-inline: 0; font-size: 1.05rem; font-weight: 700; touch-action: manipulation }
-.buttons .second { grid-column: 2 }
 .buttons .minor { grid-column: 1 / -1; min-height: 2.3rem; font-size: 0.9rem; font-weight: 500 }
 .buttons p.minor { align-content: center; color: #b9c2d9; font-size: 0.85rem; text-align: center }
 .buttons button:not(.primary, .ghost) { background: #2b3c6b }

@@ -2,6 +2,7 @@
 import icons { Icon }
 import ./duty
 import ./game
+import ./giving_up
 import ./sound
 import ./steering
 import ./words
@@ -24,7 +25,8 @@ pub view Panel() {
       some(serving) => <Onward has_star={serving.stars() > 0}/>
     }
     <p class="keys" class.idle={not game.is_playing}>
-      <kbd>"Space"</kbd>" snip"<kbd>"S"</kbd>" serve"<kbd>"R"</kbd>" restart"
+      <kbd>"Space"</kbd>" snip"<kbd>"S"</kbd>" serve"<kbd>"R"</kbd>
+      if duty.is_on_tour { " give up" } else { " restart" }
     </p>
   </section>
 }
@@ -57,7 +59,9 @@ view Controls() {
     <button class.primary={@is_ready} disabled={not game.can_serve} on.click={if not steering.is_stray(event) { game.serve() }}>
       <Icon name={icons.cup_soda}/>"Serve"
     </button>
-    if not duty.is_on_tour {
+    if duty.is_on_tour {
+      <GiveUp class="ghost minor"/>
+    } else {
       <button class="ghost minor" disabled={not game.is_playing} on.click={if not steering.is_stray(event) { game.start_over() }}>
         <Icon name={icons.rotate_ccw}/>"Start over"
       </button>
@@ -89,11 +93,18 @@ view Onward(has_star: Bool) {
   </div>
 }
 
-// Next is in Serve's place, so that a double click doesn't go on to press Snip.
+view GiveUp(...button) {
+  <button disabled={not game.can_give_up} on.click={if not steering.is_stray(event) { giving_up.ask() }} ...>
+    <Icon name={icons.flag}/>"Give up"
+  </button>
+}
+
 view NextMorning() {
   <div class="buttons">
-    <button class="primary second" autofocus on.click={game.start_next()}>
+    <GiveUp/>
+    <button class="primary" autofocus on.click={game.start_next()}>
       "Next"<Icon name={icons.arrow_right}/>
     </button>
+    <p class="minor">if duty.tour is some(tour) { "So far: {words.tour_score(tour.score)}" }</p>
   </div>
 }

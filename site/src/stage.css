@@ -3,6 +3,7 @@
 canvas { display: block; width: 100%; aspect-ratio: 1060 / 790; border-radius: 1.1cqw 1.1cqw 0 0 }
 
 #cabin { position: absolute; top: 0; cursor: pointer; touch-action: none; scroll-margin-top: 4rem }
+.abandoned canvas { filter: brightness(0.55) }
 #cabin:focus-visible { outline: 2px solid #56668f; outline-offset: 2px }
 
 /* The meter hangs on either side of the clipped loop's upper thread. */

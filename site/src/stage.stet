@@ -4,8 +4,10 @@ import ./art/paint { Pen, scene_width }
 import ./art/scene
 import ./art/sparks
 import ./art/station
+import ./duty
 import ./effects
 import ./game
+import ./giving_up
 import ./help
 import ./result { Result }
 import ./steering
@@ -15,14 +17,14 @@ import ./words
 const longest_frame_ms = 50.0
 
 pub view Stage() {
-  <div class="stage">
+  <div class="stage" class.abandoned={duty.has_given_up}>
     <canvas class="walls" aria-hidden="true" on.mount={paint_walls(element)}></canvas>
     <canvas
       id="cabin"
       role="img"
       tabindex="0"
       aria-label={
-        if game.is_playing {
+        if game.pour is none {
           words.juice_afloat(game.cabin.portions())
         } else {
           "The juice is served"
@@ -88,7 +90,7 @@ fn animate(canvas: HTMLCanvasElement) {
     now = await Window.next_frame()
     elapsed = min(now - last_frame, longest_frame_ms) / 1000.0
     last_frame = now
-    if help.is_open or steering.waits_for_tap(elapsed) { continue }
+    if help.is_open or giving_up.is_open or steering.waits_for_tap(elapsed) { continue }
     steering.follow_keys(elapsed)
     game.advance(elapsed)
   }
