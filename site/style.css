@@ -43,7 +43,7 @@ h1::before {
   background: radial-gradient(circle at 32% 30%, #fff4dc 0 8%, #ffd04d 12%, #fb8410 75%);
 }
 
-.game > aside { display: grid; grid-template-rows: 1fr auto; gap: 0.75rem; min-width: 0 }
+.game > aside { display: grid; grid-template: 1fr auto / minmax(0, 1fr); gap: 0.75rem; min-width: 0 }
 
 /* On a phone the panel goes under the stage, within reach of a thumb. */
 @media (max-width: 52rem) and (orientation: portrait) {

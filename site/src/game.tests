@@ -1,10 +1,11 @@
 import sim { always }
-import test_tabs { css, wait }
+import test_tabs { BrowserTab, css, wait }
 import ./helpers {
-  on_second_morning, open_game, plates, portions, result, resume_tour, serve_on_tour, standing,
-  title,
+  closing, on_morning, on_second_morning, open_game, plates, portions, result, resume_tour,
+  serve_on_tour, standing, title,
 }
 import ./rules/blob { Drops }
+import ./rules/logbook { Entry }
 
 with test_tabs
 
@@ -77,4 +78,49 @@ test "nothing changes during a tour's pour, whatever is pressed and however it t
   tab.click("Tour")
   always(() => not result(tab).is_empty() or tab.screen() == pouring, () => wait(1s))
   expect not result(tab).is_empty()
+}
+
+// Every window has room for the whole width. A laptop's has room for the whole page, and a phone's
+// for the stage and this button.
+fn expect_to_fit(tab: BrowserTab, button: Str) {
+  for (width, height) in [(1366, 650), (1280, 720), (1440, 800), (360, 700), (800, 380)] {
+    tab.resize(width, height)
+    expect not tab.overflows_horizontally(css("html, aside, aside p, .plates li, .menu button"))
+    for part in [css(".stage"), if width > 1000 { css("main") } else { button }] {
+      box = tab.bounding_box(part)
+      expect box.y >= 0.0 and (box.y + box.height).round() <= F64(height)
+    }
+  }
+}
+
+test "six crew, nine snips and their closing card fit a laptop and a phone" {
+  set_time_limit(120s)
+  var logbook = on_morning(9)
+  logbook.served.push(Entry { portions: [26, 20, 32, 28, 22, 22], snips_left: 3 })
+  tab = open_game()
+  resume_tour(tab, logbook)
+  expect tab.count(css(".snips span")) == 9 and tab.is_visible("9 snips left")
+  expect plates(tab) == [
+    "Imani wants 34 owed 4",
+    "Kenji wants 26 owed 2",
+    "Sofia wants 40 owed 4",
+    "Lars wants 36 owed 4",
+    "Priya wants 14 4 ahead",
+    "Comet wants 5 10 ahead",
+  ]
+  expect_to_fit(tab, "Serve")
+  tab.press("r")
+  tab.click("Yes, give up")
+  expect closing(tab)[6..]
+    == ["Lars drank 220 of 224", "Priya drank 76 of 72", "Comet drank 20 of 10"]
+  expect_to_fit(tab, "New tour")
+}
+
+test "the help explains tours, and gives a tour's keys while on one" {
+  set_time_limit(120s)
+  tab = open_game()
+  tab.click("Tour")
+  tab.click("How to play")
+  expect tab.is_visible("A tour of duty")
+  expect tab.texts(css("dialog dt"))[2..4] == ["Give up", "Next morning"]
 }

@@ -7,3 +7,5 @@ b, h3 { color: var(--juice) }
 ol { display: grid; gap: 0.6rem; align-content: start; margin: 0; padding-inline-start: 1.3rem }
 ul { margin: 0 0 0.9rem; padding: 0; list-style: none }
 ul li { display: flex; gap: 0.5rem; align-items: center }
+.tour { margin-top: 0 }
+.tour p { margin: 0 }

@@ -43,6 +43,8 @@ pub view Help() {
           <h3>"Stars"</h3><StarGuide/><h3>"Keys"</h3><shortcuts.Sheet commands={commands.all}/>
         </div>
       </div>
+      <h3>"A tour of duty"</h3>
+      <TourGuide/>
       <button class="primary" on.click={close()}>"Back to breakfast"</button>
     </dialog.Dialog>
   }
@@ -72,4 +74,15 @@ view StarGuide() {
       <li><Stars count={stars + 1}/>"Everyone is at most {drops} drops short"</li>
     }
   </ul>
+}
+
+view TourGuide() {
+  <div class="parts tour">
+    <p>
+      "Serve one morning after another, each harder than the last. The crew remember: each cup is a daily ration, plus what's owed or less what's ahead. Unspent snips carry over, with one more for three stars, up to 3 in all."
+    </p>
+    <p>
+      "There are no second tries. A morning with no star is a mutiny, and ends the tour. Your score is the mornings that earned a star, and stars break ties. You can leave at any time, and Tour picks up where you were."
+    </p>
+  </div>
 }

@@ -28,10 +28,11 @@ button b { font-size: 1.1rem }
 button:hover { background: #1f2f56 }
 button[aria-current=true] { border-color: var(--juice) }
 .mystery { flex-direction: row; grid-column: 1 / -1; gap: 0.5rem; font-size: 0.9rem }
+.tour { flex-direction: row; gap: 0.25rem; font-size: 0.9rem }
 #standing { grid-column: 2 / -1; align-content: center; padding-inline-start: 0.2rem; line-height: 1.25 }
 #standing p { font-size: 0.8rem }
 
-@media (max-height: 44rem) {
-  .menu { gap: 0.3rem; padding-block: 0.6rem 0.8rem }
+@media (max-height: 47rem) {
+  .menu { gap: 0.3rem; padding-block: 0.5rem 0.6rem }
   button { gap: 0; padding-block: 0.15rem 0.3rem }
 }

@@ -13,7 +13,10 @@ h2 { font-size: 1.35rem }
 .briefing { margin-bottom: auto; color: #b9c2d9 }
 
 .snips { display: flex; gap: 0.25rem; align-items: center; color: var(--thread) }
-.snips span { display: flex; font-size: 1.15rem; transition: color 0.3s }
+.snips span { display: flex; min-width: 0; font-size: 1.15rem; transition: color 0.3s }
+
+/* Nine pairs of scissors have to shrink to fit. */
+.snips :global(svg) { max-width: 100% }
 .snips .spent { color: #3a4a78 }
 .snips b { margin-inline-start: auto; white-space: nowrap }
 

@@ -47,7 +47,7 @@ canvas { display: block; width: 100%; aspect-ratio: 1060 / 790; border-radius: 1
 .plates li { display: grid; place-content: center; margin: 0; text-align: center }
 .plates span { color: #b9c2d9 }
 .plates b { color: var(--juice); font-size: 1.4em }
-.plates small { color: var(--thread); font-size: 1em }
+.plates small { color: var(--thread); font-size: 1em; white-space: nowrap }
 .plates em { color: var(--thread); font-style: normal; font-weight: 700 }
 .plates em:is([data-verdict=swamped], [data-verdict=a_little_short]) { color: #ffd84d }
 .plates em:is([data-verdict=short], [data-verdict=empty]) { color: #ff8a9e }
@@ -55,4 +55,5 @@ canvas { display: block; width: 100%; aspect-ratio: 1060 / 790; border-radius: 1
 @media (max-width: 52rem), (max-height: 32rem) {
   .plates { height: 3.5rem; font-size: clamp(0.68rem, 2.2cqw, 0.85rem); line-height: 1.15 }
   .plates b { display: block }
+  .plates.on-tour { height: 4rem }
 }

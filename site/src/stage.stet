@@ -45,7 +45,7 @@ pub view Stage() {
 }
 
 view NamePlates() {
-  <ul class="plates" aria-label="The crew">
+  <ul class="plates" class.on-tour={duty.is_on_tour} aria-label="The crew">
     for i, order in game.breakfast.orders key i {
       <li>
         <strong>{order.member.label}</strong>
