@@ -19,7 +19,7 @@ import ./steering
 with Speaker = BrowserSpeaker {}
 
 // Only the frame loop moves the game, and its own claim says that it then paints it.
-claim never uses game.advance except [stage.animate]
+claim never uses game.advance except [stage.play_frame]
 claim never uses Cabin.advance except [game.advance]
 claim never uses Cabin.snip except [game.snip]
 claim never uses Pour.new except [game.pour_out]

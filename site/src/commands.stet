@@ -16,7 +16,11 @@ pub live all = [
   } else {
     Command { id: Action.start_over, label: "Start over", keys: "r" }
   },
-  Command { id: Action.next, label: if duty.is_on_tour { "Next morning" } else { "Next breakfast" }, keys: "n" },
+  Command {
+    id: Action.next,
+    label: if duty.is_on_tour { "Next morning" } else { "Next breakfast" },
+    keys: "n",
+  },
   Command { id: Action.mute, label: "Sound on or off", keys: "m" },
   Command { id: Action.help, label: "Help and pause", keys: "?" },
 ]

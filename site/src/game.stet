@@ -84,6 +84,8 @@ pub fn start(chosen: Breakfast) {
 }
 
 pub fn start_over() {
+  claim if old duty.is_on_tour { bring_out never called } else { not @is_painted }
+
   if not duty.is_on_tour { start(@breakfast) }
 }
 
@@ -124,8 +126,10 @@ pub fn start_next() {
   }
 }
 
-// The frame loop paints the game straight after this.
-pub fn advance(elapsed: F64) {
+// The frame loop paints the game straight after this. Returns whether any juice merged.
+pub fn advance(elapsed: F64) -> Bool {
+  claim result == any Cabin.advance(_, _) returned merges { not merges.is_empty() }
+
   @is_painted = true
   @seconds += elapsed
   effects.advance(elapsed)
@@ -136,8 +140,10 @@ pub fn advance(elapsed: F64) {
   } else if @is_playing {
     merges = @cabin.advance(elapsed)
     for merge in merges { effects.merge(merge.made) }
-    if not merges.is_empty() { duty.keep_juice(@cabin) }
+    return not merges.is_empty()
   }
+
+  false
 }
 
 pub fn lead_loop_to(place: Point) { @cabin.lead_loop_to(place) }
@@ -145,6 +151,12 @@ pub fn lead_loop_to(place: Point) { @cabin.lead_loop_to(place) }
 pub fn nudge_loop(step: Point) { lead_loop_to(@cabin.thread.goal + step) }
 
 pub fn snip() {
+  if snap_loop() { duty.keep_juice(@cabin) }
+}
+
+// Returns whether it snapped. This is apart from `snip`, since a claim on calls can't see past a
+// save.
+fn snap_loop() -> Bool {
   spec is_in_play = old @is_painted and old @pour is none and not old duty.has_given_up
   claim if not is_in_play { Cabin.snip never called }
   claim if is_in_play and old @cabin.can_snip() { Cabin.snip called }
@@ -152,11 +164,13 @@ pub fn snip() {
   // Nothing moves between the press and the cut.
   claim before Cabin.snip(cut) { identical(cut, old @cabin) }
 
-  if not @is_playing or not @is_painted or not @cabin.can_snip() { return }
+  claim result == (Cabin.snip called)
+
+  if not @is_playing or not @is_painted or not @cabin.can_snip() { return false }
   cuts = @cabin.cuts_on_offer()
   @cabin.snip()
   effects.snap(cuts, @cabin.thread.line())
-  duty.keep_juice(@cabin)
+  true
 }
 
 pub fn serve() {

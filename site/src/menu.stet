@@ -41,7 +41,9 @@ pub view Menu() {
       <Icon name={icons.rocket}/>"Tour"
     </button>
     <div id="standing">
-      for line in words.standing(game.standing_shown.morning, game.standing_shown.best) { <p>{line}</p> }
+      for line in words.standing(game.standing_shown.morning, game.standing_shown.best) {
+        <p>{line}</p>
+      }
     </div>
   </nav>
 }

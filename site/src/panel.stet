@@ -56,13 +56,21 @@ view Controls() {
     >
       <Icon name={icons.scissors}/>"Snip"
     </button>
-    <button class.primary={@is_ready} disabled={not game.can_serve} on.click={if not steering.is_stray(event) { game.serve() }}>
+    <button
+      class.primary={@is_ready}
+      disabled={not game.can_serve}
+      on.click={if not steering.is_stray(event) { game.serve() }}
+    >
       <Icon name={icons.cup_soda}/>"Serve"
     </button>
     if duty.is_on_tour {
       <GiveUp class="ghost minor"/>
     } else {
-      <button class="ghost minor" disabled={not game.is_playing} on.click={if not steering.is_stray(event) { game.start_over() }}>
+      <button
+        class="ghost minor"
+        disabled={not game.is_playing}
+        on.click={if not steering.is_stray(event) { game.start_over() }}
+      >
         <Icon name={icons.rotate_ccw}/>"Start over"
       </button>
     }
@@ -94,7 +102,11 @@ view Onward(has_star: Bool) {
 }
 
 view GiveUp(...button) {
-  <button disabled={not game.can_give_up} on.click={if not steering.is_stray(event) { giving_up.ask() }} ...>
+  <button
+    disabled={not game.can_give_up}
+    on.click={if not steering.is_stray(event) { giving_up.ask() }}
+    ...
+  >
     <Icon name={icons.flag}/>"Give up"
   </button>
 }
@@ -105,6 +117,8 @@ view NextMorning() {
     <button class="primary" autofocus on.click={game.start_next()}>
       "Next"<Icon name={icons.arrow_right}/>
     </button>
-    <p class="minor">if duty.tour is some(tour) { "So far: {words.tour_score(tour.score)}" }</p>
+    <p class="minor">
+      if duty.tour is some(tour) { "So far: {words.tour_score(tour.score)}" }
+    </p>
   </div>
 }

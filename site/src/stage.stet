@@ -54,7 +54,9 @@ view NamePlates() {
           <em data-verdict={drink.verdict().name}>{words.difference(drink)}</em>
         } else {
           <span>"wants " <b>"{order.drops}"</b></span>
-          if words.balance(game.breakfast.owed.get(i) else 0) is some(balance) { <small>{balance}</small> }
+          if words.balance(game.breakfast.owed.get(i) else 0) is some(balance) {
+            <small>{balance}</small>
+          }
         }
       </li>
     }
@@ -76,24 +78,33 @@ fn paint_walls(canvas: HTMLCanvasElement) {
   station.draw_walls(pen)
 }
 
-// The game moves only here, just before it's drawn. So whenever a press comes, the outline that it
-// cuts is the one on the screen.
 fn animate(canvas: HTMLCanvasElement) {
-  claim before Window.next_frame() {
-    after game.advance(_) returned _ { draw called }
-  }
-
   pen = canvas.get_context("2d") else return
   var last_frame = await Window.next_frame()
+  draw(pen)
   loop {
-    draw(pen)
     now = await Window.next_frame()
-    elapsed = min(now - last_frame, longest_frame_ms) / 1000.0
+    has_merged = play_frame(pen, min(now - last_frame, longest_frame_ms) / 1000.0)
+    if has_merged { duty.keep_juice(game.cabin) }
     last_frame = now
-    if help.is_open or giving_up.is_open or steering.waits_for_tap(elapsed) { continue }
-    steering.follow_keys(elapsed)
-    game.advance(elapsed)
   }
+}
+
+// The game moves only here, just before it's drawn. So whenever a press comes, the outline that it
+// cuts is the one on the screen. Returns whether any juice merged, and leaves the saving to
+// `animate`, since a claim on calls can't see past a save.
+fn play_frame(pen: Pen, elapsed: F64) -> Bool {
+  claim after game.advance(_) returned _ { draw called }
+  claim Window.next_frame never called
+
+  var has_merged = false
+  if not (help.is_open or giving_up.is_open or steering.waits_for_tap(elapsed)) {
+    steering.follow_keys(elapsed)
+    has_merged = game.advance(elapsed)
+  }
+
+  draw(pen)
+  has_merged
 }
 
 fn draw(pen: Pen) {

@@ -50,12 +50,15 @@ pub data Blob {
   // The cuts that any of its juice has been through in the last `clear_seconds`.
   partings: List<Parting> = [],
 }
+
 pub Blob is Json
 
 // Whether a blob that was saved could have come from play. The push of every cut in a breakfast
 // adds up to far less than this speed.
 pub fn Blob.is_possible(self) -> Bool {
-  is_in_cabin(@center) and @velocity.length() < 50.0 * parting_speed and @wobble.is_possible()
+  is_in_cabin(@center)
+    and @velocity.length() < 50.0 * parting_speed
+    and @wobble.is_possible()
     and @partings.all(parting => 0.0 <= parting.seconds_ago < clear_seconds)
 }
 

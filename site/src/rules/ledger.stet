@@ -23,6 +23,15 @@ pub table first_morning(member: Member) -> Int {
 
 // All that an astronaut is due for a tour's first `mornings`.
 pub fn rations(member: Member, mornings: Size) -> Int {
+  claim result == match member {
+    :imani => 30 * mornings
+    :kenji => 24 * mornings
+    :sofia => 36 * mornings
+    :lars => 32 * max(mornings - 2, 0)
+    :priya => 18 * max(mornings - 5, 0)
+    :comet => 10 * max(mornings - 8, 0)
+  }
+
   ration(member) * max(mornings + 1 - first_morning(member), 0)
 }
 

@@ -66,7 +66,9 @@ pub fn Logbook.resume(self) -> (Breakfast, Cabin)? {
     identical(cabin.snapshot(), saved)
   }
 
-  claim if @has_given_up { result is none }
+  claim if result is some((today, _)) {
+    @replay() is some(tour) and tour.ending is none and identical(today, tour.breakfast())
+  }
 
   tour = try @replay()
   if tour.ending is not none { return none }

@@ -62,7 +62,7 @@ pub spec fn is_in_order(poured: [Size], cups: [Size]) -> Bool {
 
 // The rest of this file is proof, and is never run.
 
-proof fn in_order_is_best(poured: [Size], cups: [Size]) {
+pub proof fn in_order_is_best(poured: [Size], cups: [Size]) {
   require is_in_order(poured, cups)
   claim is_best_match(poured, cups)
 

@@ -1,5 +1,5 @@
 // The end of a breakfast: who got what, and how fair that was.
-import ./matching { is_best_match, is_in_order, match_to_cups, total_error }
+import ./matching { in_order_is_best, is_best_match, is_in_order, match_to_cups, total_error }
 
 // The most that anyone may be short by, in drops, for each number of stars.
 pub const three_star_shortfall = 2
@@ -47,6 +47,8 @@ pub fn serve(portions: [Size], cups: [Size], owed: [Int] = []) -> Serving {
   count = max(portions.size, cups.size)
   sizes = padded(cups, count)
   poured = match_to_cups(padded(portions, count), ranks(sizes, owed))
+  prove is_in_order(poured, sizes)
+  proof in_order_is_best(poured, sizes)
   drinks = List.filled_by(cups.size, i => Drink { wanted: cups[i], got: poured[i] })
   serving = Serving { drinks, leftovers: poured[cups.size..], error: error_of(poured, sizes) }
   prove handed_out(serving) == poured
@@ -55,6 +57,13 @@ pub fn serve(portions: [Size], cups: [Size], owed: [Int] = []) -> Serving {
 
 // Stands in for the cups' sizes. It keeps their order, and sets equal cups apart by what's owed.
 fn ranks(cups: [Size], owed: [Int]) -> List<Size> {
+  claim result.size == cups.size
+  claim every a in 0..cups.size {
+    every b in 0..cups.size {
+      if need(cups, owed, a) < need(cups, owed, b) { result[a] < result[b] }
+    }
+  }
+
   needs = List.filled_by(cups.size, i => need(cups, owed, i))
   needs.map(mine => needs.count(other => other < mine))
 }

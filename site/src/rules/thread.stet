@@ -29,6 +29,7 @@ pub type Loop {
   pub readonly seconds_until_open: F64 = 0.0,
   resting_angle: F64,
 }
+
 pub Loop is Json
 
 pub fn Loop.new(rigging: Rigging, center: Point) -> Loop {
@@ -38,7 +39,9 @@ pub fn Loop.new(rigging: Rigging, center: Point) -> Loop {
 
 // Whether a loop that was saved could have come from play.
 pub fn Loop.is_possible(self) -> Bool {
-  is_in_cabin(@center) and is_in_cabin(@goal) and 0.0 <= @seconds_until_open <= reopening_seconds
+  is_in_cabin(@center)
+    and is_in_cabin(@goal)
+    and 0.0 <= @seconds_until_open <= reopening_seconds
     and (@resting_angle - @angle).abs() < 3.0 * loose_lean
     and (@rigging != :loose or @resting_angle.abs() == loose_lean)
 }

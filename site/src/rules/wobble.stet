@@ -13,6 +13,7 @@ table Mode | lobes: F64 | resting_depth: F64 | deepest: F64 | turn_rate: F64 {
   five     | 5.0        | 0.015              | 0.07         | -0.4
   six      | 6.0        | 0.0                | 0.04         | 0.3
 }
+
 Mode is Json
 
 // How long the slowest wave of a single drop takes to swing there and back.
