@@ -21,6 +21,7 @@ in Chromium.
 | Serve | Serve | Serve | S |
 
 R starts over, N goes to the next breakfast, M switches the sound, and ? pauses and shows the help.
+On a tour, R gives up and N goes to the next morning.
 
 Stars go by whoever came off worst: three if nobody is more than 2 drops short, two for 5 and one
 for 9. An empty cup earns none. The browser keeps your best score at each of the eight.
@@ -45,8 +46,9 @@ A tour is one morning after another, harder each time, until the crew mutiny.
 - The loop can be led, and spins on every fourth morning. The fans and the fizz rise evenly from
   those of Half and half, until on morning 15 they match Fans on full and Extra fizzy. The juice's
   course differs by morning and by tour, and a reload doesn't change it.
-- There are no second tries. R is Give up, which pauses and asks first. N and the Tour button do
-  nothing until the juice lands, and neither does R during a pour.
+- There are no second tries. Give up pauses and asks first, and the second click of a double click
+  doesn't count as a yes. It's offered on a morning's result too, but not during a pour. N and the
+  Tour button do nothing until the juice lands.
 - A morning with no star ends the tour, as giving up does. The score is the mornings that earned a
   star, with their stars breaking ties. The best is saved at every Serve, and the menu keeps back
   the new morning and the new best until the juice lands.
@@ -102,30 +104,39 @@ code answers.
 | A pour serves just the portions that were in the cabin, and its flights are those same blobs. Each cup with a drink is sent one portion, of that size, and an empty cup is sent none. | The path of a flight, and how full the cups look. |
 | Stars follow the limits above. Recording a score keeps the better of it and the old one, by stars and then by error, and changes no other breakfast's. It never panics, whatever was saved. | Saving and loading. |
 | A mystery order has a loop that can be led, and a snip for each cup. | That it can be won. |
+| On a tour, what each astronaut has drunk, plus what they're owed or less what they're ahead, equals their rations for the mornings served. Recording a morning adds just their own drink to what they've drunk. Unless the crew have mutinied, nobody is owed more than 9. | That the plates and the closing card show these figures. |
+| A morning's crew, cups, snips and spinning loop follow the rules above. Given what each is owed, the bigger portion goes to the right one of two equal cups. | The fans, the fizz and the course. That the ledger is given the same match as the pour. |
+| Recording a morning adds its stars to the score, and carries over the right number of snips. It's a mutiny just if it has no star, and every other morning served counts toward the score. Giving up changes neither the score nor the ledger. Of two tours' scores, the better is kept. | That the best is saved at every Serve, and that nothing gives a result away before the juice lands. |
+| Serving adds one entry to a tour's logbook, and leaves the others alone. A logbook that's accepted counts one morning for each entry. It resumes only if the tour hasn't ended, with any saved juice, loop and snips just as they were. That juice is just what the cups hold, and the snips are no more than the morning brought. | That the page saves every snip, merge and serving, and that one tab can't undo another's. That what's really played is always accepted, and that other impossible logbooks aren't. |
 
 The claims about the page are in app.stet, game.stet, stage.stet and art/. They rely on Stet's
 experimental model of a page, and stop at the calls that draw, short of the pixels.
 
 | Proved | Only tested |
 |-|-|
-| Only the frame loop lets time pass in the cabin, and it paints the cabin or the pour after that, before it waits for the next frame. Leading the loop doesn't move its line between frames. A press that the input code passes on cuts the cabin as it stands, and cuts nothing after serving. Otherwise it always snaps a painted loop that's open and has a snip left. Starting a breakfast marks it as not yet painted, and a press cuts nothing while it's so marked. | That the canvas is never a frame behind, that a frame clears that mark, and that the mouse, touch and keys do what they should, which includes cutting the juice as it was when each kind of press began, and passing on every press but a click or a tap just after the help closes. |
+| Only playing a frame lets time pass in the cabin. That then paints the cabin or the pour, without waiting for another frame, and reports whether any juice merged. Leading the loop doesn't move its line between frames. A press that the input code passes on cuts the cabin as it stands, and cuts nothing after serving or giving up. Otherwise it always snaps a painted loop that's open and has a snip left. Starting a breakfast or a morning marks it as not yet painted, and a press cuts nothing while it's so marked. Start over sets out nothing on a tour. | That the canvas is never a frame behind, that a frame clears that mark, and that the mouse, touch and keys do what they should, which includes cutting the juice as it was when each kind of press began, and passing on every press but a click or a tap just after the help closes or giving up is declined. |
 | Each blob afloat is traced from the outline that's cut, and the number written on it is its drops. A seam is drawn on just the blobs that a press would cut, with its shading and its ends on the cut's own line. | That the pixels show those outlines, seams and the loop, for loops that lean either way, move or spin. That the painted digits read as that number. That the picture fits windows of several sizes. |
-| The page only pours the cabin as it stands, into the cups of the breakfast that's being played. It only records a score with the stars and the error of a pour that it has just made, and under the breakfast whose cups those were. | That Serve does pour, and does record the score at once, and that the menu keeps it back until the juice lands. |
+| The page only pours the cabin as it stands, into the cups of the breakfast that's being played. It only records a breakfast's score with the stars and the error of a pour that it has just made, and under the breakfast whose cups those were. | That Serve does pour, and does record the score at once, and that the menu keeps it back until the juice lands. |
 | When the served crew are drawn, each face is given the verdict on that astronaut's own drink. | Which verdict a drink gets, and that the pixels show the mouth for it. |
 
-A simulated player, who knows the exact shares, wins three stars at each of the eight breakfasts,
-and at a sample of mystery orders that includes the largest and the liveliest. No test checks the
-glints or the eyes, and the sound is only tested as far as the tones that a snip asks the speaker
-for. "As it stands" means as last painted, and nothing allows for a screen that shows it late.
-No rule of the game is left to a check at run time, except that saved scores are refused if
-their stars aren't from 0 to 3.
+A simulated player, who knows the exact shares, wins three stars at each of the eight breakfasts, at
+a sample of mystery orders that includes the largest and the liveliest, and at a sample of a tour's
+mornings that includes the most juice in the wildest air. No test checks the glints or the eyes, and
+the sound is only tested as far as the tones that a snip asks the speaker for. "As it stands" means
+as last painted, and nothing allows for a screen that shows it late.
+
+Some rules are checked at run time. Saved scores are refused if their stars are out of range. A
+tour's logbook is replayed against the rules each time that it's read or served, and each save
+checks that no other tab has changed it. A browser has no lock for that, so it can miss a save that
+another tab made within a few milliseconds. If the browser's storage is full, a tour goes on until
+the page is reloaded, and then goes back to its last save.
 
 ## The code
 
 In site/src/, rules/ has the physics and the scoring, with no vars or views, and art/ paints the
-canvas. game.stet has the state, and steering.stet and commands.stet have the input. app.stet puts
-the views together.
+canvas. game.stet has the state, duty.stet saves tours, and steering.stet and commands.stet have the
+input. app.stet puts the views together.
 
 The page uses Stet's look, icons, dialog, tooltips and shortcuts. It leaves out extra/data_table,
-since each result is a name plate under its astronaut and not a row of a table, and toasts, since
-the hint has to stay in view.
+since each result is a name plate under its astronaut, and the closing card has a sentence for each,
+with nothing to sort or filter. It leaves out toasts, since the hint has to stay in view.

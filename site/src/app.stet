@@ -18,10 +18,10 @@ import ./steering
 
 with Speaker = BrowserSpeaker {}
 
-// Only the frame loop moves the game, and its own claim says that it then paints it.
+// Only a frame moves the game, and its own claim says that it then paints it.
 claim never uses game.advance except [stage.play_frame]
 claim never uses Cabin.advance except [game.advance]
-claim never uses Cabin.snip except [game.snip]
+claim never uses Cabin.snip except [game.snap_loop]
 claim never uses Pour.new except [game.pour_out]
 
 // A score is only recorded if a pour has just earned it, and under the breakfast that was poured.
