@@ -26,6 +26,25 @@ On a tour, R gives up and N goes to the next morning.
 Stars go by whoever came off worst: three if nobody is more than 2 drops short, two for 5 and one
 for 9. An empty cup earns none. The browser keeps your best score at each of the eight.
 
+## Seconds
+
+Each cup first gets one portion, matched so that the total error is as small as possible. That counts
+every drop that's short, over or left over, so it's the smallest portions that are spare.
+
+- If every cup has a portion, the biggest spare one goes to whoever is most drops short. Between
+  those equally short, it goes to whoever is owed more on a tour, and then to whoever stands furthest
+  left. It's poured whole, even if it overfills the cup, and any other spare portions are left over.
+- Seconds are part of the drink, for the stars, the error, the face and the ledger.
+- Every portion that's served goes, whole, into one cup or is left over, and each cup is flown just
+  what its plate says.
+- At most one cup gets a second portion, and only when no cup is empty.
+- When there's a spare portion, the order in which the portions float makes no difference. So off a
+  tour, the bigger first portion then goes to the left one of two equal cups.
+- The first portions are matched without looking ahead to seconds. Seconds never add to the error,
+  but another match might have gained more from them. For cups of 66, 12 and 42, the portions 50, 30,
+  28 and 12 make drinks of 62, 28 and 30, and not 78, 12 and 30.
+- A tour's mornings that were served before there were seconds stand as they were served.
+
 ## A tour of duty
 
 A tour is one morning after another, harder each time, until the crew mutiny.
@@ -39,8 +58,8 @@ A tour is one morning after another, harder each time, until the crew mutiny.
   rations for the mornings served. Leftovers count for nobody.
 - Today's cup is the ration, plus what's owed or less what's ahead, but never under 5 drops. The
   name plates give that balance as of the morning's start, until the juice lands.
-- Between equal cups, the bigger portion goes to whoever is owed more, and then to whoever comes
-  first in the table.
+- Between equal cups, the bigger first portion goes to whoever is owed more, and then to whoever
+  comes first in the table.
 - A morning brings a snip for each cup. Yesterday's unspent snips carry over, with one more for three
   stars, but at most 3 in all.
 - The loop can be led, and spins on every fourth morning. The fans and the fizz rise evenly from
@@ -73,8 +92,8 @@ A tour is one morning after another, harder each time, until the crew mutiny.
   be tapping or dragging, so it holds the game still for up to 0.4 seconds, until it lifts or
   moves. It only snips if it lifts in that time.
 - For half a second after a click or a tap closes the help, or declines giving up, no click or tap
-  snaps the loop, or presses Serve, Start over, Give up or the menu. That includes one that begins
-  in that time and ends later. Keys, and leading the loop, work at once.
+  snaps the loop, or presses Serve, Start over, Give up, Next, Try again, New tour or the menu. That
+  includes one that begins in that time and ends later. Keys, and leading the loop, work at once.
 - The two pieces of a cut can't merge with each other for 1.2 seconds, while they come apart.
   That still holds if one of them is cut again, or merges with a third.
 - When a lone blob is cut into pieces of at least 10 drops, they're clear of each other at 1.2
@@ -85,8 +104,6 @@ A tour is one morning after another, harder each time, until the crew mutiny.
 - The player chooses when to serve, at any time after the first cut.
 - The menu's stars and their total change when the juice lands. The score is saved as it's served,
   so someone who leaves or reloads during the pour keeps it, and sees it at once.
-- A cup gets at most one portion. The total error counts every drop that's short, over or left over.
-  It's the smallest portions that are left over, which wastes the least juice.
 
 ## The rules, and how they're kept
 
