@@ -150,12 +150,17 @@ pub fn lead_loop_to(place: Point) { @cabin.lead_loop_to(place) }
 
 pub fn nudge_loop(step: Point) { lead_loop_to(@cabin.thread.goal + step) }
 
+// Every press comes here.
 pub fn snip() {
+  spec is_in_play = old @is_painted and old @pour is none and not old duty.has_given_up
+  claim if is_in_play and old @cabin.can_snip() { Cabin.snip called }
+  claim if not is_in_play { snap_loop returned false }
+
   if snap_loop() { duty.keep_juice(@cabin) }
 }
 
-// Returns whether it snapped. This is apart from `snip`, since a claim on calls can't see past a
-// save.
+// Returns whether it snapped. This is apart from `snip`, since a claim that rules a call out can't
+// see past a save.
 fn snap_loop() -> Bool {
   spec is_in_play = old @is_painted and old @pour is none and not old duty.has_given_up
   claim if not is_in_play { Cabin.snip never called }

@@ -290,3 +290,33 @@ test "portions cross over to the cups that suit them" {
   wait(200ms)
   expect plates(twins.tab) == ["Sofia 40 of 40 spot on", "Lars 80 of 80 spot on"]
 }
+
+// Leads the loop after the biggest blob, and snips as soon as that's the only one in it.
+fn Twins.halve_biggest(edit self) {
+  for _ in 0..100 {
+    biggest = @cabin.blobs.max_by(blob => blob.drops) else panic("there's always juice")
+    drops = biggest.drops
+    @lead_to(biggest.center + biggest.velocity * 0.3)
+    @play(6)
+    if @cabin.cuts_on_offer() is [cut] and cut.blob.drops == drops { return @snip() }
+  }
+
+  panic("the biggest blob was never alone in the loop")
+}
+
+fn full_house_after(snips: Int) -> Twins {
+  var twins = open_twins(7)
+  twins.tab.resize(800, 520)
+  for _ in 0..snips { twins.halve_biggest() }
+  twins
+}
+
+test "a press still cuts with six portions afloat, and on the last snip" {
+  set_time_limit(120s)
+  var twins = full_house_after(5)
+  expect portions(twins.tab).size == 6 and twins.tab.is_visible("2 snips left")
+  twins.halve_biggest()
+  expect portions(twins.tab).size == 7 and twins.tab.is_visible("1 snip left")
+  twins.halve_biggest()
+  expect portions(twins.tab).size == 8 and twins.tab.is_visible("0 snips left")
+}
