@@ -3,6 +3,7 @@ import icons { Icon }
 import ./duty
 import ./game
 import ./rules/tour { Tour }
+import ./steering
 import ./words
 
 pub view Closing(tour: Tour) {
@@ -17,7 +18,11 @@ pub view Closing(tour: Tour) {
     <ul aria-label="Drops drunk, of each astronaut's rations">
       for line in words.drunk_on(tour.ledger) { <li>{line}</li> }
     </ul>
-    <button class="primary" autofocus on.click={game.start_tour()}>
+    <button
+      class="primary"
+      autofocus
+      on.click={if not steering.is_stray(event) { game.start_tour() }}
+    >
       "New tour"<Icon name={icons.arrow_right}/>
     </button>
   </section>

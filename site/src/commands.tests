@@ -1,5 +1,8 @@
-import test_tabs { css, wait }
-import ./helpers { cabin, click_here, close_help_over, meter, open_game, portions, result, title }
+import test_tabs { BrowserTab, css, wait }
+import ./helpers {
+  cabin, click_here, close_help_over, meter, open_game, portions, result, serve_first_breakfast,
+  serve_on_tour, title,
+}
 
 with test_tabs
 
@@ -106,6 +109,53 @@ test "for half a second after a click closes the help, Serve, Start over and the
   expect portions(tab) == [100, 20]
   tab.click(button)
   expect portions(tab) != [100, 20]
+}
+
+type Onward = next | try_again | next_morning | new_tour
+
+// Plays as far as a result that has this way on, and returns its button.
+fn reach(tab: BrowserTab, way: Onward) -> Str {
+  if way is :next | :try_again {
+    serve_first_breakfast(tab, 4.4s)
+    return if way == :next { "Next" } else { "Try again" }
+  }
+
+  tab.click("Tour")
+  serve_on_tour(tab, if way == :new_tour { [20, 20, 50] } else { [25, 27, 38] }, 1)
+  wait(1s)
+  if way == :new_tour { "New tour" } else { "Next" }
+}
+
+test "for half a second after a click closes the help, Next, Try again and New tour ignore clicks" {
+  set_time_limit(120s)
+  tab = open_game()
+  button = reach(tab, each(Onward.all))
+  tab.resize(1440, 800)  // In a smaller window, the help covers Try again.
+  shown = result(tab)
+  close_help_over(tab, button)
+  wait(150ms)
+  click_here(tab)
+  tab.tap(button)
+
+  // This press begins within the half second, and ends after it.
+  wait(300ms)
+  tab.hover(button)
+  tab.pointer_down()
+  wait(150ms)
+  tab.pointer_up()
+  expect not shown.is_empty() and result(tab) == shown
+  tab.click(button)
+  expect result(tab).is_empty()
+}
+
+test "a key presses Next, Try again or New tour as soon as a click has closed the help" {
+  set_time_limit(120s)
+  tab = open_game()
+  button = reach(tab, each(Onward.all))
+  tab.resize(1440, 800)  // In a smaller window, the help covers Try again.
+  close_help_over(tab, button)
+  tab.press_in(button, "enter")
+  expect result(tab).is_empty()
 }
 
 test "a key presses Serve as soon as a click has closed the help" {

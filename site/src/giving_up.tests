@@ -52,6 +52,22 @@ test "a double click on declining spends no snip, and presses nothing" {
   expect saved_tour(tab) != kept
 }
 
+test "a double click on declining doesn't go on to the next morning" {
+  set_time_limit(120s)
+  tab = open_game()
+  tab.click("Tour")
+  serve_on_tour(tab, [25, 27, 38], 1)
+  wait(1s)
+  tab.click("Give up")
+  tab.click("Keep going")
+  wait(150ms)
+  tab.click("Next")
+  expect title(tab) == "Morning 1"
+  wait(400ms)
+  tab.click("Next")
+  expect title(tab) == "Morning 2"
+}
+
 test "a double click outside the help doesn't serve, give up or start a tour" {
   set_time_limit(120s)
   tab = open_tour()
