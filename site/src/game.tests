@@ -116,6 +116,31 @@ test "six crew, nine snips and their closing card fit a laptop and a phone" {
   expect_to_fit(tab, "New tour")
 }
 
+test "a tour's plates are level and clear of the rail, and its button has room" {
+  set_time_limit(120s)
+  tab = open_game()
+  tab.click("Tour")
+  serve_on_tour(tab, [30, 22, 38], 1)
+  wait(1s)
+  tab.press("n")
+  expect plates(tab) == ["Imani wants 30", "Kenji wants 26 owed 2", "Sofia wants 34 2 ahead"]
+  for (width, height) in [
+    (1366, 650), (1440, 900), (800, 1100), (520, 900), (390, 800), (800, 380),
+  ] {
+    tab.resize(width, height)
+    for part in ["strong", "b"] {
+      tops = [1, 2, 3].map(n => tab.bounding_box(css(".plates li:nth-child({n}) {part}")).y)
+      expect tops[0] == tops[1] and tops[1] == tops[2]
+    }
+
+    plate = tab.bounding_box(css(".plates li:nth-child(2)"))
+    name = tab.bounding_box(css(".plates strong", text: "Kenji"))
+    balance = tab.bounding_box(css(".plates small", text: "owed 2"))
+    expect name.y - plate.y >= 4.0 and balance.y + balance.height <= plate.y + plate.height
+    expect tab.bounding_box(css(".tour svg")).x - tab.bounding_box("Tour").x >= 10.0
+  }
+}
+
 test "the help explains tours, and gives a tour's keys while on one" {
   set_time_limit(120s)
   tab = open_game()

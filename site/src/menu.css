@@ -28,8 +28,9 @@ button b { font-size: 1.1rem }
 button:hover { background: #1f2f56 }
 button[aria-current=true] { border-color: var(--juice) }
 .mystery { flex-direction: row; grid-column: 1 / -1; gap: 0.5rem; font-size: 0.9rem }
-.tour { flex-direction: row; gap: 0.25rem; font-size: 0.9rem }
-#standing { grid-column: 2 / -1; align-content: center; padding-inline-start: 0.2rem; line-height: 1.25 }
+.tour-row { display: flex; grid-column: 1 / -1; gap: 0.6rem }
+.tour { flex: none; flex-direction: row; gap: 0.25rem; padding-inline: 0.9rem; font-size: 0.9rem }
+#standing { align-content: center; line-height: 1.25 }
 #standing p { font-size: 0.8rem }
 
 @media (max-height: 47rem) {

@@ -32,18 +32,20 @@ pub view Menu() {
     >
       <Icon name={icons.dices}/>"Mystery order"
     </button>
-    <button
-      class="plain tour"
-      aria-current={duty.is_on_tour}
-      aria-describedby="standing"
-      on.click={if not steering.is_stray(event) { game.start_tour() }}
-    >
-      <Icon name={icons.rocket}/>"Tour"
-    </button>
-    <div id="standing">
-      for line in words.standing(game.standing_shown.morning, game.standing_shown.best) {
-        <p>{line}</p>
-      }
+    <div class="tour-row">
+      <button
+        class="plain tour"
+        aria-current={duty.is_on_tour}
+        aria-describedby="standing"
+        on.click={if not steering.is_stray(event) { game.start_tour() }}
+      >
+        <Icon name={icons.rocket}/>"Tour"
+      </button>
+      <div id="standing">
+        for line in words.standing(game.standing_shown.morning, game.standing_shown.best) {
+          <p>{line}</p>
+        }
+      </div>
     </div>
   </nav>
 }

@@ -52,8 +52,17 @@ canvas { display: block; width: 100%; aspect-ratio: 1060 / 790; border-radius: 1
 .plates em:is([data-verdict=swamped], [data-verdict=a_little_short]) { color: #ffd84d }
 .plates em:is([data-verdict=short], [data-verdict=empty]) { color: #ff8a9e }
 
+/* Every plate on a tour keeps a line for what's owed, so that they're level and clear of the rail. */
+.plates.on-tour li { grid-template-rows: auto auto 1lh; line-height: 1.1 }
+.plates.on-tour b { line-height: 1 }
+
 @media (max-width: 52rem), (max-height: 32rem) {
   .plates { height: 3.5rem; font-size: clamp(0.68rem, 2.2cqw, 0.85rem); line-height: 1.15 }
   .plates b { display: block }
   .plates.on-tour { height: 4rem }
+
+  /* The letters grow with the stage, until there's no room for a fourth line. */
+  @container (min-width: 32rem) {
+    .plates.on-tour b { display: inline }
+  }
 }
