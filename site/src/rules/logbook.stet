@@ -3,12 +3,27 @@
 import json { Json }
 import ./breakfast { Breakfast }
 import ./cabin { Cabin, Snapshot }
-import ./serving { serve }
+import ./serving { Serving, serve, serve_firsts }
 import ./tour { Tour }
 
 // What was afloat when a morning was served.
-pub data Entry { portions: List<Size>, snips_left: Size }
+pub data Entry {
+  portions: List<Size>,
+  snips_left: Size,
+  // This is false for a morning that was saved before there were seconds.
+  allows_seconds: Bool = false,
+}
+
 pub Entry is Json
+
+// A morning is replayed by the rules of its day, or the ledger would change under the player.
+fn Entry.serving(self, today: Breakfast) -> Serving {
+  if @allows_seconds {
+    serve(@portions, today.cups(), today.owed)
+  } else {
+    serve_firsts(@portions, today.cups(), today.owed)
+  }
+}
 
 pub data Logbook {
   seed: Int,
@@ -28,10 +43,11 @@ pub fn Logbook.with_juice(self, cabin: Cabin) -> Logbook {
 
 pub fn Logbook.with_serving(self, cabin: Cabin) -> Logbook {
   claim result.served
-    == @served + [Entry { portions: cabin.portions(), snips_left: cabin.snips_left }]
+    == @served
+      + [Entry { portions: cabin.portions(), snips_left: cabin.snips_left, allows_seconds: true }]
   claim result.afloat is none and result.seed == @seed and result.has_given_up == @has_given_up
 
-  entry = Entry { portions: cabin.portions(), snips_left: cabin.snips_left }
+  entry = Entry { portions: cabin.portions(), snips_left: cabin.snips_left, allows_seconds: true }
   Logbook { ..self, served: @served + [entry], afloat: none }
 }
 
@@ -49,7 +65,7 @@ pub fn Logbook.replay(self) -> Tour? {
       return none
     }
 
-    tour.record(serve(entry.portions, today.cups(), today.owed), entry.snips_left)
+    tour.record(entry.serving(today), entry.snips_left)
   }
 
   if @has_given_up { tour.give_up() }

@@ -1,7 +1,9 @@
 import ./geometry { point }
 import ./thread { Loop }
 
-fn entry(portions: List<Size>, snips_left: Size) -> Entry { Entry { portions, snips_left } }
+fn entry(portions: List<Size>, snips_left: Size) -> Entry {
+  Entry { portions, snips_left, allows_seconds: true }
+}
 
 fn read_back(logbook: Logbook) -> Logbook { json.decode<Logbook>(json.encode(logbook)) }
 
@@ -55,6 +57,26 @@ test "a tour that has ended has a score, and no morning to carry on with" {
   )
   expect logbook.resume() is none
   expect logbook.replay() is some(tour) and tour.ending?.name == ending and tour.score.stars == 2
+}
+
+// The text is as it was saved before there were seconds.
+fn first_morning_of_old(portions: Str) -> Logbook {
+  served = `[{"portions":[` + portions + `],"snips_left":0}]`
+  json.decode<Logbook>(`{"seed":1,"served":` + served + `,"afloat":null,"has_given_up":false}`)
+}
+
+test "a morning from before seconds stands as it was served, and the next one has them" {
+  logbook = first_morning_of_old("28,22,34,6")
+  (today, cabin) = logbook.resume() else panic("the tour was dropped")
+  expect today.cups() == [32, 26, 38] and today.owed == [2, 2, 2] and cabin.total_drops == 96
+
+  served = logbook.served + [entry([32, 16, 38, 10], 0)]
+  (next, _) = read_back(Logbook { ..logbook, served }).resume() else panic("the tour was dropped")
+  expect next.title == "Morning 3" and next.owed == [0, 0, 0, 0]
+}
+
+test "a mutiny from before seconds isn't undone by them" {
+  expect first_morning_of_old("30,14,36,10").replay()?.ending == :mutiny
 }
 
 test "servings that the rules rule out are refused" {

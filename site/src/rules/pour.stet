@@ -24,43 +24,38 @@ pub fn Pour.new(cabin: Cabin, cups: [Size], owed: [Int] = []) -> Pour {
   claim result.serving.drinks.sum(drink => drink.got) + result.serving.leftovers.sum()
     == cabin.total_drops
 
-  // Each cup is flown just what its drink holds, as one portion or none.
+  // Each cup is flown just what its drink holds, as one portion or none, and any seconds.
   claim every flight in result.flights {
-    if flight.cup is some(cup) {
-      0 <= cup < cups.size and flight.blob.drops == result.serving.drinks[cup].got
-    }
+    if flight.cup is some(cup) { 0 <= cup < cups.size }
   }
 
   claim every cup, drink in result.serving.drinks {
-    result.flights.count(flight => flight.cup == cup) == (if drink.got > 0 { 1 } else { 0 })
+    result.flights.sum(flight => if flight.cup == cup { flight.blob.drops } else { 0 }) == drink.got
+  }
+
+  claim every cup, drink in result.serving.drinks {
+    result.flights.count(flight => flight.cup == cup)
+      == (if result.serving.second_helping?.cup == cup { 2 } else { min(drink.got, 1) })
+  }
+
+  // What stays afloat is what's left over.
+  claim every drops: Size {
+    if drops > 0 {
+      without_a_cup(result.flights).count_of(drops) == result.serving.leftovers.count_of(drops)
+    }
   }
 
   serving = serve(cabin.portions(), cups, owed)
   var flights = cabin.blobs.map(blob => Flight { blob, cup: none })
-  spec amounts = serving.drinks.map(drink => drink.got)
-  prove without_a_cup(flights) == cabin.portions()
-  for cup, drink in serving.drinks {
-    // There are enough portions of each size for the cups that are still to come.
-    invariant every drops: Size {
-      if drops > 0 {
-        amounts[cup..].count_of(drops) <= without_a_cup(flights).count_of(drops)
-      }
-    }
-
-    invariant every i, other in serving.drinks {
-      flights.count(flight => flight.cup == i) == (if i < cup and other.got > 0 { 1 } else { 0 })
-    }
-
-    prove amounts[cup..].count_of(drink.got) > 0
-    prove if drink.got > 0 { without_a_cup(flights).has(drink.got) }
-
-    // Portions of the same size are as good as each other. An empty cup finds none.
-    at = flights.find_where(flight => flight.cup is none and flight.blob.drops == drink.got)
-      else continue
-    flights[at].cup = cup
-  }
-
+  for cup in 0..cups.size { send(edit flights, serving.first_portion(cup), cup) }
+  if serving.second_helping is some(helping) { send(edit flights, helping.drops, helping.cup) }
   Pour { serving, flights }
+}
+
+// Portions of the same size are as good as each other. An empty cup finds none.
+fn send(edit flights: List<Flight>, drops: Size, cup: Int) {
+  at = flights.find_where(flight => flight.cup is none and flight.blob.drops == drops) else return
+  flights[at].cup = cup
 }
 
 // The drops in each flight that has no cup yet, and 0 for the others.

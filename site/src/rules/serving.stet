@@ -10,16 +10,56 @@ pub type Stars = Int where 0 <= it <= 3
 
 pub data Drink { wanted: Size, got: Size }
 
-// A cup gets one portion, or nothing. A portion that gets no cup is left over.
-pub data Serving { drinks: List<Drink>, leftovers: List<Size>, error: Int }
+pub data Helping { cup: Int, drops: Size }
 
-// To make the lists equally long, an empty cup counts as getting a portion of no drops, and a
-// leftover as going in a cup that holds none. So every drop that's left over adds to the error.
+// A cup gets one portion, or nothing, and one cup may get a second, which its drink includes. A
+// portion that gets no cup is left over.
+pub data Serving {
+  drinks: List<Drink>,
+  second_helping: Helping? = none,
+  leftovers: List<Size>,
+  error: Int,
+}
+
 // `owed` has what each cup's astronaut is owed, or is empty if nobody keeps count.
 pub fn serve(portions: [Size], cups: [Size], owed: [Int] = []) -> Serving {
   require owed.size <= cups.size
+
+  if portions.size <= cups.size { return serve_firsts(portions, cups, owed) }
+
+  // With a balance for every cup, the order in which the portions float can't decide who has
+  // seconds.
+  balances = List.filled_by(cups.size, i => owed.get(i) else 0)
+  with_seconds(serve_firsts(portions, cups, balances), balances)
+}
+
+fn with_seconds(firsts: Serving, owed: [Int]) -> Serving {
+  require owed.size == firsts.drinks.size
+
+  if firsts.drinks.any(drink => drink.got == 0) { return firsts }
+  drops = firsts.leftovers.max() else return firsts
+  cup = List.filled_by(owed.size, i => i).max_by(i => (firsts.drinks[i].shortfall(), owed[i], -i))
+    else return firsts
+  var drinks = copy firsts.drinks, leftovers = copy firsts.leftovers
+  drinks[cup].got += drops
+  _ = leftovers.remove(leftovers.find(drops) else panic("the biggest leftover is one of them"))
+  error = drinks.sum(drink => (Int(drink.got) - drink.wanted).abs()) + leftovers.sum()
+  Serving { drinks, second_helping: Helping { cup, drops }, leftovers, error }
+}
+
+// What a cup was given before any seconds.
+pub fn Serving.first_portion(self, cup: Int) -> Size {
+  seconds = if @second_helping is some(helping) and helping.cup == cup { helping.drops } else { 0 }
+  @drinks[cup].got - seconds
+}
+
+// Serves without seconds. To make the lists equally long, an empty cup counts as getting a portion
+// of no drops, and a leftover as going in a cup that holds none. So every drop that's left over
+// adds to the error.
+pub fn serve_firsts(portions: [Size], cups: [Size], owed: [Int] = []) -> Serving {
+  require owed.size <= cups.size
   spec places = max(portions.size, cups.size)
-  claim result.drinks.map(drink => drink.wanted) == cups
+  claim result.drinks.map(drink => drink.wanted) == cups and result.second_helping is none
   claim is_permutation(handed_out(result), with_zeros(portions, places))
   claim is_best_match(handed_out(result), with_zeros(cups, places))
   claim is_in_order(handed_out(result), with_zeros(cups, places))

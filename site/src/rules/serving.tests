@@ -13,16 +13,69 @@ test "with too few portions, the smallest cup stays empty" {
   expect serving.error == 20
 }
 
-test "with too many portions, the smallest are left over and count as error" {
-  serving = serve([3, 58, 2, 57], [60, 60])
+test "before seconds, the smallest portions are left over and count as error" {
+  serving = serve_firsts([3, 58, 2, 57], [60, 60])
   expect amounts(serving).sorted() == [57, 58]
   expect serving.leftovers.sorted() == [2, 3]
   expect serving.error == 10
 }
 
-test "the smallest portion is left over, even if it would just fill a cup" {
+test "the smallest portion is the spare one, even if it would just fill a cup" {
+  firsts = serve_firsts([50, 30, 28, 12], [66, 42, 12])
+  expect amounts(firsts) == [50, 30, 28] and firsts.leftovers == [12] and firsts.error == 56
   serving = serve([50, 30, 28, 12], [66, 42, 12])
-  expect amounts(serving) == [50, 30, 28] and serving.leftovers == [12] and serving.error == 56
+  expect amounts(serving) == [62, 30, 28] and serving.leftovers.is_empty() and serving.error == 32
+}
+
+fn every_order(portions: [Size]) -> List<List<Size>> {
+  if portions.size < 2 { return [portions] }
+  var orders = List<List<Size>>()
+  for i, last in portions {
+    for rest in every_order(portions[..i] + portions[i + 1..]) { orders.push(rest + [last]) }
+  }
+
+  orders
+}
+
+// The drinks, the seconds, the drops that are left over and the error, however the portions float.
+fn outcome(portions: [Size], cups: [Size], owed: [Int] = []) -> (List<Size>, Helping?, Int, Int) {
+  outcomes = every_order(portions).map(order => {
+    serving = serve(order, cups, owed)
+    (amounts(serving), serving.second_helping, serving.leftovers.sum(), serving.error)
+  })
+
+  expect outcomes.all(other => other == outcomes[0])
+  outcomes[0]
+}
+
+fn seconds(cup: Int, drops: Size) -> Helping? { Helping { cup, drops } }
+
+test "the biggest spare portion goes to whoever is most drops short" {
+  expect outcome([60, 48, 12], [60, 60]) == ([60, 60], seconds(1, 12), 0, 0)
+  expect outcome([56, 42, 12, 10], [66, 12, 42]) == ([66, 12, 42], seconds(0, 10), 0, 0)
+  expect outcome([66, 42, 11, 1], [66, 12, 42]) == ([66, 12, 42], seconds(1, 1), 0, 0)
+}
+
+test "there's one helping of seconds, and other spare portions are left over" {
+  expect outcome([40, 39, 33, 6, 2], [40, 40, 40]) == ([40, 39, 39], seconds(2, 6), 2, 4)
+  expect serve([40, 39, 33, 6, 2], [40, 40, 40]).stars() == 3
+  expect outcome([30, 30, 30, 30], [60, 60]) == ([60, 30], seconds(0, 30), 30, 60)
+}
+
+test "with no spare portion, nobody has seconds" {
+  serving = serve([44, 40, 36], [40, 40, 40])
+  expect serving.second_helping is none and serving.stars() == 2 and serving.error == 8
+  expect amounts(serve([36, 44, 40], [40, 40, 40])) == [36, 44, 40]
+}
+
+test "between those equally short, seconds go to whoever is owed more, and then to the left" {
+  expect outcome([28, 22, 34, 6], [30, 24, 36]) == ([34, 22, 34], seconds(0, 6), 0, 8)
+  expect outcome([28, 24, 34, 4], [30, 26, 34], [0, 2, -2]) == ([28, 28, 34], seconds(1, 4), 0, 4)
+  expect outcome([28, 22, 34, 6], [30, 24, 36], [-3, -1, -1]).1 == seconds(1, 6)
+}
+
+test "being owed more never beats being shorter" {
+  expect outcome([27, 22, 36, 5], [30, 24, 36], [-9, 9, 0]).1 == seconds(0, 5)
 }
 
 fn stars_when_short_by(drops: Size) -> Stars { serve([60 - drops, 60 + drops], [60, 60]).stars() }
@@ -53,7 +106,7 @@ test "being owed more never beats having a bigger cup" {
 
 test "between equal cups, whoever is owed least goes without, and leftovers are still the smallest" {
   expect amounts(serve([40, 50], [30, 30, 30], [0, 6, -6])) == [40, 50, 0]
-  serving = serve([29, 2, 31], [30, 30], [-3, -2])
+  serving = serve_firsts([29, 2, 31], [30, 30], [-3, -2])
   expect amounts(serving) == [29, 31] and serving.leftovers == [2] and serving.error == 4
 }
 
@@ -66,7 +119,8 @@ test "where nobody keeps count, cups are matched by size alone" (
   portions: List<Size> = some_portions.map(drops => Size(drops))
   cups: List<Size> = some_cups.map(drops => Size(drops))
   count = max(portions.size, cups.size)
-  serving = serve(portions, cups)
+  serving = serve_firsts(portions, cups)
   expect amounts(serving) + serving.leftovers
     == match_to_cups(padded(portions, count), padded(cups, count))
+  if portions.size <= cups.size { expect serve(portions, cups) == serving }
 }

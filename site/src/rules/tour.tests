@@ -48,11 +48,24 @@ test "unspent snips carry over, with one more for three stars, up to three" {
   expect tour.breakfast().rigging == :spinning
 }
 
-test "leftovers count for nobody" {
+test "seconds count in the ledger, even if they overfill the cup" {
   var tour = Tour(1)
   serving = serve_morning(edit tour, [28, 22, 34, 6])
-  expect serving.leftovers == [6] and serving.stars() == 3 and serving.error == 12
-  expect figures(tour) == ([32, 26, 38], [2, 2, 2], 96, 4)
+  expect amounts(serving) == [34, 22, 34] and serving.stars() == 3 and serving.error == 8
+  expect figures(tour) == ([26, 26, 38], [-4, 2, 2], 90, 4)
+}
+
+test "seconds can save a tour from a mutiny" {
+  var tour = Tour(1)
+  expect serve_morning(edit tour, [30, 14, 36, 10]).stars() == 3
+  expect figures(tour) == ([30, 24, 36], [0, 0, 0], 90, 4)
+}
+
+test "leftovers count for nobody" {
+  var tour = Tour(1)
+  serving = serve_morning(edit tour, [28, 22, 34, 4, 2])
+  expect serving.leftovers == [2] and serving.stars() == 3 and serving.error == 8
+  expect figures(tour) == ([28, 26, 38], [-2, 2, 2], 92, 4)
 }
 
 test "between equal cups, whoever is owed more is served first" {
@@ -126,9 +139,9 @@ test "the juice's course differs by morning and by tour" {
 type Slip = Int where 0 <= it <= 11
 
 // The model keeps only what each astronaut has drunk, and works out the rest afresh each morning.
-test "a tour follows a plain model" (slips: List<(Slip, Slip, Slip)>) {
+test "a tour follows a plain model" (slips: List<(Slip, Slip, Slip, List<(Slip, Slip)>)>) {
   var tour = Tour(1), drunk = [0; 6], carried = 0, stars = 0
-  for served, (from, to, drops) in slips {
+  for served, (from, to, drops, shavings) in slips {
     crew = [(30, 1), (24, 1), (36, 1), (32, 3), (18, 6), (10, 9)].filter(
       ((_, first)) => first <= served + 1
     )
@@ -140,14 +153,25 @@ test "a tour follows a plain model" (slips: List<(Slip, Slip, Slip)>) {
     moved = min(drops, portions[from % crew.size])
     portions[from % crew.size] -= moved
     portions[to % crew.size] += moved
+    for (at, shaved) in shavings[..min(shavings.size, 3)] {
+      if not 0 < shaved < portions[at % crew.size] { continue }
+      portions[at % crew.size] -= shaved
+      portions.push(shaved)
+    }
+
     snips_left = to % 4
     _ = serve_morning(edit tour, portions, snips_left: snips_left)
 
+    var got = List.filled(crew.size, 0), waiting = portions.sorted()
+    queue = List.filled_by(crew.size, i => i).sorted_by(i => (-cups[i], -owed[i], i))
+    for i in queue { got[i] = waiting.pop() else 0 }
+    shortest = queue.sorted_by(i => (got[i] - cups[i], -owed[i], i))[0]
+    got[shortest] += waiting.pop() else 0
+
     var worst = 0
-    queue = List.filled_by(crew.size, i => i).sorted_by(i => (cups[i], owed[i], -i))
-    for place, portion in portions.sorted() {
-      drunk[queue[place]] += portion
-      worst = max(worst, if portion == 0 { 99 } else { Int(cups[queue[place]]) - portion })
+    for i, drink in got {
+      drunk[i] += drink
+      worst = max(worst, if drink == 0 { 99 } else { cups[i] - drink })
     }
 
     earned = [9, 5, 2].count(limit => worst <= limit)
