@@ -141,11 +141,13 @@ test "a tour's plates are level and clear of the rail, and its button has room" 
   }
 }
 
-test "the help explains tours, and gives a tour's keys while on one" {
+test "the help explains seconds and tours, and gives a tour's keys while on one" {
   set_time_limit(120s)
   tab = open_game()
   tab.click("Tour")
   tab.click("How to play")
   expect tab.is_visible("A tour of duty")
+  expect tab.texts(css("dialog ol li"))[4]
+    == "Seconds. The biggest spare portion then goes to whoever is most drops short."
   expect tab.texts(css("dialog dt"))[2..4] == ["Give up", "Next morning"]
 }

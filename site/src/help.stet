@@ -65,6 +65,10 @@ view Rules() {
       <b>"Serve. "</b>
       "Each cup gets one portion, matched so that the total error is as small as it can be. That counts every drop short, over or left over."
     </li>
+    <li>
+      <b>"Seconds. "</b>
+      "The biggest spare portion then goes to whoever is most drops short."
+    </li>
   </ol>
 }
 

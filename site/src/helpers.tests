@@ -50,6 +50,16 @@ pub fn point_in_cabin(tab: BrowserTab, x: F64, y: F64) {
   tab.point_at(cabin, across, down)
 }
 
+// The walls are drawn round a cabin of 1000 by 560.
+pub fn expect_result_in_cabin(tab: BrowserTab) {
+  (canvas, card) = (tab.bounding_box(cabin), tab.bounding_box(css(".result")))
+  (left, top) = pixel(tab, 0.0, 0.0)
+  (right, bottom) = pixel(tab, 1000.0, 560.0)
+  expect left <= card.x - canvas.x <= right - card.width
+  expect top <= card.y - canvas.y <= bottom - card.height
+  expect not tab.overflows_horizontally(css("html, .result"))
+}
+
 pub fn click_here(tab: BrowserTab) {
   tab.pointer_down()
   tab.pointer_up()
@@ -144,7 +154,11 @@ pub fn cut_into(logbook: Logbook, portions: [Drops], snips_left: Size) -> Logboo
   blobs = List.filled_by(portions.size, i => Blob {
     ..uncut.blobs[0],
     drops: portions[i],
-    center: point(200.0 + 300.0 * F64(i % 3), 150.0 + 260.0 * F64(i / 3)),
+    center: if i < 6 {
+      point(200.0 + 300.0 * F64(i % 3), 150.0 + 260.0 * F64(i / 3))
+    } else {
+      point(350.0 + 300.0 * F64(i - 6), 280.0)
+    },
   })
 
   var afloat = uncut.snapshot()

@@ -26,6 +26,11 @@ h2 { color: var(--juice); font-size: 1.6em }
 .figures b { color: white }
 .carried { color: var(--thread); font-weight: 700 }
 
+/* A phone's cabin has no room for another line, unless they close up. */
+@container (max-width: 30rem) {
+  .result.has-seconds { gap: 0.15em; padding-block: 0.5em }
+}
+
 @keyframes arrive {
   from { opacity: 0; scale: 0.7 }
   70% { scale: 1.04 }

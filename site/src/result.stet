@@ -6,10 +6,13 @@ import ./stars { Stars }
 import ./words
 
 pub view Result(serving: Serving) {
-  <section class="result">
+  <section class="result" class.has-seconds={serving.second_helping is not none}>
     <Stars count={serving.stars()}/>
     <h2>{words.headline(serving)}</h2>
     <p>{words.shortchanged(game.breakfast.orders, serving)}</p>
+    if serving.second_helping is some(helping) {
+      <p>{words.seconds(game.breakfast.orders, helping)}</p>
+    }
     <p class="figures">
       <span>"Total error: " <b>{words.in_drops(serving.error)}</b></span>
       if not serving.leftovers.is_empty() {

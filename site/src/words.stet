@@ -3,7 +3,7 @@ import ./rules/breakfast { Breakfast, Order }
 import ./rules/cabin { Cabin }
 import ./rules/ledger { Ledger, first_morning, rations }
 import ./rules/serving {
-  Drink, Serving, one_star_shortfall, three_star_shortfall, two_star_shortfall,
+  Drink, Helping, Serving, one_star_shortfall, three_star_shortfall, two_star_shortfall,
 }
 import ./rules/tour { TourScore }
 
@@ -35,8 +35,10 @@ pub fn hint(breakfast: Breakfast, cabin: Cabin, can_start_over: Bool) -> Text {
 fn progress(portions: Int, cups: Int, snips_left: Int, can_start_over: Bool = true) -> Text {
   advice = if portions == cups {
     "Serve them before they meet!"
+  } else if portions == cups + 1 {
+    "Let some merge, or the spare one will be seconds."
   } else if portions > cups {
-    "Let some merge, or the rest will be left over."
+    "Let some merge, since only one can be seconds."
   } else if snips_left > 0 {
     "Keep snipping."
   } else if can_start_over {
@@ -67,6 +69,10 @@ pub fn shortchanged(orders: [Order], serving: Serving) -> Text {
   others = losers[1..].map(((member, drops)) => "{member.label} by {drops}")
   first: List<Text> = ["{worst.label} was shortchanged by {in_drops(most)}"]
   "{listed(first + others)}."
+}
+
+pub fn seconds(orders: [Order], helping: Helping) -> Text {
+  "{orders[helping.cup].member.label} had seconds: {in_drops(helping.drops)}."
 }
 
 // What it would take to do better.

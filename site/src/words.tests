@@ -5,7 +5,11 @@ expect juice_afloat([120]) == "Juice afloat: 120 drops"
 expect juice_afloat([60, 1, 59]) == "Juice afloat: 60, 1 and 59 drops"
 
 expect progress(3, 3, 0) == "3 portions for 3 cups. Serve them before they meet!"
-expect progress(3, 2, 1) == "3 portions for 2 cups. Let some merge, or the rest will be left over."
+
+expect progress(3, 2, 1)
+  == "3 portions for 2 cups. Let some merge, or the spare one will be seconds."
+
+expect progress(4, 2, 1) == "4 portions for 2 cups. Let some merge, since only one can be seconds."
 expect progress(2, 3, 1) == "2 portions for 3 cups. Keep snipping."
 expect progress(1, 2, 0) == "1 portion for 2 cups. You're out of snips, so serve or start over."
 
@@ -30,6 +34,9 @@ expect after_fizzy([51, 35, 24, 20]) == "Kenji was shortchanged by 1 drop."
 
 expect after_fizzy([60, 30, 22, 18])
   == "Imani was shortchanged by 5 drops, Kenji by 3 and Priya by 2."
+
+expect seconds(menu[3].orders, Helping { cup: 0, drops: 10 }) == "Lars had seconds: 10 drops."
+expect seconds(menu[3].orders, Helping { cup: 1, drops: 1 }) == "Comet had seconds: 1 drop."
 
 expect progress(1, 2, 0, false) == "1 portion for 2 cups. You're out of snips, so serve or give up."
 expect [3, 0, -2].map(owed => balance(owed)) == ["owed 3", none, "2 ahead"]
