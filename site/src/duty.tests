@@ -1,9 +1,10 @@
 import json
 import test_tabs { BrowserTab, becomes_true, wait }
 import ./helpers {
-  cut_into, on_second_morning, open_game, plates, point_in_cabin, portions, resume_tour, saved_tour,
-  serve_on_tour, standing, title, tour_key,
+  cut_into, on_second_morning, open_game, plates, point_in_cabin, portions, result, resume_tour,
+  saved_tour, serve_on_tour, standing, title, tour_key,
 }
+import ./rules/blob { Drops }
 import ./rules/geometry { point }
 import ./rules/logbook { Logbook }
 
@@ -31,9 +32,9 @@ test "a reload or another breakfast doesn't undo a snip" {
   expect portions(tab) == cut and tab.is_visible("2 snips left") and saved_tour(tab) == at_the_snip
 }
 
-// The pieces are 60 and 30, and about to run into each other.
-fn about_to_merge() -> Logbook {
-  var cut = cut_into(Logbook { seed: 1 }, [60, 30], 2)
+// The first two pieces are about to run into each other.
+fn about_to_merge(pieces: [Drops] = [60, 30], snips_left: Size = 2) -> Logbook {
+  var cut = cut_into(Logbook { seed: 1 }, pieces, snips_left)
   if edit cut.afloat is some(afloat) {
     afloat.blobs[0].velocity = point(200.0, 0.0)
     afloat.blobs[1].velocity = point(-200.0, 0.0)
@@ -54,6 +55,52 @@ test "playing another breakfast doesn't undo a merge, or touch the tour" {
   expect saved_tour(tab) == merged and standing(tab) == ["Morning 1 is under way", "No best yet"]
   tab.click("Tour")
   expect portions(tab) == [90] and tab.is_visible("2 snips left") and tab.is_enabled("Serve")
+}
+
+test "a reload doesn't undo the last snip" {
+  set_time_limit(120s)
+  tab = open_game()
+  resume_tour(tab, cut_into(Logbook { seed: 1 }, [30, 24, 36], 1))
+  point_in_cabin(tab, 480.0, 150.0)
+  wait(450ms)
+  tab.press("space")
+  expect portions(tab) == [30, 10, 14, 36]
+  tab.reload()
+  tab.click("Tour")
+  expect portions(tab) == [30, 10, 14, 36] and tab.is_visible("0 snips left")
+}
+
+test "a reload doesn't undo a merge after the last snip, so nobody has seconds" {
+  set_time_limit(120s)
+  tab = open_game()
+  resume_tour(tab, about_to_merge(pieces: [14, 10, 30, 36], snips_left: 0))
+  expect becomes_true(3s, () => portions(tab) == [24, 30, 36])
+  tab.reload()
+  tab.click("Tour")
+  expect portions(tab) == [24, 30, 36] and tab.is_visible("0 snips left")
+  tab.click("Serve")
+  wait(1s)
+  expect result(tab) == [
+    "A perfect pour!",
+    "Nobody was shortchanged.",
+    "Total error: 0 drops",
+    "1 snip carries over",
+  ]
+}
+
+test "a tour that was saved before there were seconds goes on from where it was" {
+  set_time_limit(120s)
+  tab = open_game()
+  tab.store(:local, tour_key, `{"seed":1,"served":[{"portions":[28,22,34,6],"snips_left":0}]}`)
+  tab.reload()
+  tab.click("Tour")
+  expect plates(tab) == ["Imani wants 32 owed 2", "Kenji wants 26 owed 2", "Sofia wants 38 owed 2"]
+  serve_on_tour(tab, [32, 16, 38, 10], 0)
+  wait(1s)
+  expect tab.is_visible("Kenji had seconds: 10 drops.")
+  tab.reload()
+  tab.click("Tour")
+  expect plates(tab) == ["Imani wants 30", "Kenji wants 24", "Sofia wants 36", "Lars wants 32"]
 }
 
 test "a morning whose pour is cut short counts, once" {

@@ -134,7 +134,10 @@ pub fn resume_tour(tab: BrowserTab, logbook: Logbook) {
 
 // A tour that has served 25, 27 and 38 on its first morning, with a snip left.
 pub fn on_second_morning() -> Logbook {
-  Logbook { seed: 1, served: [Entry { portions: [25, 27, 38], snips_left: 1, allows_seconds: true }] }
+  Logbook {
+    seed: 1,
+    served: [Entry { portions: [25, 27, 38], snips_left: 1, allows_seconds: true }],
+  }
 }
 
 // Every morning before this one is served exactly.

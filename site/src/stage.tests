@@ -4,7 +4,8 @@ import sim { always }
 import test_tabs { BrowserTab, TestColor, css, wait }
 import ./digits { read_number }
 import ./helpers {
-  Press, click_here, color_in_cabin, hold, meter, open_game, plates, point_in_cabin, portions,
+  Press, click_here, close_help_over, color_in_cabin, expect_result_in_cabin, hold, meter,
+  open_game, plates, point_in_cabin, portions, result,
 }
 import ./rules/blob { Blob }
 import ./rules/breakfast { menu }
@@ -319,4 +320,83 @@ test "a press still cuts with six portions afloat, and on the last snip" {
   expect portions(twins.tab).size == 7 and twins.tab.is_visible("1 snip left")
   twins.halve_biggest()
   expect portions(twins.tab).size == 8 and twins.tab.is_visible("0 snips left")
+}
+
+test "a full house's result, with seconds, fits a phone and outlasts a double click over Next" {
+  set_time_limit(120s)
+  tab = full_house_after(6).tab
+  expect portions(tab) == [20, 20, 21, 20, 29, 14, 16]
+  tab.press("s")
+  wait(1s)
+  expect result(tab)[1..] == [
+    "Imani was shortchanged by 9 drops.",
+    "Lars had seconds: 14 drops.",
+    "Total error: 18 drops",
+  ]
+  tab.resize(390, 800)
+  expect_result_in_cabin(tab)
+
+  tab.resize(1366, 768)
+  close_help_over(tab, "Next")
+  click_here(tab)
+  expect tab.is_visible("Lars had seconds: 14 drops.")
+}
+
+// Each move leads the loop to a place, and snips after that many frames.
+fn after_moves(position: Int, moves: [(F64, F64, Int)]) -> Twins {
+  var twins = open_twins(position)
+  twins.tab.resize(800, 520)
+  for (x, y, frames) in moves {
+    twins.lead_to(point(x, y))
+    twins.play(frames)
+    twins.snip()
+  }
+
+  twins
+}
+
+test "seconds count toward a breakfast's score, and aren't told until they land" {
+  set_time_limit(120s)
+  tab = after_moves(0, [(500.0, 280.0, 78), (500.0, 280.0, 75)]).tab
+  expect portions(tab).sorted() == [12, 48, 60]
+  tab.press("s")
+  wait(100ms)
+  expect not tab.screen().contains("seconds")
+  wait(900ms)
+  expect plates(tab) == ["Imani 60 of 60 spot on", "Kenji 60 of 60 spot on"]
+  expect result(tab) == [
+    "A perfect pour!",
+    "Nobody was shortchanged.",
+    "Kenji had seconds: 12 drops.",
+    "Total error: 0 drops",
+  ]
+  expect tab.is_visible("Your best: 3 stars, 0 drops of error")
+}
+
+// Lars's cup has its mouth at about (200, 653).
+test "a first portion and its seconds fly to one cup, and land together" {
+  set_time_limit(120s)
+  var twins = after_moves(3, [(680.0, 340.0, 9), (700.0, 390.0, 22), (580.0, 270.0, 21)])
+  twins.play(30)
+  expect twins.cabin.portions() == [56, 10, 12, 42]
+  expect (twins.cabin.blobs[0].center - twins.cabin.blobs[1].center).length() > 200.0
+  twins.tab.resize(1400, 900)
+  twins.tab.press("s")
+
+  // Both are halfway there, and still clear of each other. This looks below each number.
+  wait(450ms)
+  for blob in twins.cabin.blobs[..2] {
+    halfway = blob.center.mix(point(200.0, 653.0), 0.5)
+    expect is_juice(twins.color_at(halfway + point(0.0, 0.55 * blob.radius())))
+  }
+
+  wait(550ms)
+  expect plates(twins.tab)
+    == ["Lars 66 of 66 spot on", "Comet 12 of 12 spot on", "Sofia 42 of 42 spot on"]
+  expect result(twins.tab) == [
+    "A perfect pour!",
+    "Nobody was shortchanged.",
+    "Lars had seconds: 10 drops.",
+    "Total error: 0 drops",
+  ]
 }
