@@ -87,10 +87,18 @@ fn snip_by_key(event: KeyEvent) {
 
 view Onward(has_star: Bool) {
   <div class="buttons">
-    <button class.primary={not has_star} autofocus={not has_star} on.click={if not steering.is_stray(event) { game.start_over() }}>
+    <button
+      class.primary={not has_star}
+      autofocus={not has_star}
+      on.click={if not steering.is_stray(event) { game.start_over() }}
+    >
       <Icon name={icons.rotate_ccw}/>"Try again"
     </button>
-    <button class.primary={has_star} autofocus={has_star} on.click={if not steering.is_stray(event) { game.start_next() }}>
+    <button
+      class.primary={has_star}
+      autofocus={has_star}
+      on.click={if not steering.is_stray(event) { game.start_next() }}
+    >
       "Next"<Icon name={icons.arrow_right}/>
     </button>
     <p class="minor">
@@ -114,7 +122,11 @@ view GiveUp(...button) {
 view NextMorning() {
   <div class="buttons">
     <GiveUp/>
-    <button class="primary" autofocus on.click={if not steering.is_stray(event) { game.start_next() }}>
+    <button
+      class="primary"
+      autofocus
+      on.click={if not steering.is_stray(event) { game.start_next() }}
+    >
       "Next"<Icon name={icons.arrow_right}/>
     </button>
     <p class="minor">
