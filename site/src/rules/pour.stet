@@ -29,12 +29,10 @@ pub fn Pour.new(cabin: Cabin, cups: [Size], owed: [Int] = []) -> Pour {
     if flight.cup is some(cup) { 0 <= cup < cups.size }
   }
 
-  claim every cup, drink in result.serving.drinks {
-    result.flights.sum(flight => if flight.cup == cup { flight.blob.drops } else { 0 }) == drink.got
-  }
+  claim every cup, drink in result.serving.drinks { drops_flown(result.flights, cup) == drink.got }
 
   claim every cup, drink in result.serving.drinks {
-    result.flights.count(flight => flight.cup == cup)
+    portions_flown(result.flights, cup)
       == (if result.serving.second_helping?.cup == cup { 2 } else { min(drink.got, 1) })
   }
 
@@ -46,16 +44,86 @@ pub fn Pour.new(cabin: Cabin, cups: [Size], owed: [Int] = []) -> Pour {
   }
 
   serving = serve(cabin.portions(), cups, owed)
-  var flights = cabin.blobs.map(blob => Flight { blob, cup: none })
-  for cup in 0..cups.size { send(edit flights, serving.first_portion(cup), cup) }
+  var flights = fly_to_cups(cabin.blobs, serving.first_portions())
   if serving.second_helping is some(helping) { send(edit flights, helping.drops, helping.cup) }
   Pour { serving, flights }
 }
 
-// Portions of the same size are as good as each other. An empty cup finds none.
+// Sends each cup the one portion that's listed for it, or none if that has no drops.
+fn fly_to_cups(blobs: [Blob], portions: [Size]) -> List<Flight> {
+  spec afloat = blobs.map(blob => Size(blob.drops))
+  proved require every drops: Size {
+    if drops > 0 { portions.count_of(drops) <= afloat.count_of(drops) }
+  }
+
+  claim identical(result.map(flight => flight.blob), blobs)
+  claim every flight in result {
+    if flight.cup is some(cup) { 0 <= cup < portions.size }
+  }
+
+  claim every cup, drops in portions {
+    drops_flown(result, cup) == drops and portions_flown(result, cup) == min(drops, 1)
+  }
+
+  claim every drops: Size {
+    if drops > 0 {
+      without_a_cup(result).count_of(drops) == afloat.count_of(drops) - portions.count_of(drops)
+    }
+  }
+
+  var flights = blobs.map(blob => Flight { blob, cup: none })
+  prove without_a_cup(flights) == afloat
+  for cup, portion in portions {
+    invariant identical(flights.map(flight => flight.blob), blobs)
+    invariant every drops: Size {
+      if drops > 0 {
+        without_a_cup(flights).count_of(drops)
+          == afloat.count_of(drops) - portions[..cup].count_of(drops)
+      }
+    }
+
+    invariant every i, other in portions {
+      drops_flown(flights, i) == (if i < cup { other } else { 0 })
+        and portions_flown(flights, i) == (if i < cup { min(other, 1) } else { 0 })
+    }
+
+    prove portions[..cup].count_of(portion) < portions.count_of(portion)
+    if portion > 0 { send(edit flights, portion, cup) }
+  }
+
+  flights
+}
+
+// Portions of the same size are as good as each other.
 fn send(edit flights: List<Flight>, drops: Size, cup: Int) {
+  proved require drops > 0 and without_a_cup(flights).count_of(drops) > 0
+  claim identical(flights.map(flight => flight.blob), (old flights).map(flight => flight.blob))
+  claim every i, flight in flights { flight.cup == (old flights)[i].cup or flight.cup == cup }
+  claim every other: Int {
+    drops_flown(flights, other)
+        == drops_flown(old flights, other) + (if other == cup { drops } else { 0 })
+      and portions_flown(flights, other)
+        == portions_flown(old flights, other) + (if other == cup { 1 } else { 0 })
+  }
+
+  claim every size: Size {
+    if size > 0 {
+      without_a_cup(flights).count_of(size)
+        == without_a_cup(old flights).count_of(size) - (if size == drops { 1 } else { 0 })
+    }
+  }
+
+  prove without_a_cup(flights).has(drops)
   at = flights.find_where(flight => flight.cup is none and flight.blob.drops == drops) else return
   flights[at].cup = cup
+}
+
+spec fn drops_flown(flights: [Flight], cup: Int) -> Int {
+  flights.sum(flight => if flight.cup == cup { flight.blob.drops } else { 0 })
+}
+
+spec fn portions_flown(flights: [Flight], cup: Int) -> Int {
+  flights.count(flight => flight.cup == cup)
 }
 
 // The drops in each flight that has no cup yet, and 0 for the others.

@@ -24,17 +24,72 @@ pub data Serving {
 // `owed` has what each cup's astronaut is owed, or is empty if nobody keeps count.
 pub fn serve(portions: [Size], cups: [Size], owed: [Int] = []) -> Serving {
   require owed.size <= cups.size
+  spec has_spare = portions.size > cups.size
+  spec firsts = if has_spare {
+    serve_firsts(portions, cups, owed_to_each(cups, owed))
+  } else {
+    serve_firsts(portions, cups, owed)
+  }
+
+  claim result.drinks.map(drink => drink.wanted) == cups
+  claim (result.second_helping is not none)
+    == (has_spare and not cups.is_empty() and every drink in firsts.drinks { drink.got > 0 })
+  claim if result.second_helping is some(helping) {
+    is_due(helping, firsts, owed_to_each(cups, owed)) and differs_only_by(helping, firsts, result)
+  } else {
+    result == firsts
+  }
+
+  claim result.error == error_in(result)
+
+  // No juice goes missing on the way to the cups.
+  claim drops_in(result) == portions.sum()
+
+  // Each portion is used whole, and just once.
+  claim result.first_portions() == firsts.drinks.map(drink => drink.got)
+  claim every drops: Size {
+    as_seconds = if result.second_helping?.drops == drops { 1 } else { 0 }
+    if drops > 0 {
+      result.first_portions().count_of(drops) + as_seconds + result.leftovers.count_of(drops)
+        == portions.count_of(drops)
+    }
+  }
+
+  // Seconds never leave anyone worse off.
+  claim result.error <= firsts.error and result.stars() >= firsts.stars()
 
   if portions.size <= cups.size { return serve_firsts(portions, cups, owed) }
 
   // With a balance for every cup, the order in which the portions float can't decide who has
   // seconds.
-  balances = List.filled_by(cups.size, i => owed.get(i) else 0)
+  balances = owed_to_each(cups, owed)
   with_seconds(serve_firsts(portions, cups, balances), balances)
 }
 
+fn owed_to_each(cups: [Size], owed: [Int]) -> List<Int> {
+  claim result.size == cups.size
+  claim every i, balance in result {
+    balance == (if i < owed.size { owed[i] } else { 0 })
+  }
+
+  List.filled_by(cups.size, i => owed.get(i) else 0)
+}
+
 fn with_seconds(firsts: Serving, owed: [Int]) -> Serving {
-  require owed.size == firsts.drinks.size
+  require owed.size == firsts.drinks.size, firsts.second_helping is none
+  claim if result.second_helping is some(helping) {
+    is_due(helping, firsts, owed) and differs_only_by(helping, firsts, result)
+  } else {
+    result == firsts
+  }
+
+  claim if result.second_helping is not none { result.error == error_in(result) }
+  claim drops_in(result) == drops_in(firsts) and error_in(result) <= error_in(firsts)
+  claim result.stars() >= firsts.stars()
+  claim every drops: Size {
+    as_seconds = if result.second_helping?.drops == drops { 1 } else { 0 }
+    as_seconds + result.leftovers.count_of(drops) == firsts.leftovers.count_of(drops)
+  }
 
   if firsts.drinks.any(drink => drink.got == 0) { return firsts }
   drops = firsts.leftovers.max() else return firsts
@@ -47,10 +102,43 @@ fn with_seconds(firsts: Serving, owed: [Int]) -> Serving {
   Serving { drinks, second_helping: Helping { cup, drops }, leftovers, error }
 }
 
-// What a cup was given before any seconds.
-pub fn Serving.first_portion(self, cup: Int) -> Size {
-  seconds = if @second_helping is some(helping) and helping.cup == cup { helping.drops } else { 0 }
-  @drinks[cup].got - seconds
+// It's the biggest spare portion, and goes to whoever is most drops short, then to whoever is owed
+// more, and then to whoever comes first.
+spec fn is_due(helping: Helping, firsts: Serving, owed: [Int]) -> Bool {
+  cup = helping.cup
+  0 <= cup < firsts.drinks.size
+    and (every spare in firsts.leftovers { spare <= helping.drops })
+    and every i, other in firsts.drinks {
+      (most, short) = (firsts.drinks[cup].shortfall(), other.shortfall())
+      most > short
+        or (most == short and (owed[cup] > owed[i] or (owed[cup] == owed[i] and cup <= i)))
+    }
+}
+
+// One leftover has gone, whole, into one cup.
+spec fn differs_only_by(helping: Helping, before: Serving, after: Serving) -> Bool {
+  is_permutation(after.leftovers + [helping.drops], before.leftovers)
+    and after.drinks.size == before.drinks.size
+    and every i, drink in before.drinks {
+      after.drinks[i].wanted == drink.wanted
+        and after.drinks[i].got == drink.got + (if i == helping.cup { helping.drops } else { 0 })
+    }
+}
+
+spec fn drops_in(serving: Serving) -> Int {
+  serving.drinks.sum(drink => drink.got) + serving.leftovers.sum()
+}
+
+// Every drop that's short, over or left over.
+spec fn error_in(serving: Serving) -> Int {
+  serving.drinks.sum(drink => (drink.got - drink.wanted).abs()) + serving.leftovers.sum()
+}
+
+// What each cup was given before any seconds.
+pub fn Serving.first_portions(self) -> List<Size> {
+  var portions = @drinks.map(drink => drink.got)
+  if @second_helping is some(helping) { portions[helping.cup] -= helping.drops }
+  portions
 }
 
 // Serves without seconds. To make the lists equally long, an empty cup counts as getting a portion
@@ -64,6 +152,7 @@ pub fn serve_firsts(portions: [Size], cups: [Size], owed: [Int] = []) -> Serving
   claim is_best_match(handed_out(result), with_zeros(cups, places))
   claim is_in_order(handed_out(result), with_zeros(cups, places))
   claim result.error == total_error(handed_out(result), with_zeros(cups, places))
+  claim result.error == error_in(result)
 
   // Between equal cups, more goes to whoever is owed more, and then to whoever comes first.
   claim every a in 0..owed.size {
@@ -77,10 +166,11 @@ pub fn serve_firsts(portions: [Size], cups: [Size], owed: [Int] = []) -> Serving
   // No juice goes missing on the way to the cups.
   claim handed_out(result).sum() == portions.sum()
 
-  // No portion is poured twice.
+  // No portion is poured twice, or lost.
   claim every drops: Size {
     if drops > 0 {
-      result.drinks.map(drink => drink.got).count_of(drops) <= portions.count_of(drops)
+      result.drinks.map(drink => drink.got).count_of(drops) + result.leftovers.count_of(drops)
+        == portions.count_of(drops)
     }
   }
 
@@ -92,6 +182,7 @@ pub fn serve_firsts(portions: [Size], cups: [Size], owed: [Int] = []) -> Serving
   drinks = List.filled_by(cups.size, i => Drink { wanted: cups[i], got: poured[i] })
   serving = Serving { drinks, leftovers: poured[cups.size..], error: error_of(poured, sizes) }
   prove handed_out(serving) == poured
+  proof error_by_cups(serving.drinks, serving.leftovers, poured, sizes)
   serving
 }
 
@@ -136,6 +227,24 @@ fn error_of(poured: [Size], cups: [Size]) -> Int {
   for i in reverse 0..cups.size { error += (Int(poured[i]) - cups[i]).abs() }
 
   error
+}
+
+// Counting a leftover as a drink in a cup that holds none is the same as counting all its drops.
+proof fn error_by_cups(drinks: [Drink], leftovers: [Size], poured: [Size], cups: [Size]) {
+  require poured == drinks.map(drink => drink.got) + leftovers, cups.size == poured.size
+  require every i, cup in cups {
+    cup == (if i < drinks.size { drinks[i].wanted } else { 0 })
+  }
+
+  claim total_error(poured, cups)
+    == drinks.sum(drink => (drink.got - drink.wanted).abs()) + leftovers.sum()
+  decreases poured.size
+
+  if not drinks.is_empty() {
+    error_by_cups(drinks[1..], leftovers, poured[1..], cups[1..])
+  } else if not leftovers.is_empty() {
+    error_by_cups(drinks, leftovers[1..], poured[1..], cups[1..])
+  }
 }
 
 pub fn Drink.shortfall(self) -> Int {
