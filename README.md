@@ -12,6 +12,14 @@ in Chromium.
     stet test           # runs the tests, and needs Chromium
     stet release        # writes the site to site/dist
 
+## An open question
+
+Should the match look ahead to seconds? The brief asks for the smallest total error. That's taken to
+be about the first portions, since a portion is only spare once those are matched. Seconds never add
+to the error, but another match might have gained more from them. For cups of 66, 12 and 42, the
+portions 50, 30, 28 and 12 make drinks of 62, 28 and 30, for an error of 32. Drinks of 78, 12 and 30
+would have an error of 24.
+
 ## How to play
 
 | To | Mouse | Touch | Keys |
@@ -40,9 +48,6 @@ every drop that's short, over or left over, so it's the smallest portions that a
 - At most one cup gets a second portion, and only when no cup is empty.
 - When there's a spare portion, the order in which the portions float makes no difference. So off a
   tour, the bigger first portion then goes to the left one of two equal cups.
-- The first portions are matched without looking ahead to seconds. Seconds never add to the error,
-  but another match might have gained more from them. For cups of 66, 12 and 42, the portions 50, 30,
-  28 and 12 make drinks of 62, 28 and 30, and not 78, 12 and 30.
 - A tour's mornings that were served before there were seconds stand as they were served.
 
 ## A tour of duty
@@ -117,21 +122,22 @@ code answers.
 | A snip gives each side of a blob in the loop its share by measured area, to the nearest drop, and leaves the other blobs' drops alone. Each piece starts on the side that its share came from. The cuts that are worked out for the meter and the seams are the ones that a snip makes. | Measuring the areas, finding which blobs are in the loop, and the meter's figures on the page. |
 | A press that makes more portions costs exactly one snip, and no other press costs any. A press works whenever there's a snip left and the loop is open, and then shuts it. The count never goes below zero, and waiting never adds to it. | That the loop opens again after half a second. |
 | As time passes, a blob's drops only change by a merge, which adds up two blobs whose outlines overlap. After each step, no two that were found to meet are left unmerged. Splitting a blob gives its pieces a shared clock of 1.2 seconds, and blobs that share one never meet. Splitting and merging hand every clock on, and drifting only runs it down by the time that passed, whatever the blob touches. | That all outlines that overlap are found to meet, apart from those that share a clock. That the code which calls the splitting and merging leaves the clocks alone. That a cut's pieces glide clear, and stay clear for 2 seconds. Drifting, rebounding from the walls, and that smaller pieces wobble faster. |
-| No other way to match the portions to the cups has a smaller total error, and the error that's reported is that match's. Nobody with a smaller cup gets more than someone with a bigger one. | That the page shows these figures. |
-| A pour serves just the portions that were in the cabin, and its flights are those same blobs. Each cup with a drink is sent one portion, of that size, and an empty cup is sent none. | The path of a flight, and how full the cups look. |
+| Before seconds, no other way to match the portions to the cups has a smaller total error, and nobody with a smaller cup gets more than someone with a bigger one. The error that's reported counts every drop that's short, over or left over, after seconds. | That the page shows these figures. |
+| There are seconds just when there's a spare portion and no cup is empty. They're the biggest spare portion, go whole to the one cup that the rules above name, and change no other drink. They never add to the error, or cost a star. | That the order in which the portions float makes no difference then. That the result says who had seconds, and fits in the cabin. |
+| A pour serves just the portions that were in the cabin, and its flights are those same blobs. Each goes whole to one cup or is left over, and each cup is flown just what its drink holds. That's two portions for whoever has seconds, none for an empty cup, and one for the rest. | The path of a flight, that both portions land together, and how full the cups look. |
 | Stars follow the limits above. Recording a score keeps the better of it and the old one, by stars and then by error, and changes no other breakfast's. It never panics, whatever was saved. | Saving and loading. |
 | A mystery order has a loop that can be led, and a snip for each cup. | That it can be won. |
 | On a tour, what each astronaut has drunk, plus what they're owed or less what they're ahead, equals their rations for the mornings served. Recording a morning adds just their own drink to what they've drunk. Unless the crew have mutinied, nobody is owed more than 9. | That the plates and the closing card show these figures. |
-| A morning's crew, cups, snips and spinning loop follow the rules above. Given what each is owed, the bigger portion goes to the right one of two equal cups. | The fans, the fizz and the course. That the ledger is given the same match as the pour. |
+| A morning's crew, cups, snips and spinning loop follow the rules above. Given what each is owed, the bigger first portion goes to the right one of two equal cups. | The fans, the fizz and the course. That the ledger is given the same drinks as the pour, seconds included. |
 | Recording a morning adds its stars to the score, and carries over the right number of snips. It's a mutiny just if it has no star, and every other morning served counts toward the score. Giving up changes neither the score nor the ledger. Of two tours' scores, the better is kept. | That the best is saved at every Serve, and that nothing gives a result away before the juice lands. |
-| Serving adds one entry to a tour's logbook, and leaves the others alone. A logbook that's accepted counts one morning for each entry. It resumes only if the tour hasn't ended, with any saved juice, loop and snips just as they were. That juice is just what the cups hold, and the snips are no more than the morning brought. | That the page saves every snip, merge and serving, and that one tab can't undo another's. That what's really played is always accepted, and that other impossible logbooks aren't. |
+| Serving adds one entry to a tour's logbook, and leaves the others alone. A logbook that's accepted counts one morning for each entry. It resumes only if the tour hasn't ended, with any saved juice, loop and snips just as they were. That juice is just what the cups hold, and the snips are no more than the morning brought. | That the page saves every snip, merge and serving, and that one tab can't undo another's. That what's really played is always accepted, and that other impossible logbooks aren't. That mornings from before seconds are replayed without them. |
 
 The claims about the page are in app.stet, game.stet, stage.stet and art/. They rely on Stet's
 experimental model of a page, and stop at the calls that draw, short of the pixels.
 
 | Proved | Only tested |
 |-|-|
-| Only playing a frame lets time pass in the cabin. That then paints the cabin or the pour, without waiting for another frame, and reports whether any juice merged. Leading the loop doesn't move its line between frames. A press that the input code passes on cuts the cabin as it stands, and cuts nothing after serving or giving up. Otherwise it always snaps a painted loop that's open and has a snip left. Starting a breakfast or a morning marks it as not yet painted, and a press cuts nothing while it's so marked. Start over sets out nothing on a tour. | That the canvas is never a frame behind, that a frame clears that mark, and that the mouse, touch and keys do what they should, which includes cutting the juice as it was when each kind of press began, and passing on every press but a click or a tap just after the help closes or giving up is declined. |
+| Only playing a frame lets time pass in the cabin. That then paints the cabin or the pour, without waiting for another frame, and reports whether any juice merged. Leading the loop doesn't move its line between frames. A press that the input code passes on cuts the cabin as it stands, and cuts nothing after serving or giving up. Otherwise it always snaps a painted loop that's open and has a snip left, however many portions are afloat. Starting a breakfast or a morning marks it as not yet painted, and a press cuts nothing while it's so marked. Start over sets out nothing on a tour. | That the canvas is never a frame behind, that a frame clears that mark, and that the mouse, touch and keys do what they should, which includes cutting the juice as it was when each kind of press began, and passing on every press but a click or a tap just after the help closes or giving up is declined. |
 | Each blob afloat is traced from the outline that's cut, and the number written on it is its drops. A seam is drawn on just the blobs that a press would cut, with its shading and its ends on the cut's own line. | That the pixels show those outlines, seams and the loop, for loops that lean either way, move or spin. That the painted digits read as that number. That the picture fits windows of several sizes. |
 | The page only pours the cabin as it stands, into the cups of the breakfast that's being played. It only records a breakfast's score with the stars and the error of a pour that it has just made, and under the breakfast whose cups those were. | That Serve does pour, and does record the score at once, and that the menu keeps it back until the juice lands. |
 | When the served crew are drawn, each face is given the verdict on that astronaut's own drink. | Which verdict a drink gets, and that the pixels show the mouth for it. |
