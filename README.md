@@ -112,41 +112,52 @@ A tour is one morning after another, harder each time, until the crew mutiny.
 
 ## The rules, and how they're kept
 
-The claims cover calls that return. Those about the game itself are in site/src/rules/. None of them
-checks the floating-point geometry, so "measured", "found" and "overlap" below mean whatever that
-code answers.
+The proofs cover calls that return, and have three gaps in common. What's in the gaps is only tested.
+
+- **Shapes.** No claim checks the floating-point geometry, so "measured", "found" and "overlap" below
+  mean whatever that code answers.
+- **Setting out the cabin.** The claims say which loop a breakfast or a morning should have, but not
+  that the cabin is given that loop.
+- **Rebuilding a tour.** A tour is saved as a logbook of what was served each morning, and the ledger,
+  the snips and the score are worked out from that. Each rule is proved for the drinks and the unspent
+  snips that it's given. It isn't proved that those are the ones that the player saw.
+
+The claims about the game itself are in site/src/rules/.
 
 | Proved | Only tested |
 |-|-|
 | Juice is in whole drops, and no snip, merge or passing of time changes the total. A breakfast starts as one blob, with just what the cups hold. | That a blob's outline has the area of its drops. |
-| A snip gives each side of a blob in the loop its share by measured area, to the nearest drop, and leaves the other blobs' drops alone. Each piece starts on the side that its share came from. The cuts that are worked out for the meter and the seams are the ones that a snip makes. | Measuring the areas, finding which blobs are in the loop, and the meter's figures on the page. |
-| A press that makes more portions costs exactly one snip, and no other press costs any. A press works whenever there's a snip left and the loop is open, and then shuts it. The count never goes below zero, and waiting never adds to it. | That the loop opens again after half a second. |
-| As time passes, a blob's drops only change by a merge, which adds up two blobs whose outlines overlap. After each step, no two that were found to meet are left unmerged. Splitting a blob gives its pieces a shared clock of 1.2 seconds, and blobs that share one never meet. Splitting and merging hand every clock on, and drifting only runs it down by the time that passed, whatever the blob touches. | That all outlines that overlap are found to meet, apart from those that share a clock. That the code which calls the splitting and merging leaves the clocks alone. That a cut's pieces glide clear, and stay clear for 2 seconds. Drifting, rebounding from the walls, and that smaller pieces wobble faster. |
-| Before seconds, no other way to match the portions to the cups has a smaller total error, and nobody with a smaller cup gets more than someone with a bigger one. The error that's reported counts every drop that's short, over or left over, after seconds. | That the page shows these figures. |
-| There are seconds just when there's a spare portion and no cup is empty. They're the biggest spare portion, go whole to the one cup that the rules above name, and change no other drink. They never add to the error, or cost a star. | That the order in which the portions float makes no difference then. That the result says who had seconds, and fits in the cabin. |
-| A pour serves just the portions that were in the cabin, and its flights are those same blobs. Each goes whole to one cup or is left over, and each cup is flown just what its drink holds. That's two portions for whoever has seconds, none for an empty cup, and one for the rest. | The path of a flight, that both portions land together, and how full the cups look. |
+| A snip gives each side of a blob in the loop its share by measured area, to the nearest drop, and leaves the other blobs' drops alone. Splitting a blob leaves each piece on the side that its share came from. The cuts that are worked out for the meter and the dotted lines are the ones that a snip makes. | Measuring the areas, finding which blobs are in the loop, and the meter's figures on the page. |
+| Snapping the loop costs one snip if it makes more portions, and otherwise none. It works whenever there's a snip left and the loop is open, and leaves the loop shut. The count never goes below zero, and waiting never adds to it. | That the loop opens again after half a second. |
+| As time passes, a blob's drops only change by a merge, which adds up two blobs whose outlines overlap. Any two that are found to meet are merged. | That overlapping outlines are always found. Drifting, rebounding from the walls, and that smaller pieces wobble faster. |
+| A split starts a timer of 1.2 seconds, during which its two pieces can't merge. Another split or a merge hands the timer on, and a wall doesn't shorten it. | That the rest of the code leaves those timers alone. That the pieces glide clear, and stay clear for 2 seconds. |
+| Before seconds, no other way to match the portions to the cups has a smaller total error, and nobody with a smaller cup gets more than someone with a bigger one. After seconds, neither need hold (see the open question). The error that's reported counts every drop that's short, over or left over, after seconds. | That the page shows these figures. |
+| There are seconds just when there's a spare portion and no cup is empty. They're the biggest spare portion, go whole to the one cup that the rules above name, and change no other drink. They never add to the error, or cost a star. | That the order in which the portions float makes no difference then. That the result says who had seconds, and fits in the cabin at four window sizes. |
+| A pour serves just the portions that were in the cabin. Each goes whole to one cup or is left over, and each cup is flown just what its drink holds. That's two portions for whoever has seconds, none for an empty cup, and one for the rest. | The path of a flight, that both portions land together, and how full the cups look. |
 | Stars follow the limits above. Recording a score keeps the better of it and the old one, by stars and then by error, and changes no other breakfast's. It never panics, whatever was saved. | Saving and loading. |
-| A mystery order has a loop that can be led, and a snip for each cup. | That it can be won. |
+| A mystery order calls for a loop that can be led, and has at least a snip for each cup. | That it can be won. |
 | On a tour, what each astronaut has drunk, plus what they're owed or less what they're ahead, equals their rations for the mornings served. Recording a morning adds just their own drink to what they've drunk. Unless the crew have mutinied, nobody is owed more than 9. | That the plates and the closing card show these figures. |
-| A morning's crew, cups, snips and spinning loop follow the rules above. Given what each is owed, the bigger first portion goes to the right one of two equal cups. | The fans, the fizz and the course. That the ledger is given the same drinks as the pour, seconds included. |
-| Recording a morning adds its stars to the score, and carries over the right number of snips. It's a mutiny just if it has no star, and every other morning served counts toward the score. Giving up changes neither the score nor the ledger. Of two tours' scores, the better is kept. | That the best is saved at every Serve, and that nothing gives a result away before the juice lands. |
-| Serving adds one entry to a tour's logbook, and leaves the others alone. A logbook that's accepted counts one morning for each entry. It resumes only if the tour hasn't ended, with any saved juice, loop and snips just as they were. That juice is just what the cups hold, and the snips are no more than the morning brought. | That the page saves every snip, merge and serving, and that one tab can't undo another's. That what's really played is always accepted, and that other impossible logbooks aren't. That mornings from before seconds are replayed without them. |
+| A morning's crew, cups and snips follow the rules above, and every fourth calls for a spinning loop. Between equal cups, the bigger first portion goes to whoever is owed more, and then to whoever comes first. | The fans, the fizz and the course. |
+| Recording a morning adds its stars to the score, and carries over snips by the rule above. It's a mutiny just if it has no star, and every morning with a star counts toward the score. Giving up changes neither the score nor the ledger. Of two tours' scores, the better is kept. | That the best is saved at every Serve, and that nothing gives a result away before the juice lands. |
+| Entering a morning in the logbook leaves the earlier ones alone, and each counts once. A tour that has ended never resumes. One that does resume has its saved juice, loop and snips, with just as much juice as the cups hold, and no more snips than the morning brought. | That the page saves every snip, merge and serving, and that one tab can't undo another's. That a tour that was really played does resume, and that other impossible ones don't. That mornings from before seconds stand as they were served. |
 
 The claims about the page are in app.stet, game.stet, stage.stet and art/. They rely on Stet's
-experimental model of a page, and stop at the calls that draw, short of the pixels.
+experimental model of a page. They say which calls are made and with what, and stop short of the
+pixels. "As it stands" means as last painted, and nothing allows for a screen that shows it late.
 
 | Proved | Only tested |
 |-|-|
-| Only playing a frame lets time pass in the cabin. That then paints the cabin or the pour, without waiting for another frame, and reports whether any juice merged. Leading the loop doesn't move its line between frames. A press that the input code passes on cuts the cabin as it stands, and cuts nothing after serving or giving up. Otherwise it always snaps a painted loop that's open and has a snip left, however many portions are afloat. Starting a breakfast or a morning marks it as not yet painted, and a press cuts nothing while it's so marked. Start over sets out nothing on a tour. | That the canvas is never a frame behind, that a frame clears that mark, and that the mouse, touch and keys do what they should, which includes cutting the juice as it was when each kind of press began, and passing on every press but a click or a tap just after the help closes or giving up is declined. |
-| Each blob afloat is traced from the outline that's cut, and the number written on it is its drops. A seam is drawn on just the blobs that a press would cut, with its shading and its ends on the cut's own line. | That the pixels show those outlines, seams and the loop, for loops that lean either way, move or spin. That the painted digits read as that number. That the picture fits windows of several sizes. |
+| Time passes in the cabin only during a frame, and that same frame then paints the cabin or the pour. Leading the loop doesn't move it between frames. | That the canvas is never a frame behind, and that a frame notices a merge, so that it's saved. |
+| A press that reaches the game snips the cabin as it stands, whenever the loop is open and a snip is left, however many portions are afloat. It cuts nothing after serving or giving up, or while a new cabin is marked as not yet painted. | That the game carries on with the pieces of that snip. That every new cabin gets that mark, and its first frame clears it. That each click, tap and key reaches the game when it should, with the juice as it was when the press began. |
+| Start over sets out no new juice on a tour. | That N and the Tour button don't skip or restart a morning. |
+| Each blob afloat is traced from the outline that's cut, and the number written on it is its drops. A dotted line is drawn on just the blobs that a press would cut, along the cut's own line. | That the pixels show those outlines, lines and the loop, for loops that lean either way, move or spin. That the painted digits read as that number. That the picture fits windows of several sizes. |
 | The page only pours the cabin as it stands, into the cups of the breakfast that's being played. It only records a breakfast's score with the stars and the error of a pour that it has just made, and under the breakfast whose cups those were. | That Serve does pour, and does record the score at once, and that the menu keeps it back until the juice lands. |
-| When the served crew are drawn, each face is given the verdict on that astronaut's own drink. | Which verdict a drink gets, and that the pixels show the mouth for it. |
+| When the served crew are drawn, each face goes by that astronaut's own drink. | Which face a drink gets, and that the pixels show its mouth. |
 
 A simulated player, who knows the exact shares, wins three stars at each of the eight breakfasts, at
 a sample of mystery orders that includes the largest and the liveliest, and at a sample of a tour's
 mornings that includes the most juice in the wildest air. No test checks the glints or the eyes, and
-the sound is only tested as far as the tones that a snip asks the speaker for. "As it stands" means
-as last painted, and nothing allows for a screen that shows it late.
+the sound is only tested as far as the tones that a snip asks the speaker for.
 
 Some rules are checked at run time. Saved scores are refused if their stars are out of range. A
 tour's logbook is replayed against the rules each time that it's read or served, and each save
