@@ -48,3 +48,54 @@ These follow README.md, but could hurt a player.
 3. **The longest result spills over the cabin's walls** at 320 by 568 and 667 by 375, by about 20
    pixels at the top and the bottom. To see it, serve 29, 23, 34, 30, 9, 9, 8 and 8 on morning 9.
    It can still be read, and it fits at 360 pixels wide.
+
+## 2027-01-09, at 7062799
+
+The code is the same as above, so those bugs are still open. I looked at what goes on around the
+page, in the released build in Chromium. Touch, high contrast and the keyboard's layout were emulated.
+
+I tried two thumbs, swipes, a double tap on "Yes, give up" in 11 window sizes, Back to a cached page
+after another tab had served, a killed browser, a graphics reset, high contrast, large type, narrow
+windows, and a save after 30 idle minutes. I also played 268 random breakfasts and mornings on the
+page, 44 of them with seconds. Every plate, star, error and helping agreed with a separate model, no
+juice was lost, and every tour that I left came back with the same portions and snips.
+
+### Bugs, worst first
+
+1. **Serve ignores a tap while the other thumb is on the cabin, which can lose a tour.**
+   - Input: on a phone of 844 by 390 or 390 by 844, open Unclipped. Lead the loop with one thumb and
+     leave it down. With the other, tap Snip, and then Serve.
+   - Right: the juice is served. README.md says that the player serves "at any time after the first
+     cut", and the same thumb has just worked Snip.
+   - Seen: Snip cuts, but three taps on Serve do nothing, though it's enabled. It only works once
+     the first thumb lifts. From a saved morning 1 with 30, 24 and 36 afloat and no snip left, I
+     kept tapping Serve until the 30 and the 24 merged. A perfect pour became a mutiny.
+2. **In high contrast, every score looks like three stars.**
+   - Input: turn on forced colors, as a Windows contrast theme does. Serve 102 and 18 at Half and half.
+   - Right: no star is lit, since README.md gives none for more than 9 drops short.
+   - Seen: three solid stars over "Mutiny at breakfast". Each of the seven unplayed breakfasts has
+     three too, under "0 of 24 stars". The help shows three for each of 9, 5 and 2 drops short, and
+     spent scissors look unspent.
+3. **After a graphics reset, the cabin's walls are gone.**
+   - Input: with the canvas drawn by the GPU, have the browser's GPU process restart, as when a
+     driver resets. I used SwiftShader, and `Browser.crashGpuProcess` of the DevTools protocol.
+   - Right: the whole picture comes back. SPEC.md has the pieces "rebound from the padded walls", so
+     the player has to see where those are.
+   - Seen: the juice, the loop and the crew come back, and the game goes on. The walls and the
+     padding don't, even at another breakfast, so nothing shows where the cabin ends.
+
+### For the owner to decide
+
+1. **A browser that's killed loses up to a minute of saves.** I served morning 3 perfectly, and
+   killed it 20 seconds later. It came back on morning 3, and without the best that it had shown.
+   A kill 30 seconds after a mutiny undid the mutiny. After 75 seconds, the serving was kept.
+   README.md only speaks of leaving and reloading, and doesn't list this with its limits on saving.
+2. **Scrolling can spend a tour's snip.** At 390 by 664, with juice in the loop, swipe up toward the
+   menu, starting on Snip. The page scrolls, and 30 and 60 become 30, 32 and 28. That follows from
+   cutting as a press begins.
+3. **A narrow window that's wider than it's tall gets a tiny cabin.** At 640 by 600, which is half of
+   a small laptop's screen, the picture is 245 pixels wide, with half of the window empty below it.
+   Serve Full house after one cut, and the plates' words print over each other. At 600 by 540, the
+   longest result covers the title, the faces and most of the names.
+4. **S, R, N and M do nothing on a Russian layout,** where those keys type other letters. The help
+   still lists them, and Space still snips.
