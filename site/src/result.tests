@@ -57,6 +57,33 @@ test "the pour and the ledger agree on who has seconds, between two who are equa
   expect tab.texts(css(".plates b")) == ["32", "22", "36", "32"]
 }
 
+test "two portions that just fill Sofia's cup are both hers" {
+  set_time_limit(120s)
+  tab = open_game()
+  tab.click("Tour")
+  serve_on_tour(tab, [30, 24, 18, 18], 0)
+  wait(1s)
+  expect result(tab)[..3]
+    == ["A perfect pour!", "Nobody was shortchanged.", "Sofia had seconds: 18 drops."]
+}
+
+test "the crew don't mutiny when two small portions would make a drink, even after a reload" {
+  set_time_limit(120s)
+  tab = open_game()
+  tab.click("Tour")
+  serve_on_tour(tab, [42, 20, 14, 14], 0)
+  wait(1s)
+  expect plates(tab)
+    == ["Imani 28 of 30 2 short", "Kenji 20 of 24 4 short", "Sofia 42 of 36 6 over"]
+  expect result(tab)[2..4] == ["Imani had seconds: 14 drops.", "Total error: 12 drops"]
+  expect tab.is_visible(css(".result [aria-label='2 of 3 stars']"))
+  tab.press("n")
+  expect tab.texts(css(".plates b")) == ["32", "28", "30"]
+  tab.reload()
+  tab.click("Tour")
+  expect tab.texts(css(".plates b")) == ["32", "28", "30"]
+}
+
 test "the longest result fits in the cabin" {
   set_time_limit(120s)
   tab = open_game()

@@ -36,6 +36,7 @@ test "seconds fly to the same cup as the first portion, and leftovers to none" {
   expect destinations(Pour(cabin_with([10, 42, 12, 56]), [66, 12, 42])) == [0, 2, 1, 0]
   expect destinations(Pour(cabin_with([2, 33, 40, 6, 39]), [40, 40, 40])) == [none, 2, 0, 2, 1]
   expect destinations(Pour(cabin_with([30, 30, 30, 30]), [60, 60])) == [0, 1, 0, none]
+  expect destinations(Pour(cabin_with([33, 42, 12, 33]), [66, 12, 42])) == [0, 2, 1, 0]
 
   // The 60 mustn't be sent in place of the 48 and the 12.
   expect destinations(Pour(cabin_with([12, 48, 60]), [60, 60])) == [1, 1, 0]

@@ -20,11 +20,9 @@ test "before seconds, the smallest portions are left over and count as error" {
   expect serving.error == 10
 }
 
-test "the smallest portion is the spare one, even if it would just fill a cup" {
+test "before seconds, the smallest portion is the spare one, even if it would just fill a cup" {
   firsts = serve_firsts([50, 30, 28, 12], [66, 42, 12])
   expect amounts(firsts) == [50, 30, 28] and firsts.leftovers == [12] and firsts.error == 56
-  serving = serve([50, 30, 28, 12], [66, 42, 12])
-  expect amounts(serving) == [62, 30, 28] and serving.leftovers.is_empty() and serving.error == 32
 }
 
 fn every_order(portions: [Size]) -> List<List<Size>> {
@@ -54,6 +52,24 @@ test "the biggest spare portion goes to whoever is most drops short" {
   expect outcome([60, 48, 12], [60, 60]) == ([60, 60], seconds(1, 12), 0, 0)
   expect outcome([56, 42, 12, 10], [66, 12, 42]) == ([66, 12, 42], seconds(0, 10), 0, 0)
   expect outcome([66, 42, 11, 1], [66, 12, 42]) == ([66, 12, 42], seconds(1, 1), 0, 0)
+}
+
+test "any two portions may share a cup, and the smaller is the seconds" {
+  expect outcome([30, 24, 18, 18], [30, 24, 36]) == ([30, 24, 36], seconds(2, 18), 0, 0)
+  expect outcome([30, 24, 18, 16, 2], [30, 24, 36]) == ([30, 24, 34], seconds(2, 16), 2, 4)
+  expect outcome([42, 20, 14, 14], [30, 24, 36]) == ([28, 20, 42], seconds(0, 14), 0, 12)
+  expect outcome([42, 33, 33, 12], [66, 12, 42]) == ([66, 12, 42], seconds(0, 33), 0, 0)
+  expect outcome([50, 30, 28, 12], [66, 12, 42]) == ([58, 12, 50], seconds(0, 28), 0, 16)
+}
+
+test "the least error wins, even if it costs a star" {
+  expect outcome([57, 34, 28, 1], [66, 12, 42]) == ([62, 1, 57], seconds(0, 28), 0, 30)
+  expect serve([57, 34, 28, 1], [66, 12, 42]).stars() == 0
+}
+
+test "between equal errors, whoever comes off worst is as little short as can be" {
+  expect outcome([43, 22, 18, 7], [30, 24, 36]) == ([25, 22, 43], seconds(0, 7), 0, 14)
+  expect serve([43, 22, 18, 7], [30, 24, 36]).stars() == 2
 }
 
 test "there's one helping of seconds, and other spare portions are left over" {
