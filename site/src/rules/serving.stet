@@ -23,7 +23,7 @@ pub data Serving {
 
 // `owed` has what each cup's astronaut is owed, or is empty if nobody keeps count.
 pub fn serve(portions: [Size], cups: [Size], owed: [Int] = []) -> Serving {
-  require owed.size <= cups.size
+  require owed.size <= cups.size, portions.all(drops => drops > 0)
   spec has_spare = portions.size > cups.size
   spec firsts = if has_spare {
     serve_firsts(portions, cups, owed_to_each(cups, owed))
@@ -55,6 +55,13 @@ pub fn serve(portions: [Size], cups: [Size], owed: [Int] = []) -> Serving {
     }
   }
 
+  // No other way to pour has a smaller error, or the same error with a better lot for whoever comes
+  // off worst.
+  claim is_way_to_pour(result, portions, cups)
+  claim every rival: Serving {
+    if is_way_to_pour(rival, portions, cups) { is_as_good(result, rival) }
+  }
+
   // Seconds never leave anyone worse off.
   claim result.error <= firsts.error and result.stars() >= firsts.stars()
 
@@ -64,6 +71,30 @@ pub fn serve(portions: [Size], cups: [Size], owed: [Int] = []) -> Serving {
   // seconds.
   balances = owed_to_each(cups, owed)
   with_seconds(serve_firsts(portions, cups, balances), balances)
+}
+
+// Each portion goes, whole, into one cup or is left over. One cup may have two, if none is empty.
+spec fn is_way_to_pour(serving: Serving, portions: [Size], cups: [Size]) -> Bool {
+  serving.drinks.map(drink => drink.wanted) == cups
+    and drops_in(serving) == portions.sum()
+    and (if serving.second_helping is some(helping) {
+      0 <= helping.cup < cups.size
+        and 0 < helping.drops < serving.drinks[helping.cup].got
+        and every drink in serving.drinks { drink.got > 0 }
+    })
+    and every drops: Size {
+      as_seconds = if serving.second_helping?.drops == drops { 1 } else { 0 }
+      if drops > 0 {
+        serving.first_portions().count_of(drops) + as_seconds + serving.leftovers.count_of(drops)
+          == portions.count_of(drops)
+      }
+    }
+}
+
+spec fn is_as_good(serving: Serving, rival: Serving) -> Bool {
+  error_in(serving) < error_in(rival)
+    or (error_in(serving) == error_in(rival)
+      and serving.worst_shortfall() <= rival.worst_shortfall())
 }
 
 fn owed_to_each(cups: [Size], owed: [Int]) -> List<Int> {
@@ -262,6 +293,13 @@ pub fn Drink.verdict(self) -> Verdict {
   if @got > @wanted + two_star_shortfall { :swamped } else { :content }
 }
 
+fn Serving.worst_shortfall(self) -> Int {
+  claim every drink in @drinks { drink.shortfall() <= result }
+  claim result == 0 or any drink in @drinks { drink.shortfall() == result }
+
+  @drinks.map(drink => drink.shortfall()).max() else 0
+}
+
 // A breakfast is as fair as it is to whoever came off worst.
 pub fn Serving.stars(self) -> Stars {
   claim (result >= 1) == everyone_is_within(self, 9)
@@ -269,7 +307,7 @@ pub fn Serving.stars(self) -> Stars {
   claim (result == 3) == everyone_is_within(self, 2)
 
   if @drinks.any(drink => drink.got == 0) { return 0 }
-  worst = @drinks.map(drink => drink.shortfall()).max() else 0
+  worst = @worst_shortfall()
   if worst <= three_star_shortfall { return 3 }
   if worst <= two_star_shortfall { return 2 }
   if worst <= one_star_shortfall { 1 } else { 0 }

@@ -140,3 +140,42 @@ test "where nobody keeps count, cups are matched by size alone" (
     == match_to_cups(padded(portions, count), padded(cups, count))
   if portions.size <= cups.size { expect serve(portions, cups) == serving }
 }
+
+// Tries each portion in each cup, and left over. Returns the least error, and with that error, the
+// least that whoever comes off worst is short.
+fn best_of_all_ways(
+  portions: [Size],
+  cups: [Size],
+  held: [List<Size>],
+  spilled: Int,
+) -> (Int, Int)? {
+  portion = portions.first() else {
+    with_two = held.count(cup => cup.size == 2)
+    if with_two > 1 or (with_two == 1 and held.any(cup => cup.is_empty())) { return none }
+    shortfalls = List.filled_by(cups.size, i => cups[i] - held[i].sum())
+    return (shortfalls.sum(drops => drops.abs()) + spilled, max(shortfalls.max() else 0, 0))
+  }
+
+  var outcomes: List<(Int, Int)?> = [best_of_all_ways(portions[1..], cups, held, spilled + portion)]
+  for i in 0..cups.size {
+    if held[i].size == 2 { continue }
+    var fuller: List<List<Size>> = held
+    fuller[i].push(portion)
+    outcomes.push(best_of_all_ways(portions[1..], cups, fuller, spilled))
+  }
+
+  outcomes.filter_map(outcome => outcome).min()
+}
+
+type Amount = Size where 1 <= it <= 20
+
+test "no way to pour has a smaller error, or the same error and is kinder to the worst off" (
+  some_portions: List<Amount>,
+  some_cups: List<Amount>,
+) {
+  portions: List<Size> = some_portions[..min(some_portions.size, 5)].map(drops => Size(drops))
+  cups: List<Size> = some_cups[..min(some_cups.size, 3)].map(drops => Size(drops))
+  serving = serve(portions, cups)
+  expect (serving.error, serving.worst_shortfall())
+    == best_of_all_ways(portions, cups, cups.map(_ => List<Size>()), 0)
+}

@@ -159,6 +159,7 @@ test "a tour follows a plain model" (slips: List<(Slip, Slip, Slip, List<(Slip, 
       portions.push(shaved)
     }
 
+    portions.retain(portion => portion > 0)
     snips_left = to % 4
     _ = serve_morning(edit tour, portions, snips_left: snips_left)
 
