@@ -12,14 +12,6 @@ in Chromium.
     stet test           # runs the tests, and needs Chromium
     stet release        # writes the site to site/dist
 
-## An open question
-
-Should the match look ahead to seconds? The brief asks for the smallest total error. That's taken to
-be about the first portions, since a portion is only spare once those are matched. Seconds never add
-to the error, but another match might have gained more from them. For cups of 66, 12 and 42, the
-portions 50, 30, 28 and 12 make drinks of 62, 28 and 30, for an error of 32. Drinks of 78, 12 and 30
-would have an error of 24.
-
 ## How to play
 
 | To | Mouse | Touch | Keys |
@@ -34,21 +26,30 @@ On a tour, R gives up and N goes to the next morning.
 Stars go by whoever came off worst: three if nobody is more than 2 drops short, two for 5 and one
 for 9. An empty cup earns none. The browser keeps your best score at each of the eight.
 
-## Seconds
+## Serving, and seconds
 
-Each cup first gets one portion, matched so that the total error is as small as possible. That counts
-every drop that's short, over or left over, so it's the smallest portions that are spare.
+The total error counts every drop that's short, over or left over. No other way to pour the portions,
+with at most one helping of seconds, has a smaller one.
 
-- If every cup has a portion, the biggest spare one goes to whoever is most drops short. Between
-  those equally short, it goes to whoever is owed more on a tour, and then to whoever stands furthest
-  left. It's poured whole, even if it overfills the cup, and any other spare portions are left over.
+- With no spare portion, each cup gets one portion or none, and bigger cups get the bigger ones.
+- With spare portions, one cup gets two, and the smallest are left over. Any two may share any cup,
+  even if they overfill it, and the smaller is the seconds.
+- The least error wins, even in the rare case that it costs a star. Between equal errors, whoever
+  comes off worst is as little short as can be.
+- The usual serving stands if it does as well as any. That matches the first portions by size, and
+  gives the biggest spare one to whoever is most drops short. Between those equally short, it goes to
+  whoever is owed more on a tour, and then to whoever stands furthest left.
+- Other ties go by a line, with whoever is owed more in front, then the bigger cup, and then the left.
+  The first in line gets the biggest drink that they can, then the next, and so on. Of two equal
+  drinks, the one that's further forward has the seconds.
 - Seconds are part of the drink, for the stars, the error, the face and the ledger.
 - Every portion that's served goes, whole, into one cup or is left over, and each cup is flown just
   what its plate says.
 - At most one cup gets a second portion, and only when no cup is empty.
 - When there's a spare portion, the order in which the portions float makes no difference. So off a
-  tour, the bigger first portion then goes to the left one of two equal cups.
-- A tour's mornings that were served before there were seconds stand as they were served.
+  tour, the usual serving gives the bigger first portion to the left one of two equal cups.
+- A saved tour's mornings stand as they were served, under whichever rules held then. The oldest had
+  no seconds, and later ones always had the usual serving.
 
 ## A tour of duty
 
@@ -63,8 +64,8 @@ A tour is one morning after another, harder each time, until the crew mutiny.
   rations for the mornings served. Leftovers count for nobody.
 - Today's cup is the ration, plus what's owed or less what's ahead, but never under 5 drops. The
   name plates give that balance as of the morning's start, until the juice lands.
-- Between equal cups, the bigger first portion goes to whoever is owed more, and then to whoever
-  comes first in the table.
+- With no spare portion, and in the usual serving, the bigger first portion of two equal cups goes to
+  whoever is owed more, and then to whoever comes first in the table.
 - A morning brings a snip for each cup. Yesterday's unspent snips carry over, with one more for three
   stars, but at most 3 in all.
 - The loop can be led, and spins on every fourth morning. The fans and the fizz rise evenly from
@@ -131,15 +132,15 @@ The claims about the game itself are in site/src/rules/.
 | Snapping the loop costs one snip if it makes more portions, and otherwise none. It works whenever there's a snip left and the loop is open, and leaves the loop shut. The count never goes below zero, and waiting never adds to it. | That the loop opens again after half a second. |
 | As time passes, a blob's drops only change by a merge, which adds up two blobs whose outlines overlap. Any two that are found to meet are merged. | That overlapping outlines are always found. Drifting, rebounding from the walls, and that smaller pieces wobble faster. |
 | A split starts a timer of 1.2 seconds, during which its two pieces can't merge. Another split or a merge hands the timer on, and a wall doesn't shorten it. | That the rest of the code leaves those timers alone. That the pieces glide clear, and stay clear for 2 seconds. |
-| Before seconds, no other way to match the portions to the cups has a smaller total error, and nobody with a smaller cup gets more than someone with a bigger one. After seconds, neither need hold (see the open question). The error that's reported counts every drop that's short, over or left over, after seconds. | That the page shows these figures. |
-| There are seconds just when there's a spare portion and no cup is empty. They're the biggest spare portion, go whole to the one cup that the rules above name, and change no other drink. They never add to the error, or cost a star. | That the order in which the portions float makes no difference then. That the result says who had seconds, and fits in the cabin at four window sizes. |
+| No other way to pour the portions has a smaller total error, or the same error with the worst off less short. That covers leaving any of them over, and any one helping of seconds with no cup empty. The error that's reported counts every drop that's short, over or left over. With no spare portion, nobody with a smaller cup gets more than someone with a bigger one. | That the page shows these figures. |
+| There are seconds just when there's a spare portion. They're the smaller of the two in their cup, and no portion that's left over is bigger than one that's poured. The usual serving follows the rule above, and is the one that's served whenever it does as well as any. | How other ties are settled. That the order in which the portions float makes no difference. That the result says who had seconds, and fits in the cabin at four window sizes. |
 | A pour serves just the portions that were in the cabin. Each goes whole to one cup or is left over, and each cup is flown just what its drink holds. That's two portions for whoever has seconds, none for an empty cup, and one for the rest. | The path of a flight, that both portions land together, and how full the cups look. |
 | Stars follow the limits above. Recording a score keeps the better of it and the old one, by stars and then by error, and changes no other breakfast's. It never panics, whatever was saved. | Saving and loading. |
 | A mystery order calls for a loop that can be led, and has at least a snip for each cup. | That it can be won. |
 | On a tour, what each astronaut has drunk, plus what they're owed or less what they're ahead, equals their rations for the mornings served. Recording a morning adds just their own drink to what they've drunk. Unless the crew have mutinied, nobody is owed more than 9. | That the plates and the closing card show these figures. |
-| A morning's crew, cups and snips follow the rules above, and every fourth calls for a spinning loop. Between equal cups, the bigger first portion goes to whoever is owed more, and then to whoever comes first. | The fans, the fizz and the course. |
+| A morning's crew, cups and snips follow the rules above, and every fourth calls for a spinning loop. With no spare portion, and in the usual serving, the bigger first portion of two equal cups goes to whoever is owed more, and then to whoever comes first. | The fans, the fizz and the course. |
 | Recording a morning adds its stars to the score, and carries over snips by the rule above. It's a mutiny just if it has no star, and every morning with a star counts toward the score. Giving up changes neither the score nor the ledger. Of two tours' scores, the better is kept. | That the best is saved at every Serve, and that nothing gives a result away before the juice lands. |
-| Entering a morning in the logbook leaves the earlier ones alone, and each counts once. A tour that has ended never resumes. One that does resume has its saved juice, loop and snips, with just as much juice as the cups hold, and no more snips than the morning brought. | That the page saves every snip, merge and serving, and that one tab can't undo another's. That a tour that was really played does resume, and that other impossible ones don't. That mornings from before seconds stand as they were served. |
+| Entering a morning in the logbook leaves the earlier ones alone, and each counts once. A tour that has ended never resumes. One that does resume has its saved juice, loop and snips, with just as much juice as the cups hold, and no more snips than the morning brought. | That the page saves every snip, merge and serving, and that one tab can't undo another's. That a tour that was really played does resume, and that other impossible ones don't. That mornings from under earlier rules stand as they were served. |
 
 The claims about the page are in app.stet, game.stet, stage.stet and art/. They rely on Stet's
 experimental model of a page. They say which calls are made and with what, and stop short of the

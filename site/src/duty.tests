@@ -103,6 +103,23 @@ test "a tour that was saved before there were seconds goes on from where it was"
   expect plates(tab) == ["Imani wants 30", "Kenji wants 24", "Sofia wants 36", "Lars wants 32"]
 }
 
+test "a tour that was saved before any two could share a cup goes on from where it was" {
+  set_time_limit(120s)
+  tab = open_game()
+  served = `[{"portions":[30,24,18,18],"snips_left":0,"allows_seconds":true}]`
+  tab.store(:local, tour_key, `{"seed":1,"served":` + served + "}")
+  tab.reload()
+  tab.click("Tour")
+  expect plates(tab)
+    == ["Imani wants 18 12 ahead", "Kenji wants 30 owed 6", "Sofia wants 42 owed 6"]
+  serve_on_tour(tab, [30, 21, 21, 18], 0)
+  wait(1s)
+  expect tab.is_visible("A perfect pour!") and tab.is_visible("Sofia had seconds: 21 drops.")
+  tab.reload()
+  tab.click("Tour")
+  expect plates(tab) == ["Imani wants 30", "Kenji wants 24", "Sofia wants 36", "Lars wants 32"]
+}
+
 test "a morning whose pour is cut short counts, once" {
   set_time_limit(120s)
   tab = open_game()

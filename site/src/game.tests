@@ -148,6 +148,6 @@ test "the help explains seconds and tours, and gives a tour's keys while on one"
   tab.click("How to play")
   expect tab.is_visible("A tour of duty")
   expect tab.texts(css("dialog ol li"))[4]
-    == "Seconds. The biggest spare portion then goes to whoever is most drops short."
+    == "Seconds. With portions to spare, one cup gets two. Any two may share any cup, and the smaller is the seconds."
   expect tab.texts(css("dialog dt"))[2..4] == ["Give up", "Next morning"]
 }

@@ -63,11 +63,11 @@ view Rules() {
     <li><b>"Hurry. "</b>"Pieces rebound from the walls, and merge if they meet."</li>
     <li>
       <b>"Serve. "</b>
-      "Each cup gets one portion, matched so that the total error is as small as it can be. That counts every drop short, over or left over."
+      "The portions are poured so that the total error is as small as it can be. That counts every drop short, over or left over."
     </li>
     <li>
       <b>"Seconds. "</b>
-      "The biggest spare portion then goes to whoever is most drops short."
+      "With portions to spare, one cup gets two. Any two may share any cup, and the smaller is the seconds."
     </li>
   </ol>
 }

@@ -133,12 +133,7 @@ pub fn resume_tour(tab: BrowserTab, logbook: Logbook) {
 }
 
 // A tour that has served 25, 27 and 38 on its first morning, with a snip left.
-pub fn on_second_morning() -> Logbook {
-  Logbook {
-    seed: 1,
-    served: [Entry { portions: [25, 27, 38], snips_left: 1, allows_seconds: true }],
-  }
-}
+pub fn on_second_morning() -> Logbook { Logbook { seed: 1, served: [Entry([25, 27, 38], 1)] } }
 
 // Every morning before this one is served exactly.
 pub fn on_morning(morning: Int) -> Logbook {

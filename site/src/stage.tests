@@ -329,9 +329,9 @@ test "a full house's result, with seconds, fits a phone and outlasts a double cl
   tab.press("s")
   wait(1s)
   expect result(tab)[1..] == [
-    "Imani was shortchanged by 9 drops.",
-    "Lars had seconds: 14 drops.",
-    "Total error: 18 drops",
+    "Lars was shortchanged by 3 drops and Imani by 1.",
+    "Lars had seconds: 16 drops.",
+    "Total error: 8 drops",
   ]
   tab.resize(390, 800)
   expect_result_in_cabin(tab)
@@ -339,7 +339,7 @@ test "a full house's result, with seconds, fits a phone and outlasts a double cl
   tab.resize(1366, 768)
   close_help_over(tab, "Next")
   click_here(tab)
-  expect tab.is_visible("Lars had seconds: 14 drops.")
+  expect tab.is_visible("Lars had seconds: 16 drops.")
 }
 
 // Each move leads the loop to a place, and snips after that many frames.

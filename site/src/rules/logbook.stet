@@ -3,7 +3,7 @@
 import json { Json }
 import ./breakfast { Breakfast }
 import ./cabin { Cabin, Snapshot }
-import ./serving { Serving, serve, serve_firsts }
+import ./serving { Serving, serve, serve_firsts, serve_spare_as_seconds }
 import ./tour { Tour }
 
 // What was afloat when a morning was served.
@@ -12,14 +12,25 @@ pub data Entry {
   snips_left: Size,
   // This is false for a morning that was saved before there were seconds.
   allows_seconds: Bool = false,
+  // And this is false for one that was saved while only a spare portion could be seconds.
+  allows_any_pair: Bool = false,
 }
 
 pub Entry is Json
 
+// A morning that's served under today's rules.
+pub fn Entry.new(take portions: List<Size>, snips_left: Size) -> Entry {
+  claim result == Entry { portions, snips_left, allows_seconds: true, allows_any_pair: true }
+
+  Entry { portions, snips_left, allows_seconds: true, allows_any_pair: true }
+}
+
 // A morning is replayed by the rules of its day, or the ledger would change under the player.
 fn Entry.serving(self, today: Breakfast) -> Serving {
-  if @allows_seconds {
+  if @allows_any_pair {
     serve(@portions, today.cups(), today.owed)
+  } else if @allows_seconds {
+    serve_spare_as_seconds(@portions, today.cups(), today.owed)
   } else {
     serve_firsts(@portions, today.cups(), today.owed)
   }
@@ -42,13 +53,10 @@ pub fn Logbook.with_juice(self, cabin: Cabin) -> Logbook {
 }
 
 pub fn Logbook.with_serving(self, cabin: Cabin) -> Logbook {
-  claim result.served
-    == @served
-      + [Entry { portions: cabin.portions(), snips_left: cabin.snips_left, allows_seconds: true }]
+  claim result.served == @served + [Entry(cabin.portions(), cabin.snips_left)]
   claim result.afloat is none and result.seed == @seed and result.has_given_up == @has_given_up
 
-  entry = Entry { portions: cabin.portions(), snips_left: cabin.snips_left, allows_seconds: true }
-  Logbook { ..self, served: @served + [entry], afloat: none }
+  Logbook { ..self, served: @served + [Entry(cabin.portions(), cabin.snips_left)], afloat: none }
 }
 
 // The tour after the mornings that were served, or none if they couldn't have happened.

@@ -1,10 +1,6 @@
 import ./geometry { point }
 import ./thread { Loop }
 
-fn entry(portions: List<Size>, snips_left: Size) -> Entry {
-  Entry { portions, snips_left, allows_seconds: true }
-}
-
 fn read_back(logbook: Logbook) -> Logbook { json.decode<Logbook>(json.encode(logbook)) }
 
 fn cabin_of(logbook: Logbook) -> Cabin {
@@ -17,7 +13,7 @@ fn logbook_on(morning: Int, seed: Int = 1) -> Logbook {
   var logbook = Logbook { seed }
   for _ in 1..morning {
     (today, _) = logbook.resume() else panic("the tour was dropped")
-    logbook.served.push(entry(today.cups(), 0))
+    logbook.served.push(Entry(today.cups(), 0))
   }
 
   logbook
@@ -37,7 +33,7 @@ fn after_a_cut(logbook: Logbook) -> Logbook {
 }
 
 test "a logbook gives the morning after those that were served" {
-  logbook = Logbook { seed: 1, served: [entry([25, 27, 38], 1)] }
+  logbook = Logbook { seed: 1, served: [Entry([25, 27, 38], 1)] }
   (today, cabin) = read_back(logbook).resume() else panic("the tour was dropped")
   expect today.title == "Morning 2" and today.cups() == [33, 23, 34]
   expect cabin.portions() == [90] and cabin.snips_left == 4
@@ -46,13 +42,13 @@ test "a logbook gives the morning after those that were served" {
 test "serving enters the morning, and leaves the next one uncut" {
   cut = after_a_cut(Logbook { seed: 1 })
   served = cut.with_serving(cabin_of(cut))
-  expect served == Logbook { seed: 1, served: [entry(cabin_of(cut).portions(), 2)] }
+  expect served == Logbook { seed: 1, served: [Entry(cabin_of(cut).portions(), 2)] }
 }
 
 test "a tour that has ended has a score, and no morning to carry on with" {
-  first = entry([25, 27, 38], 1)
+  first = Entry([25, 27, 38], 1)
   (logbook, ending) = each(
-    (Logbook { seed: 1, served: [first, entry([23, 23, 44], 0)] }, "mutiny"),
+    (Logbook { seed: 1, served: [first, Entry([23, 23, 44], 0)] }, "mutiny"),
     (Logbook { seed: 1, served: [first], has_given_up: true }, "gave_up"),
   )
   expect logbook.resume() is none
@@ -70,29 +66,50 @@ test "a morning from before seconds stands as it was served, and the next one ha
   (today, cabin) = logbook.resume() else panic("the tour was dropped")
   expect today.cups() == [32, 26, 38] and today.owed == [2, 2, 2] and cabin.total_drops == 96
 
-  served = logbook.served + [entry([32, 16, 38, 10], 0)]
+  served = logbook.served + [Entry([32, 16, 38, 10], 0)]
   (next, _) = read_back(Logbook { ..logbook, served }).resume() else panic("the tour was dropped")
   expect next.title == "Morning 3" and next.owed == [0, 0, 0, 0]
+}
+
+test "two mornings from before seconds still lead to the same third" {
+  served = `[{"portions":[28,22,34,6],"snips_left":0},{"portions":[32,26,38],"snips_left":0}]`
+  logbook = json.decode<Logbook>(`{"seed":1,"served":` + served + "}")
+  (today, _) = logbook.resume() else panic("the tour was dropped")
+  expect today.title == "Morning 3" and today.cups() == [30, 24, 36, 32]
 }
 
 test "a mutiny from before seconds isn't undone by them" {
   expect first_morning_of_old("30,14,36,10").replay()?.ending == :mutiny
 }
 
+// The text is as it was saved while only a spare portion could be seconds.
+fn first_morning_with_spare_seconds(portions: Str) -> Logbook {
+  served = `[{"portions":[` + portions + `],"snips_left":0,"allows_seconds":true}]`
+  json.decode<Logbook>(`{"seed":1,"served":` + served + `,"afloat":null,"has_given_up":false}`)
+}
+
+test "a morning from before any two could share a cup stands, and so does its mutiny" {
+  logbook = read_back(first_morning_with_spare_seconds("30,24,18,18"))
+  (today, _) = logbook.resume() else panic("the tour was dropped")
+  expect today.cups() == [18, 30, 42] and today.owed == [-12, 6, 6]
+  expect logbook.replay()?.score.stars == 1
+  expect first_morning_with_spare_seconds("42,20,14,14").replay()?.ending == :mutiny
+}
+
 test "servings that the rules rule out are refused" {
   huge: Size = 1 << 56
   served: List<Entry> = each(
-    [entry([30, 24, 37], 1)],
-    [entry([30, 24, 35], 1)],
-    [entry([30, 24, 36, 0], 0)],
-    [entry([], 0)],
-    [entry(List.filled(200, huge), 0)],
+    [Entry([30, 24, 37], 1)],
+    [Entry([30, 24, 35], 1)],
+    [Entry([30, 24, 36, 0], 0)],
+    [Entry([], 0)],
+    [Entry(List.filled(200, huge), 0)],
     // One snip can't make three portions, and nothing is served before the first.
-    [entry([30, 24, 36], 2)],
-    [entry([90], 3)],
-    [entry([30, 24, 36], 4)],
+    [Entry([30, 24, 36], 2)],
+    [Entry([90], 3)],
+    [Entry([30, 24, 36], 4)],
     // Nothing comes after a mutiny.
-    [entry([20, 20, 50], 1), entry([40, 28, 22], 1)],
+    [Entry([20, 20, 50], 1), Entry([40, 28, 22], 1)],
   )
   expect Logbook { seed: 1, served }.replay() is none
 }

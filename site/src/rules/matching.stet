@@ -39,17 +39,47 @@ fn find_trade(poured: [Size], cups: [Size]) -> (Int, Int)? {
   none
 }
 
+// What matches are compared by: the total error, and then how short the worst off is.
+pub fn cost(poured: [Size], cups: [Size]) -> (Int, Int) {
+  require poured.size == cups.size
+  claim result.0 == total_error(poured, cups) and result.1 == most_short(poured, cups)
+
+  var error = 0, worst = 0
+  for i in reverse 0..cups.size {
+    short = Int(cups[i]) - poured[i]
+    error += short.abs()
+    worst = max(worst, short)
+  }
+
+  (error, worst)
+}
+
+pub spec fn most_short(poured: [Size], cups: [Size]) -> Int {
+  spec count = min(poured.size, cups.size)
+  claim result >= 0 and every i in 0..count { cups[i] - poured[i] <= result }
+  claim result == 0 or any i in 0..count { cups[i] - poured[i] == result }
+
+  if poured.is_empty() or cups.is_empty() { return 0 }
+  max(cups[0] - poured[0], most_short(poured[1..], cups[1..]))
+}
+
 // How many drops too many or too few there are, over all the cups.
 pub spec fn total_error(poured: [Size], cups: [Size]) -> Int {
   if poured.is_empty() or cups.is_empty() { return 0 }
   (poured[0] - cups[0]).abs() + total_error(poured[1..], cups[1..])
 }
 
-// No other way to hand out the same portions has a smaller total error.
+// No other way to hand out the same portions has a smaller total error, or leaves the worst off
+// less short.
 pub spec fn is_best_match(poured: [Size], cups: [Size]) -> Bool {
   every other: List<Size> {
-    if is_permutation(other, poured) { total_error(poured, cups) <= total_error(other, cups) }
+    if is_permutation(other, poured) { is_no_worse(poured, other, cups) }
   }
+}
+
+pub spec fn is_no_worse(poured: [Size], rival: [Size], cups: [Size]) -> Bool {
+  total_error(poured, cups) <= total_error(rival, cups)
+    and most_short(poured, cups) <= most_short(rival, cups)
 }
 
 pub spec fn is_in_order(poured: [Size], cups: [Size]) -> Bool {
@@ -67,7 +97,7 @@ pub proof fn in_order_is_best(poured: [Size], cups: [Size]) {
   claim is_best_match(poured, cups)
 
   prove every other: List<Size> {
-    if is_permutation(other, poured) { total_error(poured, cups) <= total_error(other, cups) }
+    if is_permutation(other, poured) { is_no_worse(poured, other, cups) }
   } by {
     if is_permutation(other, poured) { beats(poured, other, cups) }
   }
@@ -77,7 +107,7 @@ pub proof fn in_order_is_best(poured: [Size], cups: [Size]) {
 // agree on that cup, and the same goes for the cups that are left.
 proof fn beats(poured: [Size], rival: [Size], cups: [Size]) {
   require is_in_order(poured, cups), is_permutation(rival, poured)
-  claim total_error(poured, cups) <= total_error(rival, cups)
+  claim is_no_worse(poured, rival, cups)
   decreases cups.size
 
   if cups.is_empty() { return }
@@ -89,6 +119,7 @@ proof fn beats(poured: [Size], rival: [Size], cups: [Size]) {
 
   // The trade did the rival no harm, so it's enough to beat the traded version.
   prove total_error(traded, cups) <= total_error(rival, cups)
+  prove most_short(traded, cups) <= most_short(rival, cups)
   error_without(poured, cups, top)
   error_without(traded, cups, top)
   beats(poured.without(top), traded.without(top), cups.without(top))
@@ -118,6 +149,8 @@ proof fn error_without(poured: [Size], cups: [Size], at: Int) {
   require poured.size == cups.size, 0 <= at < cups.size
   claim total_error(poured.without(at), cups.without(at))
     == total_error(poured, cups) - (poured[at] - cups[at]).abs()
+  claim most_short(poured, cups)
+    == max(cups[at] - poured[at], most_short(poured.without(at), cups.without(at)))
 
   if at > 0 { error_without(poured[1..], cups[1..], at - 1) }
 }

@@ -1,5 +1,11 @@
 // The end of a breakfast: who got what, and how fair that was.
-import ./matching { in_order_is_best, is_best_match, is_in_order, match_to_cups, total_error }
+import ./matching {
+  cost, in_order_is_best, is_best_match, is_in_order, is_no_worse, match_to_cups, most_short,
+  total_error,
+}
+import ./pairing { Pairing, best_pairing, costs_no_more, is_best_pairing, is_made_of }
+
+part least_error
 
 // The most that anyone may be short by, in drops, for each number of stars.
 pub const three_star_shortfall = 2
@@ -23,54 +29,45 @@ pub data Serving {
 
 // `owed` has what each cup's astronaut is owed, or is empty if nobody keeps count.
 pub fn serve(portions: [Size], cups: [Size], owed: [Int] = []) -> Serving {
-  require owed.size <= cups.size, portions.all(drops => drops > 0)
-  spec has_spare = portions.size > cups.size
-  spec firsts = if has_spare {
-    serve_firsts(portions, cups, owed_to_each(cups, owed))
-  } else {
-    serve_firsts(portions, cups, owed)
-  }
-
-  claim result.drinks.map(drink => drink.wanted) == cups
-  claim (result.second_helping is not none)
-    == (has_spare and not cups.is_empty() and every drink in firsts.drinks { drink.got > 0 })
-  claim if result.second_helping is some(helping) {
-    is_due(helping, firsts, owed_to_each(cups, owed)) and differs_only_by(helping, firsts, result)
-  } else {
-    result == firsts
-  }
-
-  claim result.error == error_in(result)
-
-  // No juice goes missing on the way to the cups.
-  claim drops_in(result) == portions.sum()
-
-  // Each portion is used whole, and just once.
-  claim result.first_portions() == firsts.drinks.map(drink => drink.got)
-  claim every drops: Size {
-    as_seconds = if result.second_helping?.drops == drops { 1 } else { 0 }
-    if drops > 0 {
-      result.first_portions().count_of(drops) + as_seconds + result.leftovers.count_of(drops)
-        == portions.count_of(drops)
-    }
-  }
+  require owed.size <= cups.size, are_portions(portions)
+  spec has_spare = portions.size > cups.size > 0
+  spec plain = serve_spare_as_seconds(portions, cups, owed)
+  claim is_way_to_pour(result, portions, cups) and result.error == error_in(result)
+  claim (result.second_helping is not none) == has_spare
+  claim if not has_spare { result == serve_firsts(portions, cups, owed) }
 
   // No other way to pour has a smaller error, or the same error with a better lot for whoever comes
   // off worst.
-  claim is_way_to_pour(result, portions, cups)
   claim every rival: Serving {
     if is_way_to_pour(rival, portions, cups) { is_as_good(result, rival) }
   }
 
-  // Seconds never leave anyone worse off.
-  claim result.error <= firsts.error and result.stars() >= firsts.stars()
+  claim if is_as_good(plain, result) { result == plain }
+  claim if cups.all(cup => cup > 0) { leaves_the_smallest(result) }
 
-  if portions.size <= cups.size { return serve_firsts(portions, cups, owed) }
+  if portions.size <= cups.size or cups.is_empty() {
+    firsts = serve_firsts(portions, cups, owed)
+    prove every rival: Serving {
+      if is_way_to_pour(rival, portions, cups) { is_as_good(firsts, rival) }
+    } by {
+      if not cups.is_empty() { best_match_is_best(firsts, rival, portions, cups) }
+    }
 
-  // With a balance for every cup, the order in which the portions float can't decide who has
-  // seconds.
-  balances = owed_to_each(cups, owed)
-  with_seconds(serve_firsts(portions, cups, balances), balances)
+    return firsts
+  }
+
+  usual = serve_spare_as_seconds(portions, cups, owed)
+  best = serve_best_pair(portions, cups, owed_to_each(cups, owed))
+  if (best.error, best.worst_shortfall()) < (usual.error, usual.worst_shortfall()) {
+    best
+  } else {
+    usual
+  }
+}
+
+// Each has some juice, and they could all have come from one blob.
+fn are_portions(portions: [Size]) -> Bool {
+  portions.all(drops => drops > 0) and portions.sum() <= Size.largest()
 }
 
 // Each portion goes, whole, into one cup or is left over. One cup may have two, if none is empty.
@@ -95,6 +92,102 @@ spec fn is_as_good(serving: Serving, rival: Serving) -> Bool {
   error_in(serving) < error_in(rival)
     or (error_in(serving) == error_in(rival)
       and serving.worst_shortfall() <= rival.worst_shortfall())
+}
+
+// The seconds are the smaller of the two that share a cup, and nothing bigger is left over.
+spec fn leaves_the_smallest(serving: Serving) -> Bool {
+  if serving.second_helping is some(helping) {
+    2 * helping.drops <= serving.drinks[helping.cup].got and every spare in serving.leftovers {
+      spare <= helping.drops and every first in serving.first_portions() { spare <= first }
+    }
+  }
+}
+
+// Leaves the smallest portions over, and lets any two of the rest share any cup.
+fn serve_best_pair(portions: [Size], cups: [Size], owed: [Int]) -> Serving {
+  require portions.size > cups.size > 0, owed.size == cups.size, are_portions(portions)
+  claim is_way_to_pour(result, portions, cups) and result.error == error_in(result)
+  claim result.second_helping is not none and leaves_the_smallest(result)
+  claim every rival: Serving {
+    if is_way_to_pour(rival, portions, cups) { is_as_good(result, rival) }
+  }
+
+  rising = portions.sorted()
+  left_over = portions.size - cups.size - 1
+  line = List.filled_by(cups.size, i => i).sorted_by(i => (-owed[i], -Int(cups[i])))
+  best = best_pairing(rising[left_over..], cups, line)
+  cup = line.first_where(i => best.drinks[i] == best.shared) else panic("a cup has the pair")
+  serving = Serving {
+    drinks: List.filled_by(cups.size, i => Drink { wanted: cups[i], got: best.drinks[i] }),
+    second_helping: Helping { cup, drops: best.seconds },
+    leftovers: rising[..left_over],
+    error: cost(best.drinks, cups).0 + rising[..left_over].sum(),
+  }
+
+  prove drunk(serving) == best.drinks
+  proof in_figures(serving, cups)
+  spec poured = serving.first_portions() + [best.seconds]
+  prove serving.first_portions() == best.drinks.with_item_at(cup, Size(best.shared - best.seconds))
+  prove is_permutation(poured, rising[left_over..])
+  prove poured.sum() == rising[left_over..].sum()
+  prove every drops in poured {
+    drops > 0 and every spare in serving.leftovers { spare <= drops }
+  }
+
+  prove every rival: Serving {
+    if is_way_to_pour(rival, portions, cups) { is_as_good(serving, rival) }
+  } by {
+    best_pair_is_best(serving, rival, rising, cups)
+  }
+
+  serving
+}
+
+// Matches the first portions as if there were no seconds, and then gives the biggest spare one to
+// whoever is most drops short.
+pub fn serve_spare_as_seconds(portions: [Size], cups: [Size], owed: [Int] = []) -> Serving {
+  require owed.size <= cups.size, are_portions(portions)
+  spec has_spare = portions.size > cups.size > 0
+  spec firsts = if has_spare {
+    serve_firsts(portions, cups, owed_to_each(cups, owed))
+  } else {
+    serve_firsts(portions, cups, owed)
+  }
+
+  claim is_way_to_pour(result, portions, cups) and result.error == error_in(result)
+  claim (result.second_helping is not none) == has_spare
+  claim if result.second_helping is some(helping) {
+    is_due(helping, firsts, owed_to_each(cups, owed)) and differs_only_by(helping, firsts, result)
+  } else {
+    result == firsts
+  }
+
+  claim result.first_portions() == firsts.drinks.map(drink => drink.got)
+  claim if cups.all(cup => cup > 0) { leaves_the_smallest(result) }
+
+  // These seconds never leave anyone worse off.
+  claim result.error <= firsts.error and result.stars() >= firsts.stars()
+
+  if portions.size <= cups.size or cups.is_empty() { return serve_firsts(portions, cups, owed) }
+
+  // With a balance for every cup, the order in which the portions float can't decide who has
+  // seconds.
+  balances = owed_to_each(cups, owed)
+  matched = serve_firsts(portions, cups, balances)
+  prove is_permutation(handed_out(matched), portions)
+  prove every drops in handed_out(matched) { drops > 0 }
+  prove every i, drink in matched.drinks { handed_out(matched)[i] == drink.got and drink.got > 0 }
+  prove every i, spare in matched.leftovers {
+    handed_out(matched)[cups.size + i] == spare and spare > 0
+  }
+
+  prove every i, drink in matched.drinks {
+    every spare in matched.leftovers { cups[i] == 0 or spare <= drink.got }
+  }
+
+  serving = with_seconds(matched, balances)
+  prove if serving.second_helping is some(helping) { matched.leftovers.has(helping.drops) }
+  serving
 }
 
 fn owed_to_each(cups: [Size], owed: [Int]) -> List<Int> {
@@ -211,7 +304,7 @@ pub fn serve_firsts(portions: [Size], cups: [Size], owed: [Int] = []) -> Serving
   prove is_in_order(poured, sizes)
   proof in_order_is_best(poured, sizes)
   drinks = List.filled_by(cups.size, i => Drink { wanted: cups[i], got: poured[i] })
-  serving = Serving { drinks, leftovers: poured[cups.size..], error: error_of(poured, sizes) }
+  serving = Serving { drinks, leftovers: poured[cups.size..], error: cost(poured, sizes).0 }
   prove handed_out(serving) == poured
   proof error_by_cups(serving.drinks, serving.leftovers, poured, sizes)
   serving
@@ -248,16 +341,6 @@ fn padded(amounts: [Size], count: Size) -> List<Size> {
   claim result.sum() == amounts.sum()
 
   amounts + List.filled(count - amounts.size, Size(0))
-}
-
-fn error_of(poured: [Size], cups: [Size]) -> Int {
-  require poured.size == cups.size
-  claim result == total_error(poured, cups)
-
-  var error = 0
-  for i in reverse 0..cups.size { error += (Int(poured[i]) - cups[i]).abs() }
-
-  error
 }
 
 // Counting a leftover as a drink in a cup that holds none is the same as counting all its drops.

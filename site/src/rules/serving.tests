@@ -1,3 +1,5 @@
+import random
+
 fn amounts(serving: Serving) -> List<Size> { serving.drinks.map(drink => drink.got) }
 
 test "each cup gets the portion that suits it" {
@@ -48,7 +50,7 @@ fn outcome(portions: [Size], cups: [Size], owed: [Int] = []) -> (List<Size>, Hel
 
 fn seconds(cup: Int, drops: Size) -> Helping? { Helping { cup, drops } }
 
-test "the biggest spare portion goes to whoever is most drops short" {
+test "a spare portion makes up what's short" {
   expect outcome([60, 48, 12], [60, 60]) == ([60, 60], seconds(1, 12), 0, 0)
   expect outcome([56, 42, 12, 10], [66, 12, 42]) == ([66, 12, 42], seconds(0, 10), 0, 0)
   expect outcome([66, 42, 11, 1], [66, 12, 42]) == ([66, 12, 42], seconds(1, 1), 0, 0)
@@ -72,6 +74,17 @@ test "between equal errors, whoever comes off worst is as little short as can be
   expect serve([43, 22, 18, 7], [30, 24, 36]).stars() == 2
 }
 
+test "other ties favour whoever is owed more, then the bigger cup, and then the left" {
+  expect outcome([33, 31, 20, 20], [24, 30, 36], [3, 0, 0]).0 == [33, 31, 40]
+  expect outcome([33, 31, 20, 20], [24, 30, 36], [0, 3, 0]).0 == [31, 33, 40]
+  expect outcome([33, 31, 20, 20], [24, 30, 36]).0 == [31, 33, 40]
+  expect outcome([33, 31, 20, 20], [30, 30, 36]).0 == [33, 31, 40]
+
+  // The drinks are the same, whoever has the seconds.
+  expect outcome([36, 18, 18, 10], [36, 36, 10], [0, 3, 0]) == ([36, 36, 10], seconds(1, 18), 0, 0)
+  expect outcome([36, 18, 18, 10], [36, 36, 10]) == ([36, 36, 10], seconds(0, 18), 0, 0)
+}
+
 test "there's one helping of seconds, and other spare portions are left over" {
   expect outcome([40, 39, 33, 6, 2], [40, 40, 40]) == ([40, 39, 39], seconds(2, 6), 2, 4)
   expect serve([40, 39, 33, 6, 2], [40, 40, 40]).stars() == 3
@@ -84,7 +97,7 @@ test "with no spare portion, nobody has seconds" {
   expect amounts(serve([36, 44, 40], [40, 40, 40])) == [36, 44, 40]
 }
 
-test "between those equally short, seconds go to whoever is owed more, and then to the left" {
+test "where a spare portion does as well as any pair, it goes to whoever is owed more, or left" {
   expect outcome([28, 22, 34, 6], [30, 24, 36]) == ([34, 22, 34], seconds(0, 6), 0, 8)
   expect outcome([28, 24, 34, 4], [30, 26, 34], [0, 2, -2]) == ([28, 28, 34], seconds(1, 4), 0, 4)
   expect outcome([28, 22, 34, 6], [30, 24, 36], [-3, -1, -1]).1 == seconds(1, 6)
@@ -178,4 +191,62 @@ test "no way to pour has a smaller error, or the same error and is kinder to the
   serving = serve(portions, cups)
   expect (serving.error, serving.worst_shortfall())
     == best_of_all_ways(portions, cups, cups.map(_ => List<Size>()), 0)
+}
+
+// The drinks and the seconds by the rules in README.md, found by trying every pair in every order.
+pub fn plain_serving(portions: [Size], cups: [Size], owed: [Int]) -> (List<Size>, Helping?) {
+  places = List.filled_by(cups.size, i => i)
+  var usual = List.filled(cups.size, Size(0)), waiting = portions.sorted()
+  for i in places.sorted_by(i => (-Int(cups[i]), -owed[i], i)) { usual[i] = waiting.pop() else 0 }
+  spare = waiting.pop() else return (usual, none)
+  poured = usual + [spare]
+  shortest = places.sorted_by(i => (min(Int(usual[i]) - cups[i], 0), -owed[i], i))[0]
+  usual[shortest] += spare
+
+  line = places.sorted_by(i => (-owed[i], -Int(cups[i]), i))
+  var best = (usual, seconds(shortest, spare))
+  var best_rank = (unfairness(usual, cups), List<Int>())
+  for later in 0..poured.size {
+    for earlier in 0..later {
+      shared = poured[earlier] + poured[later]
+      others = poured[..earlier] + poured[earlier + 1..later] + poured[later + 1..]
+      for drinks in every_order(others + [shared]) {
+        rank = (unfairness(drinks, cups), line.map(i => -Int(drinks[i])))
+        if rank >= best_rank { continue }
+        cup = line.filter(i => drinks[i] == shared)[0]
+        best = (drinks, seconds(cup, min(poured[earlier], poured[later])))
+        best_rank = rank
+      }
+    }
+  }
+
+  best
+}
+
+fn unfairness(drinks: [Size], cups: [Size]) -> (Int, Int) {
+  gaps = List.filled_by(cups.size, i => Int(cups[i]) - drinks[i])
+  (gaps.sum(gap => gap.abs()), max(gaps.max() else 0, 0))
+}
+
+type Crew = Int where 1 <= it <= 6
+type LeftOver = Int where 0 <= it <= 2
+
+test "ties are settled as a plain model says, however the portions float" (
+  seed: Int,
+  crew: Crew,
+  left_over: LeftOver,
+  most: Amount,
+) {
+  set_time_limit(120s)
+  var rng = random.new(seed)
+  var portions = List.filled_by(crew + 1 + left_over, _ => Size(1 + rng.below(most)))
+  cups = List.filled_by(crew, _ => Size(1 + rng.below(2 * most)))
+  owed = List.filled_by(crew, _ => rng.below(3) - 1)
+  expected = plain_serving(portions, cups, owed)
+  for _ in 0..3 {
+    serving = serve(portions, cups, owed)
+    expect (amounts(serving), serving.second_helping) == expected
+    expect serving.leftovers.sorted() == portions.sorted()[..left_over]
+    rng.shuffle(edit portions)
+  }
 }

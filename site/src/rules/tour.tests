@@ -1,6 +1,6 @@
 import ./breakfast { menu }
 import ./ledger { rations }
-import ./serving { serve }
+import ./serving { plain_serving, serve }
 import ./thread { Rigging }
 
 fn serve_morning(edit tour: Tour, portions: [Size], snips_left: Size = 0) -> Serving {
@@ -140,6 +140,7 @@ type Slip = Int where 0 <= it <= 11
 
 // The model keeps only what each astronaut has drunk, and works out the rest afresh each morning.
 test "a tour follows a plain model" (slips: List<(Slip, Slip, Slip, List<(Slip, Slip)>)>) {
+  set_time_limit(120s)
   var tour = Tour(1), drunk = [0; 6], carried = 0, stars = 0
   for served, (from, to, drops, shavings) in slips {
     crew = [(30, 1), (24, 1), (36, 1), (32, 3), (18, 6), (10, 9)].filter(
@@ -163,12 +164,7 @@ test "a tour follows a plain model" (slips: List<(Slip, Slip, Slip, List<(Slip, 
     snips_left = to % 4
     _ = serve_morning(edit tour, portions, snips_left: snips_left)
 
-    var got = List.filled(crew.size, 0), waiting = portions.sorted()
-    queue = List.filled_by(crew.size, i => i).sorted_by(i => (-cups[i], -owed[i], i))
-    for i in queue { got[i] = waiting.pop() else 0 }
-    shortest = queue.sorted_by(i => (got[i] - cups[i], -owed[i], i))[0]
-    got[shortest] += waiting.pop() else 0
-
+    (got, _) = plain_serving(portions, cups, owed)
     var worst = 0
     for i, drink in got {
       drunk[i] += drink
