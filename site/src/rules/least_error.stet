@@ -52,8 +52,6 @@ proof fn in_figures(serving: Serving, cups: [Size]) {
   claim error_in(serving) == total_error(drunk(serving), cups) + serving.leftovers.sum()
   claim drops_in(serving) == drunk(serving).sum() + serving.leftovers.sum()
   claim serving.worst_shortfall() == most_short(drunk(serving), cups)
-
-  error_by_cups(serving.drinks, [], drunk(serving), cups)
 }
 
 proof fn fits_in(given: [Size], pool: [Size]) {
@@ -62,7 +60,6 @@ proof fn fits_in(given: [Size], pool: [Size]) {
   decreases given.size
 
   if given.is_empty() { return }
-  prove pool.count_of(given[0]) > 0
   at = pool.find(given[0]) else return
   fits_in(given[1..], pool.without(at))
 }

@@ -114,6 +114,8 @@ proof fn beats(poured: [Size], rival: [Size], cups: [Size]) {
   top = biggest(poured, cups, cups.size)
   holder = rival.find(poured[top]) else return
   traded = rival.swapped(top, holder)
+
+  // The trade changes two cups, one after the other.
   error_with(rival, cups, top, rival[holder])
   error_with(rival.with_item_at(top, rival[holder]), cups, holder, rival[top])
 

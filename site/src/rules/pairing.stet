@@ -38,7 +38,6 @@ pub fn best_pairing(portions: [Size], cups: [Size], line: [Int]) -> Pairing {
       .map(pairing => Pairing { ..pairing, drinks: favour(pairing.drinks, cups, line) })
       .max_by(pairing => line.map(cup => pairing.drinks[cup]))
     else panic("one of them has the least cost")
-  prove every pairing in pairings { costs_no_more(best.drinks, pairing.drinks, cups) }
   prove every rival: Pairing {
     if is_made_of(rival, portions) { costs_no_more(best.drinks, rival.drinks, cups) }
   } by {
@@ -63,12 +62,7 @@ fn every_pairing(portions: [Size], cups: [Size]) -> List<Pairing> {
   for later in 0..portions.size {
     invariant has_every_pair(pairings, portions, later)
 
-    for earlier in 0..later {
-      invariant has_every_pair(pairings, portions, later)
-      invariant every i in 0..earlier { has_pair(pairings, portions[i], portions[later]) }
-
-      pairings.push(paired(portions, cups, earlier, later))
-    }
+    for earlier in 0..later { pairings.push(paired(portions, cups, earlier, later)) }
   }
 
   pairings
@@ -132,13 +126,7 @@ proof fn was_tried(rival: Pairing, pairings: [Pairing], portions: [Size], cups: 
   claim any pairing in pairings { costs_no_more(pairing.drinks, rival.drinks, cups) }
 
   (a, b) = (Size(rival.shared - rival.seconds), rival.seconds)
-  prove portions.count_of(a) >= 1 and portions.count_of(b) >= (if a == b { 2 } else { 1 })
-  i = portions.find(a) else return
-  prove portions.without(i).count_of(b) >= 1
-  j = portions.without(i).find(b) else return
-  prove portions[if j < i { j } else { j + 1 }] == b
   prove has_pair(pairings, a, b)
   tried = pairings.first_where(it => it.shared == a + b and it.seconds == min(a, b)) else return
   prove is_permutation(rival.drinks, tried.drinks)
-  prove costs_no_more(tried.drinks, rival.drinks, cups)
 }

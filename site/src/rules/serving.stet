@@ -301,7 +301,6 @@ pub fn serve_firsts(portions: [Size], cups: [Size], owed: [Int] = []) -> Serving
   count = max(portions.size, cups.size)
   sizes = padded(cups, count)
   poured = match_to_cups(padded(portions, count), ranks(sizes, owed))
-  prove is_in_order(poured, sizes)
   proof in_order_is_best(poured, sizes)
   drinks = List.filled_by(cups.size, i => Drink { wanted: cups[i], got: poured[i] })
   serving = Serving { drinks, leftovers: poured[cups.size..], error: cost(poured, sizes).0 }
