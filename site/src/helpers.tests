@@ -1,5 +1,5 @@
 import json
-import test_tabs { BrowserTab, TestColor, css, open_tab, wait }
+import test_tabs { BrowserTab, TestColor, css, open_blank_tab, open_tab, wait }
 import ./rules/blob { Blob, Drops }
 import ./rules/geometry { point }
 import ./rules/logbook { Entry, Logbook }
@@ -14,6 +14,18 @@ pub fn open_game() -> BrowserTab {
   tab.set_frame_rate(20)
   tab
 }
+
+pub fn open_on_phone(width: Int, height: Int) -> BrowserTab {
+  tab = open_blank_tab()
+  tab.add_touch_screen()
+  tab.resize(width, height)
+  tab.visit("/")
+  tab.set_frame_rate(20)
+  tab
+}
+
+// Turns the wheel over a part of the panel, as a swipe would.
+pub fn scroll_to_bottom(tab: BrowserTab) { tab.scroll_by(css("aside h2:not(nav h2)"), 0.0, 2000.0) }
 
 pub fn title(tab: BrowserTab) -> Text { tab.texts(css(".panel h2")).join("") }
 pub fn meter(tab: BrowserTab) -> List<Text> { tab.texts(css(".meter span")) }

@@ -1,7 +1,7 @@
-import test_tabs { css, wait }
+import test_tabs { BrowserTab, css, wait }
 import ./helpers {
-  expect_result_in_cabin, on_morning, open_game, plates, result, resume_tour, serve_on_tour,
-  standing,
+  expect_result_in_cabin, on_morning, open_game, open_on_phone, plates, result, resume_tour,
+  scroll_to_bottom, serve_on_tour, standing,
 }
 
 with test_tabs
@@ -100,4 +100,25 @@ test "the longest result fits in the cabin" {
     tab.resize(width, height)
     expect_result_in_cabin(tab)
   }
+}
+
+// The faces are at the bottom of the canvas.
+fn expect_outcome_on_screen(tab: BrowserTab, height: Int) {
+  for part in [".result", ".result .stars", "#cabin", ".plates"] {
+    box = tab.bounding_box(css(part))
+    expect (part, box.y.round() >= 0.0, (box.y + box.height).round() <= F64(height))
+      == (part, true, true)
+  }
+}
+
+test "a short phone shows the result, the faces and the plates once the juice lands" {
+  set_time_limit(120s)
+  (width, height) = each((375, 629), (375, 553), (360, 560), (320, 568))
+  tab = open_on_phone(width, height)
+  wait(4.4s)
+  tab.tap(helpers.cabin)
+  scroll_to_bottom(tab)
+  tab.tap("Serve")
+  wait(3s)
+  expect_outcome_on_screen(tab, height)
 }
