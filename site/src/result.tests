@@ -1,8 +1,9 @@
 import test_tabs { BrowserTab, css, wait }
 import ./helpers {
-  expect_result_in_cabin, on_morning, open_game, open_on_phone, plates, result, resume_tour,
-  scroll_to_bottom, serve_on_tour, standing,
+  cut_into, expect_result_in_cabin, on_morning, open_game, open_on_phone, plates, result,
+  resume_tour, scroll_to_bottom, serve_on_tour, standing,
 }
+import ./rules/logbook { Logbook }
 
 with test_tabs
 
@@ -121,4 +122,42 @@ test "a short phone shows the result, the faces and the plates once the juice la
   tab.tap("Serve")
   wait(3s)
   expect_outcome_on_screen(tab, height)
+}
+
+type Outcome = breakfast | morning | mutiny | longest
+type PhoneWidth = Int where 320 <= it <= 480
+type PhoneHeight = Int where 553 <= it <= 720
+
+// Plays until Serve would give this outcome, and returns the button that then has the focus.
+fn get_ready_for(tab: BrowserTab, outcome: Outcome) -> Str {
+  match outcome {
+    :breakfast => {
+      tab.click("Fans on full, 0 of 3 stars")
+      wait(2.5s)
+      tab.press("space")
+      return "Try again"
+    }
+    :morning => resume_tour(tab, cut_into(Logbook { seed: 1 }, [25, 27, 38], 1))
+    :mutiny => resume_tour(tab, cut_into(on_morning(9), [100, 50], 1))
+    :longest => resume_tour(tab, cut_into(on_morning(9), [29, 23, 34, 30, 9, 9, 8, 8], 0))
+  }
+
+  if outcome == :mutiny { "New tour" } else { "Next" }
+}
+
+test "every outcome lands on an upright phone's screen, wherever the page has been scrolled to" (
+  width: PhoneWidth,
+  height: PhoneHeight,
+  outcome: Outcome,
+  scrolls_during_pour: Bool,
+) {
+  set_time_limit(120s)
+  tab = open_on_phone(width, height)
+  onward = get_ready_for(tab, outcome)
+  tab.press("s")
+  wait(100ms)
+  if scrolls_during_pour { scroll_to_bottom(tab) }
+  wait(1s)
+  expect_outcome_on_screen(tab, height)
+  expect tab.is_focused(onward)
 }
