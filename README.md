@@ -108,6 +108,8 @@ A tour is one morning after another, harder each time, until the crew mutiny.
 - The first snip of a visit sounds like any other, unless the sound is off. The exception is a first
   touch that snips as the finger lands, since a browser allows no sound until it lifts.
 - The player chooses when to serve, at any time after the first cut.
+- When the juice lands, the page scrolls to show the result, the faces and the plates, even if that
+  leaves the buttons off a short phone's screen. The button that leads on still has the focus.
 - The menu's stars and their total change when the juice lands. The score is saved as it's served,
   so someone who leaves or reloads during the pour keeps it, and sees it at once.
 

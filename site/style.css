@@ -49,6 +49,9 @@ h1::before {
 @media (max-width: 52rem) and (orientation: portrait) {
   .game { grid-template-columns: minmax(0, 1fr); gap: 0.5rem; align-content: start; padding: 0.5rem }
   .game > aside { gap: 0.5rem }
+
+  /* A long result reaches above the stage. */
+  .game > .stage { scroll-margin-top: 4rem }
 }
 
 /* On its side, it gives the stage all of its height. */

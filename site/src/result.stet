@@ -6,6 +6,12 @@ import ./stars { Stars }
 import ./words
 
 pub view Result(serving: Serving) {
+  // The button that leads on takes the focus as this appears, and a short phone scrolls down to it.
+  task keep_in_sight {
+    await next_draw()
+    Window.scroll_into_view("stage")
+  }
+
   <section class="result" class.has-seconds={serving.second_helping is not none}>
     <Stars count={serving.stars()}/>
     <h2>{words.headline(serving)}</h2>

@@ -125,8 +125,6 @@ test "a short phone shows the result, the faces and the plates once the juice la
 }
 
 type Outcome = breakfast | morning | mutiny | longest
-type PhoneWidth = Int where 320 <= it <= 480
-type PhoneHeight = Int where 553 <= it <= 720
 
 // Plays until Serve would give this outcome, and returns the button that then has the focus.
 fn get_ready_for(tab: BrowserTab, outcome: Outcome) -> Str {
@@ -145,19 +143,30 @@ fn get_ready_for(tab: BrowserTab, outcome: Outcome) -> Str {
   if outcome == :mutiny { "New tour" } else { "Next" }
 }
 
-test "every outcome lands on an upright phone's screen, wherever the page has been scrolled to" (
-  width: PhoneWidth,
-  height: PhoneHeight,
-  outcome: Outcome,
-  scrolls_during_pour: Bool,
-) {
+test "every outcome lands on an upright phone's screen, wherever the page has been scrolled to" {
   set_time_limit(120s)
+  (width, height) = each((320, 553), (480, 553), (390, 720))
   tab = open_on_phone(width, height)
-  onward = get_ready_for(tab, outcome)
+  onward = get_ready_for(tab, each(Outcome.all))
   tab.press("s")
   wait(100ms)
-  if scrolls_during_pour { scroll_to_bottom(tab) }
+  if each(true, false) { scroll_to_bottom(tab) }
   wait(1s)
   expect_outcome_on_screen(tab, height)
   expect tab.is_focused(onward)
+}
+
+test "on a laptop, and on a phone that's on its side, Next is in sight too and Enter presses it" {
+  set_time_limit(120s)
+  (width, height) = each((1366, 650), (667, 375))
+  tab = open_game()
+  tab.resize(width, height)
+  onward = get_ready_for(tab, :morning)
+  tab.press("s")
+  wait(1s)
+  expect_outcome_on_screen(tab, height)
+  button = tab.bounding_box(onward)
+  expect (button.y + button.height).round() <= F64(height)
+  tab.press("enter")
+  expect helpers.title(tab) == "Morning 2"
 }

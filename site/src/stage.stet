@@ -17,7 +17,7 @@ import ./words
 const longest_frame_ms = 50.0
 
 pub view Stage() {
-  <div class="stage" class.abandoned={duty.has_given_up}>
+  <div id="stage" class="stage" class.abandoned={duty.has_given_up}>
     <canvas class="walls" aria-hidden="true" on.mount={paint_walls(element)}></canvas>
     <canvas
       id="cabin"
