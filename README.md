@@ -108,6 +108,8 @@ A tour is one morning after another, harder each time, until the crew mutiny.
 - The first snip of a visit sounds like any other, unless the sound is off. The exception is a first
   touch that snips as the finger lands, since a browser allows no sound until it lifts.
 - The player chooses when to serve, at any time after the first cut.
+- Every button answers a tap, once, while another finger is on the cabin. A finger that moves more
+  than 15 pixels is swiping, and presses nothing but Snip.
 - When the juice lands, the page scrolls to show the result, the faces and the plates, even if that
   leaves the buttons off a short phone's screen. The button that leads on still has the focus.
 - The menu's stars and their total change when the juice lands. The score is saved as it's served,
@@ -171,8 +173,8 @@ the page is reloaded, and then goes back to its last save.
 ## The code
 
 In site/src/, rules/ has the physics and the scoring, with no vars or views, and art/ paints the
-canvas. game.stet has the state, duty.stet saves tours, and steering.stet and commands.stet have the
-input. app.stet puts the views together.
+canvas. game.stet has the state, duty.stet saves tours, and steering.stet, presses.stet and
+commands.stet have the input. app.stet puts the views together.
 
 The page uses Stet's look, icons, dialog, tooltips and shortcuts. It leaves out extra/data_table,
 since each result is a name plate under its astronaut, and the closing card has a sentence for each,

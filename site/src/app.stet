@@ -8,6 +8,7 @@ import ./giving_up { Question }
 import ./help { Help }
 import ./menu { Menu }
 import ./panel { Panel }
+import ./presses { Button }
 import ./rules/breakfast { Breakfast }
 import ./rules/cabin { Cabin }
 import ./rules/pour { Pour }
@@ -48,7 +49,7 @@ view Page() {
       commands.key_down(event)
     }
     on.keyup={steering.key_up(event)}
-    on.pointerdown={steering.note_press()}
+    on.pointerdown={presses.note_pointer(event)}
     on.click={
       sound.wake()
       if event.click_count > 0 { Window.focus("cabin") }
@@ -74,22 +75,22 @@ view Masthead() {
   <header on.keydown={keep_space(event)}>
     <h1>"Juice in Orbit"</h1>
     <p>"Give every astronaut a fair drink."</p>
-    <button
+    <Button
       class="ghost icon"
       aria-label={@sound_label}
       data-tip={@sound_label}
-      on.click={sound.toggle()}
+      on.press={sound.toggle()}
     >
       <Icon name={if sound.is_muted { icons.volume_x } else { icons.volume_2 }}/>
-    </button>
-    <button
+    </Button>
+    <Button
       class="ghost icon"
       aria-label="How to play"
       data-tip="How to play"
-      on.click={help.open()}
+      on.press={help.open()}
     >
       <Icon name={icons.circle_question_mark}/>
-    </button>
+    </Button>
   </header>
 }
 

@@ -2,8 +2,8 @@
 import icons { Icon }
 import ./duty
 import ./game
+import ./presses { Button }
 import ./rules/tour { Tour }
-import ./steering
 import ./words
 
 pub view Closing(tour: Tour) {
@@ -18,12 +18,8 @@ pub view Closing(tour: Tour) {
     <ul aria-label="Drops drunk, of each astronaut's rations">
       for line in words.drunk_on(tour.ledger) { <li>{line}</li> }
     </ul>
-    <button
-      class="primary"
-      autofocus
-      on.click={if not steering.is_stray(event) { game.start_tour() }}
-    >
+    <Button class="primary" autofocus on.press={if not value.is_stray() { game.start_tour() }}>
       "New tour"<Icon name={icons.arrow_right}/>
-    </button>
+    </Button>
   </section>
 }

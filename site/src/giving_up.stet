@@ -1,6 +1,7 @@
 // Asks before a tour is given up. The game is paused while this is open.
 import widgets/dialog
 import ./game
+import ./presses { Button, Press }
 import ./steering
 
 pub var is_open = false
@@ -20,14 +21,14 @@ pub action withdraw() {
   Window.focus("cabin")
 }
 
-fn decline(click: PointerEvent) {
-  if click.click_count > 0 { steering.wait_out_double_click() }
+fn decline(press: Press) {
+  if press.clicks > 0 { presses.note_dialog_closed() }
   withdraw()
 }
 
 // On a phone this button may be over the one that asked, and a double click on that isn't a yes.
-fn agree(click: PointerEvent) {
-  if click.click_count > 1 { return }
+fn agree(press: Press) {
+  if press.clicks > 1 { return }
   @is_open = false
   game.give_up()
 }
@@ -38,8 +39,8 @@ pub view Question() {
       <h2>"Give up this tour?"</h2>
       <p>"It ends here, with the mornings that you've served."</p>
       <div class="confirm-buttons">
-        <button autofocus on.click={decline(event)}>"Keep going"</button>
-        <button class="danger" on.click={agree(event)}>"Yes, give up"</button>
+        <Button autofocus on.press={decline(value)}>"Keep going"</Button>
+        <Button class="danger" on.press={agree(value)}>"Yes, give up"</Button>
       </div>
     </dialog.AlertDialog>
   }

@@ -2,6 +2,7 @@
 import widgets/dialog
 import widgets/shortcuts
 import ./commands
+import ./presses { Button }
 import ./rules/serving { one_star_shortfall, three_star_shortfall, two_star_shortfall }
 import ./stars { Stars }
 import ./steering
@@ -21,7 +22,7 @@ pub fn open() {
 action close() {
   skip if running
 
-  if @was_pointer_last { steering.wait_out_double_click() }
+  if @was_pointer_last { presses.note_dialog_closed() }
   @is_open = false
   await next_draw()
   Window.focus("cabin")
@@ -45,7 +46,7 @@ pub view Help() {
       </div>
       <h3>"A tour of duty"</h3>
       <TourGuide/>
-      <button class="primary" on.click={close()}>"Back to breakfast"</button>
+      <Button class="primary" on.press={close()}>"Back to breakfast"</Button>
     </dialog.Dialog>
   }
 }

@@ -2,9 +2,9 @@
 import icons { Icon }
 import ./duty
 import ./game
+import ./presses { Button }
 import ./rules/breakfast { menu }
 import ./stars { Stars }
-import ./steering
 import ./words
 
 pub view Menu() {
@@ -15,32 +15,32 @@ pub view Menu() {
     </header>
     for i, listed in menu key i {
       stars = game.stars_shown_at(listed)
-      <button
+      <Button
         class="plain"
         aria-label="{listed.title}, {stars} of 3 stars"
         aria-current={game.position == i}
         data-tip={listed.title}
-        on.click={if not steering.is_stray(event) { game.start(listed) }}
+        on.press={if not value.is_stray() { game.start(listed) }}
       >
         <b>"{i + 1}"</b><Stars count={stars}/>
-      </button>
+      </Button>
     }
-    <button
+    <Button
       class="plain mystery"
       aria-current={game.position is none and not duty.is_on_tour}
-      on.click={if not steering.is_stray(event) { game.start_mystery() }}
+      on.press={if not value.is_stray() { game.start_mystery() }}
     >
       <Icon name={icons.dices}/>"Mystery order"
-    </button>
+    </Button>
     <div class="tour-row">
-      <button
+      <Button
         class="plain tour"
         aria-current={duty.is_on_tour}
         aria-describedby="standing"
-        on.click={if not steering.is_stray(event) { game.start_tour() }}
+        on.press={if not value.is_stray() { game.start_tour() }}
       >
         <Icon name={icons.rocket}/>"Tour"
-      </button>
+      </Button>
       <div id="standing">
         for line in words.standing(game.standing_shown.morning, game.standing_shown.best) {
           <p>{line}</p>

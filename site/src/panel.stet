@@ -3,6 +3,7 @@ import icons { Icon }
 import ./duty
 import ./game
 import ./giving_up
+import ./presses { Button }
 import ./sound
 import ./steering
 import ./words
@@ -56,23 +57,23 @@ view Controls() {
     >
       <Icon name={icons.scissors}/>"Snip"
     </button>
-    <button
+    <Button
       class.primary={@is_ready}
       disabled={not game.can_serve}
-      on.click={if not steering.is_stray(event) { game.serve() }}
+      on.press={if not value.is_stray() { game.serve() }}
     >
       <Icon name={icons.cup_soda}/>"Serve"
-    </button>
+    </Button>
     if duty.is_on_tour {
       <GiveUp class="ghost minor"/>
     } else {
-      <button
+      <Button
         class="ghost minor"
         disabled={not game.is_playing}
-        on.click={if not steering.is_stray(event) { game.start_over() }}
+        on.press={if not value.is_stray() { game.start_over() }}
       >
         <Icon name={icons.rotate_ccw}/>"Start over"
-      </button>
+      </Button>
     }
   </div>
 }
@@ -87,20 +88,20 @@ fn snip_by_key(event: KeyEvent) {
 
 view Onward(has_star: Bool) {
   <div class="buttons">
-    <button
+    <Button
       class.primary={not has_star}
       autofocus={not has_star}
-      on.click={if not steering.is_stray(event) { game.start_over() }}
+      on.press={if not value.is_stray() { game.start_over() }}
     >
       <Icon name={icons.rotate_ccw}/>"Try again"
-    </button>
-    <button
+    </Button>
+    <Button
       class.primary={has_star}
       autofocus={has_star}
-      on.click={if not steering.is_stray(event) { game.start_next() }}
+      on.press={if not value.is_stray() { game.start_next() }}
     >
       "Next"<Icon name={icons.arrow_right}/>
-    </button>
+    </Button>
     <p class="minor">
       if game.scores.best_at(game.breakfast) is some(best) {
         "Your best: {best.stars.with_noun("star", "stars")}, {words.in_drops(best.error)} of error"
@@ -109,26 +110,22 @@ view Onward(has_star: Bool) {
   </div>
 }
 
-view GiveUp(...button) {
-  <button
+view GiveUp(...Button) {
+  <Button
     disabled={not game.can_give_up}
-    on.click={if not steering.is_stray(event) { giving_up.ask() }}
+    on.press={if not value.is_stray() { giving_up.ask() }}
     ...
   >
     <Icon name={icons.flag}/>"Give up"
-  </button>
+  </Button>
 }
 
 view NextMorning() {
   <div class="buttons">
     <GiveUp/>
-    <button
-      class="primary"
-      autofocus
-      on.click={if not steering.is_stray(event) { game.start_next() }}
-    >
+    <Button class="primary" autofocus on.press={if not value.is_stray() { game.start_next() }}>
       "Next"<Icon name={icons.arrow_right}/>
-    </button>
+    </Button>
     <p class="minor">
       if duty.tour is some(tour) { "So far: {words.tour_score(tour.score)}" }
     </p>

@@ -1,14 +1,13 @@
 // Leads the loop and snaps it, by mouse, by finger or by the arrow keys.
 import ./art/paint { scene_width, wall }
 import ./game
+import ./presses
 import ./rules/geometry { Point, point }
 import ./sound
 
 // A finger is tapping, and not dragging, if it stays within this many pixels and lifts this soon.
 const tap_slop = 8.0
 const longest_tap_seconds = 0.4
-
-const double_click_time = 500ms
 
 // How fast the arrow keys lead the loop, in the cabin's units a second.
 const key_speed = 340.0
@@ -24,26 +23,9 @@ fn units_per_pixel(event: PointerEvent) -> F64 { scene_width / event.width }
 
 fn is_mouse(event: PointerEvent) -> Bool { not event.touch and not event.pen }
 
-// While this runs, a click or a tap may be the rest of a double click on something else.
-pub action wait_out_double_click() {
-  restart if running
-
-  await sleep(double_click_time)
-}
-
-// A click comes when its press ends, which may be after the wait.
-var did_press_begin_in_wait = false
-
-pub fn note_press() { @did_press_begin_in_wait = wait_out_double_click.running }
-
-// Whether a button should ignore this click. One with no count comes from a key or a screen reader.
-pub fn is_stray(click: PointerEvent) -> Bool {
-  click.click_count > 0 and (wait_out_double_click.running or @did_press_begin_in_wait)
-}
-
 pub fn snip_by_pointer(event: PointerEvent) {
   if is_mouse(event) { sound.wake() }
-  if not wait_out_double_click.running { game.snip() }
+  if not presses.is_too_soon() { game.snip() }
 }
 
 // A snip is all timing, so it comes as the press begins. The exception is a finger that may be
@@ -57,7 +39,7 @@ pub fn press(event: PointerEvent) {
     first.is_tap = false
     snip_by_pointer(event)
   } else {
-    is_tap = game.is_playing and game.cabin.can_snip() and not wait_out_double_click.running
+    is_tap = game.is_playing and game.cabin.can_snip() and not presses.is_too_soon()
     @finger = Finger { id: event.id, last_place: place_of(event), is_tap }
   }
 }

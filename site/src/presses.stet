@@ -1,0 +1,96 @@
+// Decides which clicks and taps press a button.
+import browser
+import ./rules/geometry { Point, point }
+import ./sound
+
+const double_click_time = 500ms
+
+// A finger that goes further than this many pixels is swiping, as it is for the browser.
+const swipe_distance = 15.0
+
+// `clicks` counts those in a row. It's 0 for a key or a screen reader.
+pub data Press { clicks: Int, began: MonotonicTime }
+
+// When the latest pointer went down, and whether it was a finger that joined another.
+var last_began: MonotonicTime? = none
+var has_company = false
+
+pub fn note_pointer(down: PointerEvent) {
+  @last_began = Clock.monotonic()
+  is_first = browser.event_of(down.handle)?.as<browser.PointerEvent>()?.is_primary else true
+  @has_company = down.touch and not is_first
+}
+
+var dialog_closed: MonotonicTime? = none
+
+// What comes just after this may be the rest of a double click on the dialog.
+pub fn note_dialog_closed() { @dialog_closed = Clock.monotonic() }
+
+// Whether a button should ignore this press.
+pub fn Press.is_stray(self) -> Bool { is_soon_after(self, presses.dialog_closed) }
+
+// Whether a click or a tap that begins now is too soon to snap the loop.
+pub fn is_too_soon() -> Bool { Press { clicks: 1, began: Clock.monotonic() }.is_stray() }
+
+fn is_soon_after(press: Press, moment: MonotonicTime?) -> Bool {
+  press.clicks > 0 and moment is some(time) and press.began < time + double_click_time
+}
+
+// The browser doesn't count the taps that it sends no click for.
+var last_tap: MonotonicTime? = none
+
+fn count_tap(began: MonotonicTime) -> Press {
+  tap = Press { clicks: 1, began }
+  is_second = is_soon_after(tap, @last_tap)
+  @last_tap = Clock.monotonic()
+  if is_second { Press { ..tap, clicks: 2 } } else { tap }
+}
+
+data Finger { id: Int, landed_at: Point, began: MonotonicTime }
+
+// Most browsers send no click for a tap while another finger is down, so this answers that tap
+// itself, and ignores any click that does come of it.
+pub view Button(children: view(), disabled: Bool = false, on.press: Press, ...button) {
+  var finger: Finger? = none
+
+  fn land(down: PointerEvent) {
+    landed_at = point(down.client_x, down.client_y)
+    @finger = Finger { id: down.id, landed_at, began: Clock.monotonic() }
+  }
+
+  // An `on.pointermove` would capture the mouse, which then couldn't back out of a click.
+  fn watch_for_swipes(element: HTMLElement) {
+    element.on_pointermove(move => {
+      held = @finger else return
+      distance = (point(move.client_x, move.client_y) - held.landed_at).length()
+      if move.pointer_id == held.id and distance > swipe_distance { @finger = none }
+    })
+  }
+
+  fn lift(up: PointerEvent) {
+    held = @finger else return
+    if held.id != up.id { return }
+    @finger = none
+    if disabled or not up.touch or not @has_company { return }
+    sound.wake()
+    on.press(count_tap(held.began))
+  }
+
+  fn click(clicks: Int) {
+    if clicks > 0 and @has_company { return }
+
+    // Some screen readers click with no pointer.
+    on.press(Press { clicks, began: @last_began.take() else Clock.monotonic() })
+  }
+
+  <button
+    disabled={disabled}
+    on.mount={watch_for_swipes(element)}
+    on.pointerdown={land(event)}
+    on.pointerup={lift(event)}
+    on.click={click(event.click_count)}
+    ...
+  >
+    children()
+  </button>
+}
