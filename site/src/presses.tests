@@ -1,18 +1,21 @@
 import json
 import test_tabs { BrowserTab, css, wait }
 import ./helpers {
-  cut_into, open_on_phone, portions, saved_tour, scroll_to_bottom, title, tour_key,
+  cabin, cut_into, hold, on_morning, open_game, open_on_phone, portions, resume_tour, saved_tour,
+  scroll_to_bottom, title, tour_key,
 }
+import ./rules/blob { Drops }
 import ./rules/logbook { Logbook }
+import ./sound { FakeSpeaker, Speaker }
 
-with test_tabs
+with test_tabs, Speaker = FakeSpeaker {}
 
-// Saves morning 1 with 72 and 18 afloat, one snip left and the open loop over the 72, and reloads.
-fn save_cut_morning(tab: BrowserTab) {
-  var logbook = cut_into(Logbook { seed: 1 }, [72, 18], 1)
+// Saves morning 1 with one snip left and the open loop over the first piece, and reloads.
+fn save_cut_morning(tab: BrowserTab, pieces: [Drops] = [72, 18]) {
+  var logbook = cut_into(Logbook { seed: 1 }, pieces, 1)
   if edit logbook.afloat is some(afloat) {
     afloat.blobs[0].center = afloat.thread.center
-    afloat.blobs[1].center.x = 850.0
+    afloat.blobs[1].center.x = 150.0
   }
 
   tab.store(:local, tour_key, json.encode(logbook))
@@ -52,11 +55,139 @@ test "a double tap on Tour doesn't spend a snip, though the page jumps under the
 test "a double tap on Next opens the next morning uncut" {
   set_time_limit(120s)
   tab = open_on_phone(375, 553)
-  helpers.resume_tour(tab, cut_into(helpers.on_morning(8), [30, 24, 36, 32, 18], 0))
+  resume_tour(tab, cut_into(on_morning(8), [30, 24, 36, 32, 18], 0))
   tab.press("s")
   wait(1s)
   scroll_to_bottom(tab)
   double_tap(tab, "Next")
   expect title(tab) == "Morning 9" and portions(tab) == [150] and tab.is_visible("7 snips left")
   expect saved_tour(tab).afloat is none
+}
+
+// Every way that there is to open a breakfast or a morning.
+type Opening = listed | mystery | tour | start_over | try_again | next | next_morning | new_tour
+
+// Gets as far as that button by the keyboard, and returns it.
+fn reach(tab: BrowserTab, opening: Opening) -> Str {
+  if opening is :start_over | :try_again | :next {
+    tab.press_in("Fans on full, 0 of 3 stars", "enter")
+    wait(2.5s)
+    tab.press("space")
+  } else if opening is :next_morning | :new_tour {
+    save_cut_morning(tab, if opening == :new_tour { [72, 18] } else { [30, 24, 36] })
+    tab.press_in("Tour", "enter")
+  }
+
+  if opening is :try_again | :next | :next_morning | :new_tour {
+    tab.press("s")
+    wait(1s)
+  }
+
+  match opening {
+    :listed => "By eye, 0 of 3 stars"
+    :mystery => "Mystery order"
+    :tour => "Tour"
+    :start_over => "Start over"
+    :try_again => "Try again"
+    :next | :next_morning => "Next"
+    :new_tour => "New tour"
+  }
+}
+
+type Pointer = mouse | finger | other_thumb
+
+// Presses the button, and lets go after `time`.
+fn press_with(tab: BrowserTab, pointer: Pointer, button: Str, time: Duration = 0ms) {
+  if pointer == :mouse {
+    tab.hover(button)
+    tab.pointer_down()
+    wait(time)
+    tab.pointer_up()
+    return
+  }
+
+  if pointer == :other_thumb { tab.finger_down(css("h1"), 5.0, 5.0, finger: 2) }
+  tab.finger_down(button, 20.0, 15.0)
+  wait(time)
+  tab.finger_up()
+  if pointer == :other_thumb { tab.finger_up(finger: 2) }
+}
+
+// The loop twangs whenever it snaps, even at thin air.
+fn snaps() -> Int { Speaker.heard.count(tone => tone.from == 1900.0) }
+
+test "for half a second after a click or a tap opens anything, no click or tap snaps the loop" {
+  set_time_limit(120s)
+  tab = open_game()
+  press_with(tab, each(Pointer.all), reach(tab, each(Opening.all)))
+  before = snaps()
+  for pause in [50ms, 400ms] {
+    wait(pause)
+    for press in [
+      helpers.Press.mouse,
+      :finger,
+      :second_finger,
+      :mouse_on_button,
+      :finger_on_button,
+    ] {
+      hold(tab, press, 0ms)
+      expect (press, snaps()) == (press, before)
+    }
+  }
+
+  // This begins within the half second, and ends after it.
+  hold(tab, :finger, 100ms)
+  expect snaps() == before
+  hold(tab, :finger, 0ms)
+  expect snaps() == before + 1
+}
+
+test "nor does one press Serve, even if it ends later" {
+  set_time_limit(120s)
+  (opener, server) = (each(Pointer.all), each(Pointer.all))
+  tab = open_game()
+  save_cut_morning(tab)
+  press_with(tab, opener, "Tour")
+  press_with(tab, server, "Serve")
+  wait(450ms)
+  press_with(tab, server, "Serve", time: 100ms)
+  expect portions(tab) == [72, 18]
+  press_with(tab, server, "Serve")
+  expect tab.is_visible("Pouring…")
+}
+
+test "keys work as soon as a tap opens a morning, and so do taps if a key opened it" {
+  set_time_limit(120s)
+  is_opened_by_key = each(false, true)
+  tab = open_game()
+  save_cut_morning(tab)
+  if is_opened_by_key { tab.press_in("Tour", "enter") } else { tab.tap("Tour") }
+  wait(50ms)
+  hold(tab, if is_opened_by_key { :finger } else { :space_on_button }, 0ms)
+  expect portions(tab).size == 3
+  if is_opened_by_key { tab.tap("Serve") } else { tab.press_in("Serve", "enter") }
+  expect tab.is_visible("Pouring…")
+}
+
+test "the half second runs from the latest opening, and a second tap on Tour opens nothing" {
+  set_time_limit(120s)
+  (second, expected) = each(("Tour", 1), ("Mystery order", 0))
+  tab = open_game()
+  tab.tap("Tour")
+  wait(200ms)
+  tab.tap(second)
+  wait(400ms)
+  tab.tap(cabin)
+  expect snaps() == expected
+}
+
+test "a double tap on Tour in the middle of its morning doesn't spend a snip either" {
+  set_time_limit(120s)
+  tab = open_on_phone(375, 667)
+  save_cut_morning(tab)
+  tab.press_in("Tour", "enter")
+  wait(600ms)
+  scroll_to_bottom(tab)
+  double_tap(tab, "Tour")
+  expect portions(tab) == [72, 18] and tab.is_visible("1 snip left")
 }

@@ -2,9 +2,9 @@ import test_tabs { BrowserTab, wait }
 import ./helpers { Press, cabin, hold, open_game, portions }
 
 // Like a browser, this plays nothing until it has been woken.
-shared type FakeSpeaker { is_awake: Bool = false, heard: List<Tone> = [] }
+pub shared data FakeSpeaker { is_awake: Bool = false, heard: List<Tone> = [] }
 
-FakeSpeaker is Speaker {
+pub FakeSpeaker is Speaker {
   fn wake(edit self) { @is_awake = true }
 
   fn play(edit self, tone: Tone) {
