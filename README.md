@@ -100,6 +100,9 @@ A tour is one morning after another, harder each time, until the crew mutiny.
 - For half a second after a click or a tap closes the help, or declines giving up, no click or tap
   snaps the loop, or presses Serve, Start over, Give up, Next, Try again, New tour or the menu. That
   includes one that begins in that time and ends later. Keys, and leading the loop, work at once.
+- For half a second after a click or a tap opens a breakfast or a morning, no click or tap snaps the
+  loop or presses Serve, in the same way. So doubling it never costs a snip or serves the juice. That
+  goes for Start over and Try again too, and for Tour in the middle of its morning.
 - The two pieces of a cut can't merge with each other for 1.2 seconds, while they come apart.
   That still holds if one of them is cut again, or merges with a third.
 - When a lone blob is cut into pieces of at least 10 drops, they're clear of each other at 1.2

@@ -2,7 +2,7 @@
 import icons { Icon }
 import ./duty
 import ./game
-import ./presses { Button }
+import ./presses { Opener }
 import ./rules/tour { Tour }
 import ./words
 
@@ -18,8 +18,8 @@ pub view Closing(tour: Tour) {
     <ul aria-label="Drops drunk, of each astronaut's rations">
       for line in words.drunk_on(tour.ledger) { <li>{line}</li> }
     </ul>
-    <Button class="primary" autofocus on.press={if not value.is_stray() { game.start_tour() }}>
+    <Opener class="primary" autofocus on.open={game.start_tour()}>
       "New tour"<Icon name={icons.arrow_right}/>
-    </Button>
+    </Opener>
   </section>
 }

@@ -78,7 +78,7 @@ test "a reload doesn't undo a merge after the last snip, so nobody has seconds" 
   tab.reload()
   tab.click("Tour")
   expect portions(tab) == [24, 30, 36] and tab.is_visible("0 snips left")
-  tab.click("Serve")
+  tab.press("s")
   wait(1s)
   expect result(tab) == [
     "A perfect pour!",

@@ -89,9 +89,11 @@ pub fn start_over() {
   if not duty.is_on_tour { start(@breakfast) }
 }
 
+pub live is_in_morning = duty.is_on_tour and (@is_playing or @is_pouring)
+
 // Carries on with the tour, or begins a new one. A morning can't be skipped, or begun again.
 pub fn start_tour() {
-  if duty.is_on_tour and (@is_playing or @is_pouring) { return }
+  if @is_in_morning { return }
   (morning, juice) = duty.report()
   bring_out(morning, juice)
 }

@@ -137,11 +137,12 @@ pub fn saved_tour(tab: BrowserTab) -> Logbook {
   json.decode<Logbook>(tab.stored(:local, tour_key) else panic("no tour is saved"))
 }
 
-// Saves this tour as an earlier visit would have, and presses Tour.
+// Saves this tour as an earlier visit would have, and presses Tour by a key, so that a click can
+// snip or serve at once.
 pub fn resume_tour(tab: BrowserTab, logbook: Logbook) {
   tab.store(:local, tour_key, json.encode(logbook))
   tab.reload()
-  tab.click("Tour")
+  tab.press_in("Tour", "enter")
 }
 
 // A tour that has served 25, 27 and 38 on its first morning, with a snip left.

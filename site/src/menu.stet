@@ -2,7 +2,7 @@
 import icons { Icon }
 import ./duty
 import ./game
-import ./presses { Button }
+import ./presses { Opener }
 import ./rules/breakfast { menu }
 import ./stars { Stars }
 import ./words
@@ -15,32 +15,33 @@ pub view Menu() {
     </header>
     for i, listed in menu key i {
       stars = game.stars_shown_at(listed)
-      <Button
+      <Opener
         class="plain"
         aria-label="{listed.title}, {stars} of 3 stars"
         aria-current={game.position == i}
         data-tip={listed.title}
-        on.press={if not value.is_stray() { game.start(listed) }}
+        on.open={game.start(listed)}
       >
         <b>"{i + 1}"</b><Stars count={stars}/>
-      </Button>
+      </Opener>
     }
-    <Button
+    <Opener
       class="plain mystery"
       aria-current={game.position is none and not duty.is_on_tour}
-      on.press={if not value.is_stray() { game.start_mystery() }}
+      on.open={game.start_mystery()}
     >
       <Icon name={icons.dices}/>"Mystery order"
-    </Button>
+    </Opener>
     <div class="tour-row">
-      <Button
+      <Opener
         class="plain tour"
         aria-current={duty.is_on_tour}
         aria-describedby="standing"
-        on.press={if not value.is_stray() { game.start_tour() }}
+        is_open={game.is_in_morning}
+        on.open={game.start_tour()}
       >
         <Icon name={icons.rocket}/>"Tour"
-      </Button>
+      </Opener>
       <div id="standing">
         for line in words.standing(game.standing_shown.morning, game.standing_shown.best) {
           <p>{line}</p>

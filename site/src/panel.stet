@@ -3,7 +3,7 @@ import icons { Icon }
 import ./duty
 import ./game
 import ./giving_up
-import ./presses { Button }
+import ./presses { Button, Opener }
 import ./sound
 import ./steering
 import ./words
@@ -60,20 +60,16 @@ view Controls() {
     <Button
       class.primary={@is_ready}
       disabled={not game.can_serve}
-      on.press={if not value.is_stray() { game.serve() }}
+      on.press={if not presses.is_too_soon(value) { game.serve() }}
     >
       <Icon name={icons.cup_soda}/>"Serve"
     </Button>
     if duty.is_on_tour {
       <GiveUp class="ghost minor"/>
     } else {
-      <Button
-        class="ghost minor"
-        disabled={not game.is_playing}
-        on.press={if not value.is_stray() { game.start_over() }}
-      >
+      <Opener class="ghost minor" disabled={not game.is_playing} on.open={game.start_over()}>
         <Icon name={icons.rotate_ccw}/>"Start over"
-      </Button>
+      </Opener>
     }
   </div>
 }
@@ -88,20 +84,12 @@ fn snip_by_key(event: KeyEvent) {
 
 view Onward(has_star: Bool) {
   <div class="buttons">
-    <Button
-      class.primary={not has_star}
-      autofocus={not has_star}
-      on.press={if not value.is_stray() { game.start_over() }}
-    >
+    <Opener class.primary={not has_star} autofocus={not has_star} on.open={game.start_over()}>
       <Icon name={icons.rotate_ccw}/>"Try again"
-    </Button>
-    <Button
-      class.primary={has_star}
-      autofocus={has_star}
-      on.press={if not value.is_stray() { game.start_next() }}
-    >
+    </Opener>
+    <Opener class.primary={has_star} autofocus={has_star} on.open={game.start_next()}>
       "Next"<Icon name={icons.arrow_right}/>
-    </Button>
+    </Opener>
     <p class="minor">
       if game.scores.best_at(game.breakfast) is some(best) {
         "Your best: {best.stars.with_noun("star", "stars")}, {words.in_drops(best.error)} of error"
@@ -113,7 +101,7 @@ view Onward(has_star: Bool) {
 view GiveUp(...Button) {
   <Button
     disabled={not game.can_give_up}
-    on.press={if not value.is_stray() { giving_up.ask() }}
+    on.press={if not presses.is_stray(value) { giving_up.ask() }}
     ...
   >
     <Icon name={icons.flag}/>"Give up"
@@ -123,9 +111,9 @@ view GiveUp(...Button) {
 view NextMorning() {
   <div class="buttons">
     <GiveUp/>
-    <Button class="primary" autofocus on.press={if not value.is_stray() { game.start_next() }}>
+    <Opener class="primary" autofocus on.open={game.start_next()}>
       "Next"<Icon name={icons.arrow_right}/>
-    </Button>
+    </Opener>
     <p class="minor">
       if duty.tour is some(tour) { "So far: {words.tour_score(tour.score)}" }
     </p>

@@ -21,16 +21,22 @@ pub fn note_pointer(down: PointerEvent) {
   @has_company = down.touch and not is_first
 }
 
+// When a click or a tap last did each of these. What comes next may be the rest of a double click.
 var dialog_closed: MonotonicTime? = none
+var breakfast_opened: MonotonicTime? = none
 
-// What comes just after this may be the rest of a double click on the dialog.
 pub fn note_dialog_closed() { @dialog_closed = Clock.monotonic() }
 
-// Whether a button should ignore this press.
-pub fn Press.is_stray(self) -> Bool { is_soon_after(self, presses.dialog_closed) }
+// Whether a button of the panel or the menu should ignore this press.
+pub fn is_stray(press: Press) -> Bool { is_soon_after(press, @dialog_closed) }
 
-// Whether a click or a tap that begins now is too soon to snap the loop.
-pub fn is_too_soon() -> Bool { Press { clicks: 1, began: Clock.monotonic() }.is_stray() }
+// Whether this press is too soon to snap the loop or to serve, which can't be undone.
+pub fn is_too_soon(press: Press) -> Bool {
+  is_stray(press) or is_soon_after(press, @breakfast_opened)
+}
+
+// A click or a tap that begins now.
+pub fn now() -> Press { Press { clicks: 1, began: Clock.monotonic() } }
 
 fn is_soon_after(press: Press, moment: MonotonicTime?) -> Bool {
   press.clicks > 0 and moment is some(time) and press.began < time + double_click_time
@@ -93,4 +99,22 @@ pub view Button(children: view(), disabled: Bool = false, on.press: Press, ...bu
   >
     children()
   </button>
+}
+
+// A button that opens a breakfast or a morning. The page then jumps to the cabin, and brings Snip
+// or Serve under the finger. It jumps even if that one `is_open` already.
+pub view Opener(
+  children: view(),
+  disabled: Bool = false,
+  is_open: Bool = false,
+  on.open,
+  ...Button,
+) {
+  fn open(press: Press) {
+    if is_stray(press) or (is_open and is_too_soon(press)) { return }
+    on.open()
+    if press.clicks > 0 { @breakfast_opened = Clock.monotonic() }
+  }
+
+  <Button disabled={disabled} on.press={open(value)} ...>children()</Button>
 }

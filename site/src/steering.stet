@@ -25,7 +25,7 @@ fn is_mouse(event: PointerEvent) -> Bool { not event.touch and not event.pen }
 
 pub fn snip_by_pointer(event: PointerEvent) {
   if is_mouse(event) { sound.wake() }
-  if not presses.is_too_soon() { game.snip() }
+  if not presses.is_too_soon(presses.now()) { game.snip() }
 }
 
 // A snip is all timing, so it comes as the press begins. The exception is a finger that may be
@@ -39,7 +39,7 @@ pub fn press(event: PointerEvent) {
     first.is_tap = false
     snip_by_pointer(event)
   } else {
-    is_tap = game.is_playing and game.cabin.can_snip() and not presses.is_too_soon()
+    is_tap = game.is_playing and game.cabin.can_snip() and not presses.is_too_soon(presses.now())
     @finger = Finger { id: event.id, last_place: place_of(event), is_tap }
   }
 }

@@ -5,10 +5,11 @@ import ./helpers {
 
 with test_tabs
 
-// The juice starts about 185 units to the left of the loop, and 45 above it.
+// The juice starts about 185 units to the left of the loop, and 45 above it. A key opens it, so
+// that a click can snip at once.
 fn open_unclipped() -> BrowserTab {
   tab = open_game()
-  tab.click("Unclipped, 0 of 3 stars")
+  tab.press_in("Unclipped, 0 of 3 stars", "enter")
   tab
 }
 
@@ -151,11 +152,16 @@ test "a finger snips as it lands when the loop is clipped" {
   expect portions(tab) == [100, 20]
 }
 
-test "the mouse and a finger can lead the loop as soon as the help closes" {
+test "the mouse and a finger can lead the loop as soon as the help closes, or a breakfast opens" {
   set_time_limit(120s)
   tab = open_unclipped()
-  tab.click("How to play")
-  tab.click("Back to breakfast")
+  if each(true, false) {
+    tab.click("How to play")
+    tab.click("Back to breakfast")
+  } else {
+    tab.click("Start over")
+  }
+
   if each(false, true) {
     (from_x, from_y) = pixel(tab, 500.0, 280.0)
     (to_x, to_y) = pixel(tab, 800.0, 450.0)
