@@ -88,6 +88,10 @@ class Page:
             self.wait_for(".menu")
             self.run(f"localStorage['juice-in-orbit.scores'] = {json.dumps(scores)!r}")
 
+        # A tooltip would cover the row above the pointer.
+        self.run("document.styleSheets[0].insertRule('[role=tooltip] { opacity: 0 !important }',"
+                 " document.styleSheets[0].cssRules.length)")
+
     def cut_and_serve(self, drops):
         """Cuts Half and half in the first frame that has this many drops on the right."""
         self.run("""(async () => {
@@ -132,7 +136,35 @@ def a_mutiny_shows_no_star(page, scheme):
     yield "the help's stars", page.stars("dialog"), [1, 2, 3]
 
 
-CHECKS = [a_mutiny_shows_no_star]
+def looks_as_labeled(page, place):
+    """What's seen there has to agree with what a screen reader is told."""
+    labels = page.run(f"[...document.querySelectorAll('{place} .stars')].map(row => row.ariaLabel)")
+    yield f"the stars in {place}", page.stars(place), [int(label[0]) for label in labels]
+    faint = [star for star in page.measure(f"{place} .stars svg") if star["most"] < 3]
+    yield f"faint stars in {place}", faint, []
+
+
+def every_choice_can_be_read(page, scheme):
+    page.open(scheme, {"thirds": 1, "unclipped": 2, "cat": 3})
+    for choice in [f".menu > button:nth-of-type({n})" for n in [1, 2, 3, 4, 9]] + [".tour"]:
+        page.click(choice)
+        box = page.run(f"document.querySelector({choice!r}).getBoundingClientRect().toJSON()")
+        for x, y in [(0, 0), (box["x"] + 5, box["y"] + 5)]:
+            page.call("Input.dispatchMouseEvent", type="mouseMoved", x=x, y=y)
+            yield from looks_as_labeled(page, ".menu")
+            marks = page.is_readable(".menu button > :is(b, svg)")
+            yield f"what can be read with {choice} chosen", marks, [True] * 10
+        yield f"the scissors at {choice}", set(page.scissors()), {True}
+
+
+def a_starred_result_looks_as_labeled(page, scheme):
+    page.open(scheme, {})
+    page.cut_and_serve(55)
+    yield "the result's stars", page.stars(".result"), [2]
+    yield from looks_as_labeled(page, "main")
+
+
+CHECKS = [a_mutiny_shows_no_star, every_choice_can_be_read, a_starred_result_looks_as_labeled]
 
 
 class Files(http.server.SimpleHTTPRequestHandler):
