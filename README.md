@@ -10,6 +10,7 @@ in Chromium.
     stet run --watch    # serves it at http://127.0.0.1:8080, and needs Node 22.15 or later
     stet prove          # proves the claims
     stet test           # runs the tests, and needs Chromium
+    stet test --scripts # also checks high contrast, and needs Python 3.10 or later
     stet release        # writes the site to site/dist
 
 ## How to play
@@ -115,6 +116,7 @@ A tour is one morning after another, harder each time, until the crew mutiny.
   than 15 pixels is swiping, and presses nothing but Snip.
 - When the juice lands, the page scrolls to show the result, the faces and the plates, even if that
   leaves the buttons off a short phone's screen. The button that leads on still has the focus.
+- With forced colors, an earned star is solid and an unearned one is hollow. Spent scissors are faint.
 - The menu's stars and their total change when the juice lands. The score is saved as it's served,
   so someone who leaves or reloads during the pour keeps it, and sees it at once.
 

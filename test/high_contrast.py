@@ -19,9 +19,9 @@ MEASURE = """async (png, selector) => {
   pen.drawImage(picture, 0, 0)
   const linear = c => c <= 10 ? c / 3294 : ((c / 255 + 0.055) / 1.055) ** 2.4
   return [...document.querySelectorAll(selector)].map(element => {
-    const box = element.getBoundingClientRect(), scale = devicePixelRatio
+    const box = element.getBoundingClientRect()
     const { data, width, height } = pen.getImageData(
-      ...[box.x, box.y, box.width, box.height].map(length => Math.round(length * scale)))
+      ...[box.x, box.y, box.width, box.height].map(Math.round))
     const lights = Array.from({ length: width * height }, (_, i) => 0.05
       + [0.2126, 0.7152, 0.0722].reduce((sum, w, c) => sum + w * linear(data[4 * i + c]), 0))
     const contrasts = lights.map(light => Math.max(light / lights[0], lights[0] / light))
@@ -44,7 +44,7 @@ class Page:
         target = self.call("Target.createTarget", url="about:blank")
         self.session = self.call("Target.attachToTarget", flatten=True, **target)
         self.call("Emulation.setDeviceMetricsOverride",
-                  width=1280, height=800, deviceScaleFactor=2, mobile=False)
+                  width=1280, height=800, deviceScaleFactor=1, mobile=False)
 
     def call(self, method, **params):
         self.calls += 1
@@ -105,7 +105,7 @@ class Page:
 
     def measure(self, selector):
         self.run("document.getAnimations().forEach(animation => animation.finish())")
-        png = self.call("Page.captureScreenshot")["data"]
+        png = self.call("Page.captureScreenshot", optimizeForSpeed=True)["data"]
         found = self.run(f"({MEASURE})({png!r}, {selector!r})")
         assert found, f"nothing matches {selector}"
         return found

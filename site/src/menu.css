@@ -37,3 +37,8 @@ button[aria-current=true] { border-color: var(--juice) }
   .menu { gap: 0.3rem; padding-block: 0.5rem 0.6rem }
   button { gap: 0; padding-block: 0.15rem 0.3rem }
 }
+
+/* The look gives the current choice the color for highlighted text, and leaves its background to us. */
+@media (forced-colors: active) {
+  button[aria-current=true] { border-color: Highlight; background: Highlight }
+}

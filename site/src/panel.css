@@ -37,3 +37,7 @@ h2 { font-size: 1.35rem }
 @media (hover: none), (max-width: 52rem), (max-height: 44rem) {
   .keys { display: none }
 }
+
+@media (forced-colors: active) {
+  .snips .spent { opacity: 0.3 }
+}
