@@ -30,7 +30,8 @@ for 9. An empty cup earns none. The browser keeps your best score at each of the
 ## Serving, and seconds
 
 The total error counts every drop that's short, over or left over. No other way to pour the portions,
-with at most one helping of seconds, has a smaller one.
+with at most one helping of seconds, has a smaller one. Emptying one cup to give another seconds isn't
+a way to pour.
 
 - With no spare portion, each cup gets one portion or none, and bigger cups get the bigger ones.
 - With spare portions, one cup gets two, and the smallest are left over. Any two may share any cup,
@@ -120,6 +121,14 @@ A tour is one morning after another, harder each time, until the crew mutiny.
 - The menu's stars and their total change when the juice lands. The score is saved as it's served,
   so someone who leaves or reloads during the pour keeps it, and sees it at once.
 
+## Limits
+
+- A browser that's killed can lose its last minute or so of saves.
+- A swipe that starts on Snip snips.
+- After a graphics reset, it takes a reload to bring the walls back.
+- In the smallest windows, a long result spills over the cabin, and the plates are cramped.
+- The letter keys need a Latin layout.
+
 ## The rules, and how they're kept
 
 The proofs cover calls that return, and have three gaps in common. What's in the gaps is only tested.
@@ -164,6 +173,10 @@ pixels. "As it stands" means as last painted, and nothing allows for a screen th
 | The page only pours the cabin as it stands, into the cups of the breakfast that's being played. It only records a breakfast's score with the stars and the error of a pour that it has just made, and under the breakfast whose cups those were. | That Serve does pour, and does record the score at once, and that the menu keeps it back until the juice lands. |
 | When the served crew are drawn, each face goes by that astronaut's own drink. | Which face a drink gets, and that the pixels show its mouth. |
 
+These are only tested too, with touch and forced colors emulated in Chromium: the half second after a
+dialog or an opening, taps by a second finger, that the result lands on the screen, and how stars,
+scissors and the menu look in high contrast.
+
 A simulated player, who knows the exact shares, wins three stars at each of the eight breakfasts, at
 a sample of mystery orders that includes the largest and the liveliest, and at a sample of a tour's
 mornings that includes the most juice in the wildest air. No test checks the glints or the eyes, and
@@ -179,7 +192,8 @@ the page is reloaded, and then goes back to its last save.
 
 In site/src/, rules/ has the physics and the scoring, with no vars or views, and art/ paints the
 canvas. game.stet has the state, duty.stet saves tours, and steering.stet, presses.stet and
-commands.stet have the input. app.stet puts the views together.
+commands.stet have the input. app.stet puts the views together. test/ has the script that checks
+high contrast, which Stet's test tabs can't turn on.
 
 The page uses Stet's look, icons, dialog, tooltips and shortcuts. It leaves out extra/data_table,
 since each result is a name plate under its astronaut, and the closing card has a sentence for each,

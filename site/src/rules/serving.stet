@@ -31,7 +31,7 @@ pub data Serving {
 pub fn serve(portions: [Size], cups: [Size], owed: [Int] = []) -> Serving {
   require owed.size <= cups.size, are_portions(portions)
   spec has_spare = portions.size > cups.size > 0
-  spec plain = serve_spare_as_seconds(portions, cups, owed)
+  spec as_usual = serve_spare_as_seconds(portions, cups, owed)
   claim is_way_to_pour(result, portions, cups) and result.error == error_in(result)
   claim (result.second_helping is not none) == has_spare
   claim if not has_spare { result == serve_firsts(portions, cups, owed) }
@@ -42,7 +42,8 @@ pub fn serve(portions: [Size], cups: [Size], owed: [Int] = []) -> Serving {
     if is_way_to_pour(rival, portions, cups) { is_as_good(result, rival) }
   }
 
-  claim if is_as_good(plain, result) { result == plain }
+  // The usual serving stands if it does as well.
+  claim if is_as_good(as_usual, result) { result == as_usual }
   claim if cups.all(cup => cup > 0) { leaves_the_smallest(result) }
 
   if portions.size <= cups.size or cups.is_empty() {
@@ -143,8 +144,9 @@ fn serve_best_pair(portions: [Size], cups: [Size], owed: [Int]) -> Serving {
   serving
 }
 
-// Matches the first portions as if there were no seconds, and then gives the biggest spare one to
-// whoever is most drops short.
+// The usual serving, which matches the first portions as if there were no seconds, and then gives
+// the biggest spare one to whoever is most drops short. Saved tours are replayed by this, so it
+// mustn't change.
 pub fn serve_spare_as_seconds(portions: [Size], cups: [Size], owed: [Int] = []) -> Serving {
   require owed.size <= cups.size, are_portions(portions)
   spec has_spare = portions.size > cups.size > 0
