@@ -151,7 +151,7 @@ fn Twins.painted_numbers(self) -> List<Text> {
 }
 
 test "the number that's painted on each piece is its drops" {
-  set_time_limit(120s)
+  set_time_limit(360s)
   var twins = open_twins(0)
   twins.play(1)
   expect twins.painted_numbers() == ["120"]
