@@ -128,6 +128,9 @@ A tour is one morning after another, harder each time, until the crew mutiny.
 - After a graphics reset, it takes a reload to bring the walls back.
 - In the smallest windows, a long result spills over the cabin, and the plates are cramped.
 - The letter keys need a Latin layout.
+- On a phone that's scrolled down, a tap on plain words brings the page back to the cabin. So the
+  second tap of a double tap can snip, or press another button.
+- A tab that's still open on an older build can change or drop a tour.
 
 ## The rules, and how they're kept
 
