@@ -41,3 +41,16 @@ test "after a mutiny, New tour, N and Tour each start afresh" {
   expect plates(tab) == ["Imani wants 30", "Kenji wants 24", "Sofia wants 36"]
   expect portions(tab) == [90] and tab.is_visible("3 snips left")
 }
+
+test "a tour that's given up at once lists the first three of the crew, and sets no best" {
+  set_time_limit(120s)
+  tab = open_game()
+  tab.click("Tour")
+  tab.click("Give up")
+  tab.click("Yes, give up")
+  expect closing(tab) == [
+    "You've given up", "Score: 0 mornings, 0 stars", "Best: 0 mornings, 0 stars",
+    "Imani drank 0 of 0", "Kenji drank 0 of 0", "Sofia drank 0 of 0",
+  ]
+  expect standing(tab) == ["Play until the crew mutiny", "No best yet"]
+}

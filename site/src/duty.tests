@@ -120,6 +120,31 @@ test "a tour that was saved before any two could share a cup goes on from where 
   expect plates(tab) == ["Imani wants 30", "Kenji wants 24", "Sofia wants 36", "Lars wants 32"]
 }
 
+test "one tour can have mornings from all three sets of rules, and each is saved with its own" {
+  set_time_limit(120s)
+  tab = open_game()
+  tab.store(
+    :local,
+    tour_key,
+    `{"seed":5,"served":[{"portions":[28,22,34,6],"snips_left":0},{"portions":[38,26,16,16],"snips_left":0,"allows_seconds":true}]}`,
+  )
+  tab.reload()
+  tab.click("Tour")
+  expect title(tab) == "Morning 3" and tab.is_visible("4 snips left")
+  expect plates(tab)
+    == ["Imani wants 36 owed 6", "Kenji wants 18 6 ahead", "Sofia wants 36", "Lars wants 32"]
+  serve_on_tour(tab, [36, 32, 18, 18, 18], 0)
+  wait(1s)
+  expect tab.is_visible("A perfect pour!") and tab.is_visible("Imani had seconds: 18 drops.")
+  tab.reload()
+  tab.click("Tour")
+  expect title(tab) == "Morning 4" and tab.is_visible("5 snips left")
+  expect plates(tab) == ["Imani wants 30", "Kenji wants 24", "Sofia wants 36", "Lars wants 32"]
+  expect standing(tab)[1] == "Best: 3 mornings, 7 stars"
+  expect tab.stored(:local, tour_key)
+    == `{"seed":5,"served":[{"portions":[28,22,34,6],"snips_left":0,"allows_seconds":false,"allows_any_pair":false},{"portions":[38,26,16,16],"snips_left":0,"allows_seconds":true,"allows_any_pair":false},{"portions":[36,32,18,18,18],"snips_left":0,"allows_seconds":true,"allows_any_pair":true}],"has_given_up":false}`
+}
+
 test "a morning whose pour is cut short counts, once" {
   set_time_limit(120s)
   tab = open_game()

@@ -191,3 +191,42 @@ test "a double tap on Tour in the middle of its morning doesn't spend a snip eit
   double_tap(tab, "Tour")
   expect portions(tab) == [72, 18] and tab.is_visible("1 snip left")
 }
+
+test "Give up and How to play answer a tap just after one opens a morning" {
+  set_time_limit(120s)
+  (button, heading) = each(("Give up", "Give up this tour?"), ("How to play", "How to play"))
+  tab = open_game()
+  tab.tap("Tour")
+  wait(200ms)
+  tab.tap(button)
+  expect tab.texts(css("dialog h2")) == [heading]
+}
+
+// Morning 1, with the question that a tap on Give up asks.
+fn ask_to_give_up() -> BrowserTab {
+  tab = open_game()
+  tab.tap("Tour")
+  wait(600ms)
+  tab.tap("Give up")
+  tab
+}
+
+test "a tap snaps the loop just after Escape declines giving up" {
+  set_time_limit(120s)
+  tab = ask_to_give_up()
+  tab.press("escape")
+  wait(100ms)
+  tab.tap("Snip")
+  expect snaps() == 1
+}
+
+test "just after a tap declines giving up, Snip ignores a tap, but the sound button answers one" {
+  set_time_limit(120s)
+  tab = ask_to_give_up()
+  tab.tap("Keep going")
+  wait(100ms)
+  tab.tap("Snip")
+  expect snaps() == 0
+  tab.tap("Turn sound off")
+  expect tab.is_visible("Turn sound on")
+}

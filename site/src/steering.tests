@@ -1,4 +1,4 @@
-import test_tabs { BrowserTab, wait }
+import test_tabs { BrowserTab, css, wait }
 import ./helpers {
   cabin, click_here, color_in_cabin, open_game, pixel, plates, point_in_cabin, portions, result,
 }
@@ -63,6 +63,29 @@ test "the arrow keys lead the loop until they're let go" {
   tab.key_up("right")
   wait(1s)
   expect has_loop_at(tab, 840.0, 450.0)
+}
+
+test "a dialog lets go of an arrow key that's still down" {
+  set_time_limit(120s)
+  tab = open_game()
+  tab.press_in("Tour", "enter")
+  wait(100ms)
+  tab.key_down("right")
+  wait(200ms)
+  tab.press(each("?", "r"))
+  expect tab.count(css("dialog")) == 1
+  tab.press("escape")
+  wait(1s)
+  expect has_loop_at(tab, 568.0, 280.0)
+}
+
+test "an arrow key that's held with Alt doesn't lead the loop" {
+  set_time_limit(120s)
+  tab = open_game()
+  tab.press_in("Tour", "enter")
+  for key in ["alt", "right"] { tab.key_down(key) }
+  wait(1s)
+  expect has_loop_at(tab, 500.0, 280.0)
 }
 
 test "a finger drags the loop from anywhere without snipping, and then a tap snips" {

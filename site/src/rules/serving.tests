@@ -97,6 +97,29 @@ test "with no spare portion, nobody has seconds" {
   expect amounts(serve([36, 44, 40], [40, 40, 40])) == [36, 44, 40]
 }
 
+test "seconds never leave a cup empty, even for a smaller error" {
+  expect outcome([42, 39, 39], [66, 12, 42]) == ([42, 39, 39], none, 0, 54)
+  expect serve([42, 39, 39], [66, 12, 42]).stars() == 0
+}
+
+const full_house: List<Size> = [30, 20, 20, 10, 40, 20]
+
+test "a full house with two portions to spare is served the same, however they float" {
+  set_time_limit(120s)
+  portions: List<Size> = [40, 20, 20, 19, 16, 14, 9, 2]
+  expect outcome(portions, full_house) == ([30, 20, 20, 9, 40, 19], seconds(0, 14), 2, 4)
+  expect serve(portions, full_house).stars() == 3
+}
+
+test "off a tour and with no spare portion, the order afloat decides between equal cups" {
+  (afloat, drinks): (List<Size>, List<Size>) = each(
+    ([30, 18, 22, 9, 41, 20], [30, 18, 22, 9, 41, 20]),
+    ([41, 30, 22, 20, 18, 9], [30, 20, 22, 9, 41, 18]),
+  )
+  serving = serve(afloat, full_house)
+  expect amounts(serving) == drinks and serving.stars() == 3 and serving.error == 6
+}
+
 test "where a spare portion does as well as any pair, it goes to whoever is owed more, or left" {
   expect outcome([28, 22, 34, 6], [30, 24, 36]) == ([34, 22, 34], seconds(0, 6), 0, 8)
   expect outcome([28, 24, 34, 4], [30, 26, 34], [0, 2, -2]) == ([28, 28, 34], seconds(1, 4), 0, 4)
