@@ -3,7 +3,7 @@
 import json { Json }
 import ./breakfast { Breakfast }
 import ./cabin { Cabin, Snapshot }
-import ./serving { Serving, serve, serve_firsts, serve_spare_as_seconds }
+import ./serving { Serving, serve, serve_firsts, serve_as_usual }
 import ./tour { Tour }
 
 // What was afloat when a morning was served.
@@ -30,7 +30,7 @@ fn Entry.serving(self, today: Breakfast) -> Serving {
   if @allows_any_pair {
     serve(@portions, today.cups(), today.owed)
   } else if @allows_seconds {
-    serve_spare_as_seconds(@portions, today.cups(), today.owed)
+    serve_as_usual(@portions, today.cups(), today.owed)
   } else {
     serve_firsts(@portions, today.cups(), today.owed)
   }

@@ -73,11 +73,18 @@ pub spec fn total_error(poured: [Size], cups: [Size]) -> Int {
 // less short.
 pub spec fn is_best_match(poured: [Size], cups: [Size]) -> Bool {
   every other: List<Size> {
-    if is_permutation(other, poured) { is_no_worse(poured, other, cups) }
+    if is_permutation(other, poured) { is_no_worse_on_both_counts(poured, other, cups) }
   }
 }
 
-pub spec fn is_no_worse(poured: [Size], rival: [Size], cups: [Size]) -> Bool {
+// This goes by `cost`, so a smaller error wins even if it leaves the worst off shorter.
+pub spec fn costs_no_more(drinks: [Size], rival: [Size], cups: [Size]) -> Bool {
+  (error, other) = (total_error(drinks, cups), total_error(rival, cups))
+  error < other or (error == other and most_short(drinks, cups) <= most_short(rival, cups))
+}
+
+// This says more than `costs_no_more`, since neither figure may be worse.
+pub spec fn is_no_worse_on_both_counts(poured: [Size], rival: [Size], cups: [Size]) -> Bool {
   total_error(poured, cups) <= total_error(rival, cups)
     and most_short(poured, cups) <= most_short(rival, cups)
 }
@@ -97,7 +104,7 @@ pub proof fn in_order_is_best(poured: [Size], cups: [Size]) {
   claim is_best_match(poured, cups)
 
   prove every other: List<Size> {
-    if is_permutation(other, poured) { is_no_worse(poured, other, cups) }
+    if is_permutation(other, poured) { is_no_worse_on_both_counts(poured, other, cups) }
   } by {
     if is_permutation(other, poured) { beats(poured, other, cups) }
   }
@@ -107,7 +114,7 @@ pub proof fn in_order_is_best(poured: [Size], cups: [Size]) {
 // agree on that cup, and the same goes for the cups that are left.
 proof fn beats(poured: [Size], rival: [Size], cups: [Size]) {
   require is_in_order(poured, cups), is_permutation(rival, poured)
-  claim is_no_worse(poured, rival, cups)
+  claim is_no_worse_on_both_counts(poured, rival, cups)
   decreases cups.size
 
   if cups.is_empty() { return }

@@ -1,5 +1,5 @@
 // Decides which two portions share a cup, when there's one more portion than there are cups.
-import ./matching { cost, is_best_match, match_to_cups, most_short, total_error }
+import ./matching { cost, costs_no_more, is_best_match, match_to_cups, most_short, total_error }
 
 // The drinks are in the order of the cups, and one that has `shared` drops is made of two portions.
 pub data Pairing { drinks: List<Size>, shared: Size, seconds: Size } where seconds <= shared
@@ -17,11 +17,6 @@ pub spec fn is_best_pairing(drinks: [Size], portions: [Size], cups: [Size]) -> B
   every rival: Pairing {
     if is_made_of(rival, portions) { costs_no_more(drinks, rival.drinks, cups) }
   }
-}
-
-pub spec fn costs_no_more(drinks: [Size], rival: [Size], cups: [Size]) -> Bool {
-  (error, other) = (total_error(drinks, cups), total_error(rival, cups))
-  error < other or (error == other and most_short(drinks, cups) <= most_short(rival, cups))
 }
 
 // `line` has the cups' places, beginning with the one that a tie favours most.

@@ -1,9 +1,13 @@
 // The end of a breakfast: who gets what. This file has today's rule, `serve`, and what it promises.
+//
+// A saved tour is replayed by `serve`, `serve_as_usual` or `serve_firsts`, whichever held on each
+// of its mornings. So none of the three may change its answers, and a new rule needs a new
+// function.
 import ./matching {
-  cost, in_order_is_best, is_best_match, is_in_order, is_no_worse, match_to_cups, most_short,
-  total_error,
+  cost, costs_no_more, in_order_is_best, is_best_match, is_in_order, is_no_worse_on_both_counts,
+  match_to_cups, most_short, total_error,
 }
-import ./pairing { Pairing, best_pairing, costs_no_more, is_best_pairing, is_made_of }
+import ./pairing { Pairing, best_pairing, is_best_pairing, is_made_of }
 
 part serving/firsts, serving/usual, serving/best_pair, serving/least_error, serving/judging
 
@@ -44,7 +48,7 @@ fn Serving.worst_shortfall(self) -> Int {
 pub fn serve(portions: [Size], cups: [Size], owed: [Int] = []) -> Serving {
   require owed.size <= cups.size, are_portions(portions)
   spec has_spare = portions.size > cups.size > 0
-  spec as_usual = serve_spare_as_seconds(portions, cups, owed)
+  spec as_usual = serve_as_usual(portions, cups, owed)
   claim is_way_to_pour(result, portions, cups) and result.error == error_in(result)
   claim (result.second_helping is not none) == has_spare
   claim if not has_spare { result == serve_firsts(portions, cups, owed) }
@@ -52,17 +56,17 @@ pub fn serve(portions: [Size], cups: [Size], owed: [Int] = []) -> Serving {
   // No other way to pour has a smaller error, or the same error with a better lot for whoever comes
   // off worst.
   claim every rival: Serving {
-    if is_way_to_pour(rival, portions, cups) { is_as_good(result, rival) }
+    if is_way_to_pour(rival, portions, cups) { result.costs_no_more_than(rival) }
   }
 
   // The usual serving stands if it does as well.
-  claim if is_as_good(as_usual, result) { result == as_usual }
+  claim if as_usual.costs_no_more_than(result) { result == as_usual }
   claim if cups.all(cup => cup > 0) { leaves_the_smallest(result) }
 
   if portions.size <= cups.size or cups.is_empty() {
     firsts = serve_firsts(portions, cups, owed)
     prove every rival: Serving {
-      if is_way_to_pour(rival, portions, cups) { is_as_good(firsts, rival) }
+      if is_way_to_pour(rival, portions, cups) { firsts.costs_no_more_than(rival) }
     } by {
       if not cups.is_empty() { best_match_is_best(firsts, rival, portions, cups) }
     }
@@ -70,7 +74,7 @@ pub fn serve(portions: [Size], cups: [Size], owed: [Int] = []) -> Serving {
     return firsts
   }
 
-  usual = serve_spare_as_seconds(portions, cups, owed)
+  usual = serve_as_usual(portions, cups, owed)
   best = serve_best_pair(portions, cups, owed_to_each(cups, owed))
   if (best.error, best.worst_shortfall()) < (usual.error, usual.worst_shortfall()) {
     best
@@ -102,10 +106,10 @@ spec fn is_way_to_pour(serving: Serving, portions: [Size], cups: [Size]) -> Bool
     }
 }
 
-spec fn is_as_good(serving: Serving, rival: Serving) -> Bool {
-  error_in(serving) < error_in(rival)
-    or (error_in(serving) == error_in(rival)
-      and serving.worst_shortfall() <= rival.worst_shortfall())
+// As in `costs_no_more`, the error comes first, and here it counts the leftovers too.
+spec fn Serving.costs_no_more_than(self, rival: Serving) -> Bool {
+  error_in(self) < error_in(rival)
+    or (error_in(self) == error_in(rival) and @worst_shortfall() <= rival.worst_shortfall())
 }
 
 // The seconds are the smaller of the two that share a cup, and nothing bigger is left over.

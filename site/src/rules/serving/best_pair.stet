@@ -7,7 +7,7 @@ fn serve_best_pair(portions: [Size], cups: [Size], owed: [Int]) -> Serving {
   claim is_way_to_pour(result, portions, cups) and result.error == error_in(result)
   claim result.second_helping is not none and leaves_the_smallest(result)
   claim every rival: Serving {
-    if is_way_to_pour(rival, portions, cups) { is_as_good(result, rival) }
+    if is_way_to_pour(rival, portions, cups) { result.costs_no_more_than(rival) }
   }
 
   rising = portions.sorted()
@@ -33,7 +33,7 @@ fn serve_best_pair(portions: [Size], cups: [Size], owed: [Int]) -> Serving {
   }
 
   prove every rival: Serving {
-    if is_way_to_pour(rival, portions, cups) { is_as_good(serving, rival) }
+    if is_way_to_pour(rival, portions, cups) { serving.costs_no_more_than(rival) }
   } by {
     best_pair_is_best(serving, rival, rising, cups)
   }

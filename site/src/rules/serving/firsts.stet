@@ -1,4 +1,5 @@
-// The first portions: at most one for each cup, matched by size.
+// The first portions: at most one for each cup, matched by size. Saved tours are replayed by this,
+// so its answers mustn't change.
 part of serving
 
 // Serves without seconds. To make the lists equally long, an empty cup counts as getting a portion

@@ -37,14 +37,14 @@ spec fn raised(given: [Size], pool: [Size]) -> [Size] {
 }
 
 // Each drop that's poured is one fewer left over, so a bigger drink never adds to the error.
-proof fn more_is_no_worse(more: [Size], less: [Size], cups: [Size]) {
+proof fn more_never_hurts(more: [Size], less: [Size], cups: [Size]) {
   require more.size == cups.size, less.size == cups.size
   require every i, drops in less { drops <= more[i] }
   claim total_error(more, cups) - more.sum() <= total_error(less, cups) - less.sum()
   claim most_short(more, cups) <= most_short(less, cups)
   decreases cups.size
 
-  if not cups.is_empty() { more_is_no_worse(more[1..], less[1..], cups[1..]) }
+  if not cups.is_empty() { more_never_hurts(more[1..], less[1..], cups[1..]) }
 }
 
 proof fn in_figures(serving: Serving, cups: [Size]) {
@@ -70,7 +70,7 @@ proof fn best_match_is_best(serving: Serving, rival: Serving, portions: [Size], 
   require serving.drinks.map(drink => drink.wanted) == cups, serving.leftovers.is_empty()
   require is_permutation(drunk(serving), with_zeros(portions, cups.size))
   require is_best_match(drunk(serving), cups), drops_in(serving) == portions.sum()
-  claim is_as_good(serving, rival)
+  claim serving.costs_no_more_than(rival)
 
   if rival.second_helping is some(helping) {
     fits_in(rival.first_portions() + [helping.drops], portions)
@@ -81,8 +81,8 @@ proof fn best_match_is_best(serving: Serving, rival: Serving, portions: [Size], 
   prove is_drawn_from(drunk(rival), pool)
   better = raised(drunk(rival), pool)
   prove is_permutation(better, drunk(serving))
-  prove is_no_worse(drunk(serving), better, cups)
-  more_is_no_worse(better, drunk(rival), cups)
+  prove is_no_worse_on_both_counts(drunk(serving), better, cups)
+  more_never_hurts(better, drunk(rival), cups)
   in_figures(serving, cups)
   in_figures(rival, cups)
 }
@@ -92,7 +92,7 @@ proof fn best_pair_is_best(serving: Serving, rival: Serving, pool: [Size], cups:
   require is_way_to_pour(rival, pool, cups), serving.drinks.map(drink => drink.wanted) == cups
   require serving.leftovers == pool[..pool.size - cups.size - 1]
   require is_best_pairing(drunk(serving), pool[pool.size - cups.size - 1..], cups)
-  claim is_as_good(serving, rival)
+  claim serving.costs_no_more_than(rival)
 
   top = pool[pool.size - cups.size - 1..]
   (cup, drops) = (rival.second_helping?.cup else 0, rival.second_helping?.drops else 0)
@@ -106,7 +106,7 @@ proof fn best_pair_is_best(serving: Serving, rival: Serving, pool: [Size], cups:
   prove drinks.sum() == top.sum()
   prove is_made_of(Pairing { drinks, shared: Size(first + seconds), seconds }, top)
   prove costs_no_more(drunk(serving), drinks, cups)
-  more_is_no_worse(drinks, drunk(rival), cups)
+  more_never_hurts(drinks, drunk(rival), cups)
   in_figures(serving, cups)
   in_figures(rival, cups)
 }

@@ -1,10 +1,10 @@
-// The usual serving, in which only a spare portion can be seconds.
+// The usual serving, in which only a spare portion can be seconds. Saved tours are replayed by
+// this, so its answers mustn't change.
 part of serving
 
-// The usual serving, which matches the first portions as if there were no seconds, and then gives
-// the biggest spare one to whoever is most drops short. Saved tours are replayed by this, so it
-// mustn't change.
-pub fn serve_spare_as_seconds(portions: [Size], cups: [Size], owed: [Int] = []) -> Serving {
+// Matches the first portions as if there were no seconds, and then gives the biggest spare one to
+// whoever is most drops short.
+pub fn serve_as_usual(portions: [Size], cups: [Size], owed: [Int] = []) -> Serving {
   require owed.size <= cups.size, are_portions(portions)
   spec has_spare = portions.size > cups.size > 0
   spec firsts = if has_spare {
