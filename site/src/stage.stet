@@ -54,7 +54,7 @@ view NamePlates() {
           <em data-verdict={drink.verdict().name}>{words.difference(drink)}</em>
         } else {
           <span>"wants " <b>"{order.drops}"</b></span>
-          if words.balance(game.breakfast.owed.get(i) else 0) is some(balance) {
+          if words.balance(game.breakfast.owed?.get(i) else 0) is some(balance) {
             <small>{balance}</small>
           }
         }

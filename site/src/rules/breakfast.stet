@@ -3,6 +3,7 @@ import random
 import ./blob { Air, Blob, Drops, cabin_height, cabin_width }
 import ./cabin { Cabin }
 import ./geometry { heading, point }
+import ./serving { fits_cups }
 import ./thread { Loop, Rigging }
 import ./wobble { Wobble }
 
@@ -24,14 +25,14 @@ pub data Breakfast {
   briefing: Text,
   orders: List<Order>,
   // On a tour, this has what's owed with each order, which is negative for someone who is ahead.
-  owed: List<Int> = [],
+  owed: List<Int>? = none,
   snips: Size,
   rigging: Rigging = :loose,
   air: Air = Air { breeze: 32.0 },
   // The angle at which the juice sets off.
   course: F64 = 0.0,
   shows_shares: Bool = false,
-} where not orders.is_empty() and owed.size <= orders.size
+} where not orders.is_empty() and fits_cups(owed, orders.size)
 
 pub fn Breakfast.cups(self) -> List<Size> {
   claim result.size == @orders.size

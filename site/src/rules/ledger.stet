@@ -64,6 +64,8 @@ pub fn Ledger.new() -> Ledger {
   Ledger { mornings: 0, accounts: Member.all[..3].map(member => Account { member }) }
 }
 
+pub fn Ledger.owed(self) -> List<Int> { @accounts.map(account => account.owed) }
+
 // Enters a morning's drinks, which are in the order of the accounts.
 pub fn Ledger.record(edit self, drinks: [Drink]) {
   require drinks.size == @accounts.size

@@ -26,13 +26,13 @@ pub fn Entry.new(take portions: List<Size>, snips_left: Size) -> Entry {
 }
 
 // A morning is replayed by the rules of its day, or the ledger would change under the player.
-fn Entry.serving(self, today: Breakfast) -> Serving {
+fn Entry.serving(self, cups: [Size], owed: [Int]) -> Serving {
   if @allows_any_pair {
-    serve(@portions, today.cups(), today.owed)
+    serve(@portions, cups, owed)
   } else if @allows_seconds {
-    serve_as_usual(@portions, today.cups(), today.owed)
+    serve_as_usual(@portions, cups, owed)
   } else {
-    serve_firsts(@portions, today.cups(), today.owed)
+    serve_firsts(@portions, cups, owed)
   }
 }
 
@@ -73,7 +73,7 @@ pub fn Logbook.replay(self) -> Tour? {
       return none
     }
 
-    tour.record(entry.serving(today), entry.snips_left)
+    tour.record(entry.serving(today.cups(), tour.ledger.owed()), entry.snips_left)
   }
 
   if @has_given_up { tour.give_up() }

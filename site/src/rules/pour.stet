@@ -1,7 +1,7 @@
 // The short show after Serve is pressed, in which each portion flies to its cup.
 import ./blob { Blob }
 import ./cabin { Cabin }
-import ./serving { Serving, serve }
+import ./serving { Serving, fits_cups, serve }
 
 const flying_seconds = 0.9
 const filling_seconds = 0.35
@@ -15,8 +15,8 @@ pub type Pour {
   seconds: F64 = 0.0,
 }
 
-pub fn Pour.new(cabin: Cabin, cups: [Size], owed: [Int] = []) -> Pour {
-  require owed.size <= cups.size
+pub fn Pour.new(cabin: Cabin, cups: [Size], owed: [Int]? = none) -> Pour {
+  require fits_cups(owed, cups.size)
 
   // What's served and what flies are both the juice that was afloat.
   claim result.serving == serve(cabin.portions(), cups, owed)

@@ -44,11 +44,13 @@ fn Serving.worst_shortfall(self) -> Int {
   @drinks.map(drink => drink.shortfall()).max() else 0
 }
 
-// `owed` has what each cup's astronaut is owed, or is empty if nobody keeps count.
-pub fn serve(portions: [Size], cups: [Size], owed: [Int] = []) -> Serving {
-  require owed.size <= cups.size, are_portions(portions)
+// `owed` has what each cup's astronaut is owed, or is none off a tour, where nobody keeps count.
+// With no spare portion, that isn't the same as everyone being owed nothing. The order afloat then
+// decides between equal cups, where balances that are level would favour the left.
+pub fn serve(portions: [Size], cups: [Size], owed: [Int]? = none) -> Serving {
+  require fits_cups(owed, cups.size), are_portions(portions)
   spec has_spare = portions.size > cups.size > 0
-  spec as_usual = serve_as_usual(portions, cups, owed)
+  spec as_usual = serve_as_usual(portions, cups, owed_or_level(owed, cups))
   claim is_way_to_pour(result, portions, cups) and result.error == error_in(result)
   claim (result.second_helping is not none) == has_spare
   claim if not has_spare { result == serve_firsts(portions, cups, owed) }
@@ -60,7 +62,7 @@ pub fn serve(portions: [Size], cups: [Size], owed: [Int] = []) -> Serving {
   }
 
   // The usual serving stands if it does as well.
-  claim if as_usual.costs_no_more_than(result) { result == as_usual }
+  claim if has_spare and as_usual.costs_no_more_than(result) { result == as_usual }
   claim if cups.all(cup => cup > 0) { leaves_the_smallest(result) }
 
   if portions.size <= cups.size or cups.is_empty() {
@@ -74,13 +76,26 @@ pub fn serve(portions: [Size], cups: [Size], owed: [Int] = []) -> Serving {
     return firsts
   }
 
-  usual = serve_as_usual(portions, cups, owed)
-  best = serve_best_pair(portions, cups, owed_to_each(cups, owed))
+  // With a balance for every cup, the order afloat can't decide who has seconds.
+  balances = owed_or_level(owed, cups)
+  usual = serve_as_usual(portions, cups, balances)
+  best = serve_best_pair(portions, cups, balances)
   if (best.error, best.worst_shortfall()) < (usual.error, usual.worst_shortfall()) {
     best
   } else {
     usual
   }
+}
+
+// Either there's a balance for each cup, or nobody keeps count.
+pub fn fits_cups(owed: [Int]?, cups: Int) -> Bool { owed is none or owed?.size == cups }
+
+fn owed_or_level(owed: [Int]?, cups: [Size]) -> List<Int> {
+  require fits_cups(owed, cups.size)
+  claim result.size == cups.size
+  claim if owed is some(balances) { result == balances } else { result.all(drops => drops == 0) }
+
+  if owed is some(balances) { balances } else { List.filled(cups.size, 0) }
 }
 
 // Each has some juice, and they could all have come from one blob.

@@ -38,7 +38,11 @@ fn every_order(portions: [Size]) -> List<List<Size>> {
 }
 
 // The drinks, the seconds, the drops that are left over and the error, however the portions float.
-fn outcome(portions: [Size], cups: [Size], owed: [Int] = []) -> (List<Size>, Helping?, Int, Int) {
+fn outcome(
+  portions: [Size],
+  cups: [Size],
+  owed: [Int]? = none,
+) -> (List<Size>, Helping?, Int, Int) {
   outcomes = every_order(portions).map(order => {
     serving = serve(order, cups, owed)
     (amounts(serving), serving.second_helping, serving.leftovers.sum(), serving.error)

@@ -55,10 +55,10 @@ pub fn Tour.new(seed: Int) -> Tour {
 pub fn Tour.morning(self) -> Int { @ledger.mornings + 1 }
 
 pub fn Tour.breakfast(self) -> Breakfast {
-  claim result.orders.size == @ledger.accounts.size and result.owed.size == result.orders.size
+  claim result.orders.size == @ledger.accounts.size
+  claim result.owed == @ledger.accounts.map(account => account.owed)
   claim every i, account in @ledger.accounts {
     result.orders[i] == Order { member: account.member, drops: account.cup() }
-      and result.owed[i] == account.owed
   }
 
   claim result.snips == result.orders.size + @carried_snips
@@ -71,7 +71,7 @@ pub fn Tour.breakfast(self) -> Breakfast {
     title: "Morning {@morning()}",
     briefing: briefing(@morning(), @ledger.accounts),
     orders: @ledger.accounts.map(account => Order { member: account.member, drops: account.cup() }),
-    owed: @ledger.accounts.map(account => account.owed),
+    owed: @ledger.owed(),
     snips: @ledger.accounts.size + @carried_snips,
     rigging: if @morning() % 4 == 0 { :spinning } else { :loose },
     air: air_on(@morning()),

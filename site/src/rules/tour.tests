@@ -13,7 +13,7 @@ fn serve_morning(edit tour: Tour, portions: [Size], snips_left: Size = 0) -> Ser
 fn amounts(serving: Serving) -> List<Size> { serving.drinks.map(drink => drink.got) }
 
 // The cups, what's owed, the drops afloat and the snips.
-fn figures(tour: Tour) -> (List<Size>, List<Int>, Int, Int) {
+fn figures(tour: Tour) -> (List<Size>, List<Int>?, Int, Int) {
   today = tour.breakfast()
   (today.cups(), today.owed, today.set_out().total_drops, today.set_out().snips_left)
 }

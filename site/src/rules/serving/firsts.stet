@@ -5,8 +5,8 @@ part of serving
 // Serves without seconds. To make the lists equally long, an empty cup counts as getting a portion
 // of no drops, and a leftover as going in a cup that holds none. So every drop that's left over
 // adds to the error.
-pub fn serve_firsts(portions: [Size], cups: [Size], owed: [Int] = []) -> Serving {
-  require owed.size <= cups.size
+pub fn serve_firsts(portions: [Size], cups: [Size], owed: [Int]? = none) -> Serving {
+  require fits_cups(owed, cups.size)
   spec places = max(portions.size, cups.size)
   claim result.drinks.map(drink => drink.wanted) == cups and result.second_helping is none
   claim is_permutation(handed_out(result), with_zeros(portions, places))
@@ -16,10 +16,11 @@ pub fn serve_firsts(portions: [Size], cups: [Size], owed: [Int] = []) -> Serving
   claim result.error == error_in(result)
 
   // Between equal cups, more goes to whoever is owed more, and then to whoever comes first.
-  claim every a in 0..owed.size {
-    every b in 0..owed.size {
-      if cups[a] == cups[b] and (owed[a] > owed[b] or (owed[a] == owed[b] and a < b)) {
-        result.drinks[a].got >= result.drinks[b].got
+  claim if owed is some(balances) {
+    every a in 0..cups.size {
+      every b in 0..cups.size {
+        is_first = balances[a] > balances[b] or (balances[a] == balances[b] and a < b)
+        if cups[a] == cups[b] and is_first { result.drinks[a].got >= result.drinks[b].got }
       }
     }
   }
@@ -37,7 +38,11 @@ pub fn serve_firsts(portions: [Size], cups: [Size], owed: [Int] = []) -> Serving
 
   count = max(portions.size, cups.size)
   sizes = padded(cups, count)
-  poured = match_to_cups(padded(portions, count), ranks(sizes, owed))
+  poured = match owed {
+    none => match_to_cups(padded(portions, count), sizes)
+    some(balances) => match_to_cups(padded(portions, count), padded(ranks(cups, balances), count))
+  }
+
   proof in_order_is_best(poured, sizes)
   drinks = List.filled_by(cups.size, i => Drink { wanted: cups[i], got: poured[i] })
   serving = Serving { drinks, leftovers: poured[cups.size..], error: cost(poured, sizes).0 }
@@ -46,21 +51,19 @@ pub fn serve_firsts(portions: [Size], cups: [Size], owed: [Int] = []) -> Serving
   serving
 }
 
-// Stands in for the cups' sizes. It keeps their order, and sets equal cups apart by what's owed.
+// Stands in for the cups' sizes. It keeps their order, and sets equal cups apart by what's owed and
+// then by place. The ranks begin at 1, above the cups of none that take the leftovers.
 fn ranks(cups: [Size], owed: [Int]) -> List<Size> {
-  claim result.size == cups.size
+  require owed.size == cups.size
+  claim result.size == cups.size and result.all(rank => rank > 0)
   claim every a in 0..cups.size {
     every b in 0..cups.size {
-      if need(cups, owed, a) < need(cups, owed, b) { result[a] < result[b] }
+      if (cups[a], owed[a], -a) < (cups[b], owed[b], -b) { result[a] < result[b] }
     }
   }
 
-  needs = List.filled_by(cups.size, i => need(cups, owed, i))
-  needs.map(mine => needs.count(other => other < mine))
-}
-
-fn need(cups: [Size], owed: [Int], at: Int) -> (Int, Int, Int) {
-  if at < owed.size { (cups[at], owed[at], -at) } else { (cups[at], 0, 0) }
+  needs = List.filled_by(cups.size, i => (cups[i], owed[i], -i))
+  needs.map(mine => Size(1 + needs.count(other => other < mine)))
 }
 
 spec fn handed_out(serving: Serving) -> [Size] {

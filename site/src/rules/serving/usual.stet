@@ -4,19 +4,14 @@ part of serving
 
 // Matches the first portions as if there were no seconds, and then gives the biggest spare one to
 // whoever is most drops short.
-pub fn serve_as_usual(portions: [Size], cups: [Size], owed: [Int] = []) -> Serving {
-  require owed.size <= cups.size, are_portions(portions)
+pub fn serve_as_usual(portions: [Size], cups: [Size], owed: [Int]) -> Serving {
+  require owed.size == cups.size, are_portions(portions)
   spec has_spare = portions.size > cups.size > 0
-  spec firsts = if has_spare {
-    serve_firsts(portions, cups, owed_to_each(cups, owed))
-  } else {
-    serve_firsts(portions, cups, owed)
-  }
-
+  spec firsts = serve_firsts(portions, cups, owed)
   claim is_way_to_pour(result, portions, cups) and result.error == error_in(result)
   claim (result.second_helping is not none) == has_spare
   claim if result.second_helping is some(helping) {
-    is_due(helping, firsts, owed_to_each(cups, owed)) and differs_only_by(helping, firsts, result)
+    is_due(helping, firsts, owed) and differs_only_by(helping, firsts, result)
   } else {
     result == firsts
   }
@@ -27,12 +22,8 @@ pub fn serve_as_usual(portions: [Size], cups: [Size], owed: [Int] = []) -> Servi
   // These seconds never leave anyone worse off.
   claim result.error <= firsts.error and result.stars() >= firsts.stars()
 
-  if portions.size <= cups.size or cups.is_empty() { return serve_firsts(portions, cups, owed) }
-
-  // With a balance for every cup, the order in which the portions float can't decide who has
-  // seconds.
-  balances = owed_to_each(cups, owed)
-  matched = serve_firsts(portions, cups, balances)
+  matched = serve_firsts(portions, cups, owed)
+  if portions.size <= cups.size or cups.is_empty() { return matched }
   prove is_permutation(handed_out(matched), portions)
   prove every drops in handed_out(matched) { drops > 0 }
   prove every i, drink in matched.drinks { handed_out(matched)[i] == drink.got and drink.got > 0 }
@@ -44,18 +35,9 @@ pub fn serve_as_usual(portions: [Size], cups: [Size], owed: [Int] = []) -> Servi
     every spare in matched.leftovers { cups[i] == 0 or spare <= drink.got }
   }
 
-  serving = with_seconds(matched, balances)
+  serving = with_seconds(matched, owed)
   prove if serving.second_helping is some(helping) { matched.leftovers.has(helping.drops) }
   serving
-}
-
-fn owed_to_each(cups: [Size], owed: [Int]) -> List<Int> {
-  claim result.size == cups.size
-  claim every i, balance in result {
-    balance == (if i < owed.size { owed[i] } else { 0 })
-  }
-
-  List.filled_by(cups.size, i => owed.get(i) else 0)
 }
 
 fn with_seconds(firsts: Serving, owed: [Int]) -> Serving {
