@@ -10,9 +10,8 @@ import ./tour { Tour }
 pub data Entry {
   portions: List<Size>,
   snips_left: Size,
-  // This is false for a morning that was saved before there were seconds.
+  // These two are how a save says which `Rules` held. An older build left out those that it lacked.
   allows_seconds: Bool = false,
-  // And this is false for one that was saved while only a spare portion could be seconds.
   allows_any_pair: Bool = false,
 }
 
@@ -25,14 +24,21 @@ pub fn Entry.new(take portions: List<Size>, snips_left: Size) -> Entry {
   Entry { portions, snips_left, allows_seconds: true, allows_any_pair: true }
 }
 
+// The game has served by three sets of rules, of which the last is today's.
+type Rules = no_seconds | usual_serving | any_pair
+
+table saved_rules(allows_seconds: Bool, allows_any_pair: Bool) -> Rules {
+  false | false => :no_seconds
+  true  | false => :usual_serving
+  _     | true  => :any_pair
+}
+
 // A morning is replayed by the rules of its day, or the ledger would change under the player.
 fn Entry.serving(self, cups: [Size], owed: [Int]) -> Serving {
-  if @allows_any_pair {
-    serve(@portions, cups, owed)
-  } else if @allows_seconds {
-    serve_as_usual(@portions, cups, owed)
-  } else {
-    serve_firsts(@portions, cups, owed)
+  match saved_rules(@allows_seconds, @allows_any_pair) {
+    :no_seconds => serve_firsts(@portions, cups, owed)
+    :usual_serving => serve_as_usual(@portions, cups, owed)
+    :any_pair => serve(@portions, cups, owed)
   }
 }
 

@@ -2,7 +2,7 @@
 //
 // A saved tour is replayed by `serve`, `serve_as_usual` or `serve_firsts`, whichever held on each
 // of its mornings. So none of the three may change its answers, and a new rule needs a new
-// function.
+// function and a new case of `Rules` in logbook.stet.
 import ./matching {
   cost, costs_no_more, in_order_is_best, is_best_match, is_in_order, is_no_worse_on_both_counts,
   match_to_cups, most_short, total_error,
