@@ -6,7 +6,8 @@ import ./rules/cabin { Cabin }
 import ./rules/logbook { Logbook }
 import ./rules/tour { Tour, TourScore }
 
-live saved = storage.slot<Logbook?>("juice-in-orbit.tour", none, on.outside_change: stand_aside())
+live saved_tour =
+  storage.slot<Logbook?>("juice-in-orbit.tour", none, on.outside_change: stand_aside())
 
 // This is kept apart, so that it outlasts a tour that's dropped.
 live saved_best = storage.slot("juice-in-orbit.best-tour", TourScore {})
@@ -24,45 +25,47 @@ pub live has_given_up = @logbook?.has_given_up else false
 // What the menu says of tours.
 pub data Standing { morning: Int? = none, best: TourScore = TourScore {} }
 
-pub live standing = Standing { morning: morning_under_way(@saved.value), best: @best }
+pub live standing = Standing { morning: morning_under_way(@saved_tour.value), best: @best }
 
 fn morning_under_way(kept: Logbook?) -> Int? {
   found = try kept
   if found.resume() is none { none } else { found.served.size + 1 }
 }
 
-// Takes up the saved tour, or a new one if that can't go on, and returns its morning.
-pub fn report() -> (Breakfast, Cabin) {
-  @saved.read_again()
-  if morning_under_way(@saved.value) is none {
-    @saved.set(Logbook { seed: Random.below(1_000_000_000) })
+// Takes up the saved tour and returns its morning. If that can't go on, this saves a new one over
+// it.
+pub fn resume_or_begin() -> (Breakfast, Cabin) {
+  @saved_tour.read_again()
+  if morning_under_way(@saved_tour.value) is none {
+    @saved_tour.set(Logbook { seed: Random.below(1_000_000_000) })
   }
 
-  @logbook = @saved.value
+  @logbook = @saved_tour.value
   @logbook?.resume() else panic("a new tour has a first morning")
 }
 
 pub fn leave() { @logbook = none }
 
-// These do nothing at any other breakfast.
-pub fn keep_juice(cabin: Cabin) {
+// These three save the tour, and do nothing at any other breakfast.
+pub fn save_juice(cabin: Cabin) {
   if @logbook is some(logbook) { _ = save(logbook.with_juice(cabin)) }
 }
 
-pub fn keep_serving(cabin: Cabin) {
+// This also saves the tour's score, if it's the best.
+pub fn save_serving(cabin: Cabin) {
   next = @logbook?.with_serving(cabin) else return
   score = next.replay()?.score else panic("a morning was served against the rules")
   if save(next) { @saved_best.change(it => it.keep_better(score)) }
 }
 
-pub fn keep_giving_up() {
+pub fn save_giving_up() {
   if @logbook is some(logbook) { _ = save(Logbook { ..logbook, has_given_up: true }) }
 }
 
 // Returns false if another tab has moved the tour on, since saving would undo that.
 fn save(next: Logbook) -> Bool {
   seen = @logbook
-  is_saved = @saved.change(it => {
+  is_saved = @saved_tour.change(it => {
     if it != seen { return false }
     it = next
     true
@@ -74,5 +77,5 @@ fn save(next: Logbook) -> Bool {
 
 // Two tabs mustn't both play a morning, or one's merges would spoil the other's cuts.
 fn stand_aside() {
-  if @is_on_tour and game.is_playing and @saved.value != @logbook { game.leave_tour() }
+  if @is_on_tour and game.is_playing and @saved_tour.value != @logbook { game.leave_tour() }
 }

@@ -11,8 +11,8 @@ import ./rules/scores { Score, Scores }
 import ./rules/serving { Serving }
 import ./rules/tour { Tour }
 
-live saved = storage.slot("juice-in-orbit.scores", Scores())
-pub live scores = @saved.value
+live saved_scores = storage.slot("juice-in-orbit.scores", Scores())
+pub live scores = @saved_scores.value
 
 pub var breakfast: Breakfast = menu[0]
 pub var cabin = menu[0].set_out()
@@ -38,17 +38,18 @@ pub live outcome: Serving? = if @pour is some(pour) and pour.has_landed() {
 
 live is_pouring = @pour is not none and @outcome is none
 
-// A score is saved as it's served, so that leaving can't lose it. Until the juice lands, the menu
-// goes on showing these stars for that breakfast, and this of tours.
-var stars_before_pour = 0
-var standing_before_pour = Standing {}
+// What the menu said of the breakfast and of tours, as the juice was served. A result is saved at
+// once, so that leaving can't lose it, but the menu goes on showing this until the juice lands.
+data BeforePour { stars: Int = 0, standing: Standing = Standing {} }
+
+var before_pour = BeforePour {}
 
 pub fn stars_shown_at(listed: Breakfast) -> Int {
   is_kept_back = @is_pouring and listed.id == @breakfast.id
-  if is_kept_back { @stars_before_pour } else { @scores.stars_at(listed) }
+  if is_kept_back { @before_pour.stars } else { @scores.stars_at(listed) }
 }
 
-pub live standing_shown = if @is_pouring { @standing_before_pour } else { duty.standing }
+pub live standing_shown = if @is_pouring { @before_pour.standing } else { duty.standing }
 
 // The tour that has just ended, once that can be told.
 pub live closed_tour: Tour? = if duty.tour?.ending is none or @is_pouring {
@@ -94,14 +95,14 @@ pub live is_in_morning = duty.is_on_tour and (@is_playing or @is_pouring)
 // Carries on with the tour, or begins a new one. A morning can't be skipped, or begun again.
 pub fn start_tour() {
   if @is_in_morning { return }
-  (morning, juice) = duty.report()
+  (morning, juice) = duty.resume_or_begin()
   bring_out(morning, juice)
 }
 
 pub live can_give_up = duty.is_on_tour and not @is_pouring and @closed_tour is none
 
 pub fn give_up() {
-  if @can_give_up { duty.keep_giving_up() }
+  if @can_give_up { duty.save_giving_up() }
 }
 
 fn bring_out(chosen: Breakfast, juice: Cabin) {
@@ -152,21 +153,26 @@ pub fn lead_loop_to(place: Point) { @cabin.lead_loop_to(place) }
 
 pub fn nudge_loop(step: Point) { lead_loop_to(@cabin.thread.goal + step) }
 
-// Every press comes here.
-pub fn snip() {
-  spec is_in_play = old @is_painted and old @pour is none and not old duty.has_given_up
-  claim if is_in_play and old @cabin.can_snip() { Cabin.snip called }
-  claim if not is_in_play { snap_loop returned false }
+// The juice is on the screen, and has been neither served nor given up.
+spec fn is_in_play(is_on_screen: Bool, served: Pour?, has_given_up: Bool) -> Bool {
+  is_on_screen and served is none and not has_given_up
+}
 
-  if snap_loop() { duty.keep_juice(@cabin) }
+// Every press comes here. On a tour, each snap of the loop is saved.
+pub fn snip() {
+  spec was_in_play = old is_in_play(@is_painted, @pour, duty.has_given_up)
+  claim if was_in_play and old @cabin.can_snip() { Cabin.snip called }
+  claim if not was_in_play { snap_loop returned false }
+
+  if snap_loop() { duty.save_juice(@cabin) }
 }
 
 // Returns whether it snapped. This is apart from `snip`, since a claim that rules a call out can't
 // see past a save.
 fn snap_loop() -> Bool {
-  spec is_in_play = old @is_painted and old @pour is none and not old duty.has_given_up
-  claim if not is_in_play { Cabin.snip never called }
-  claim if is_in_play and old @cabin.can_snip() { Cabin.snip called }
+  spec was_in_play = old is_in_play(@is_painted, @pour, duty.has_given_up)
+  claim if not was_in_play { Cabin.snip never called }
+  claim if was_in_play and old @cabin.can_snip() { Cabin.snip called }
 
   // Nothing moves between the press and the cut.
   claim before Cabin.snip(cut) { identical(cut, old @cabin) }
@@ -183,12 +189,20 @@ fn snap_loop() -> Bool {
 pub fn serve() {
   if not @can_serve { return }
   poured = pour_out()
-  score = Score { stars: poured.serving.stars(), error: poured.serving.error }
   @pour = poured
-  @stars_before_pour = @scores.stars_at(@breakfast)
-  @standing_before_pour = duty.standing
-  id = @breakfast.id else return duty.keep_serving(@cabin)
-  @saved.change(it => it.record(id, score))
+  @before_pour = BeforePour { stars: @scores.stars_at(@breakfast), standing: duty.standing }
+  save_result(poured.serving)
+}
+
+// A morning goes in the tour's logbook, and a breakfast from the menu gets a score. Nothing is
+// saved of a mystery order.
+fn save_result(serving: Serving) {
+  if duty.is_on_tour {
+    duty.save_serving(@cabin)
+  } else if @breakfast.id is some(id) {
+    score = Score { stars: serving.stars(), error: serving.error }
+    @saved_scores.change(it => it.record(id, score))
+  }
 }
 
 // This is apart from `serve`, since a claim on calls can't see past a live value.

@@ -85,7 +85,7 @@ fn animate(canvas: HTMLCanvasElement) {
   loop {
     now = await Window.next_frame()
     has_merged = play_frame(pen, min(now - last_frame, longest_frame_ms) / 1000.0)
-    if has_merged { duty.keep_juice(game.cabin) }
+    if has_merged { duty.save_juice(game.cabin) }
     last_frame = now
   }
 }
