@@ -2,7 +2,7 @@
 import icons { Icon }
 import ./duty
 import ./game
-import ./presses { Opener }
+import ./half_second { Opener }
 import ./rules/tour { Tour }
 import ./words
 

@@ -1,6 +1,7 @@
 // Asks before a tour is given up. The game is paused while this is open.
 import widgets/dialog
 import ./game
+import ./half_second
 import ./presses { Button, Press }
 import ./steering
 
@@ -22,7 +23,7 @@ pub action withdraw() {
 }
 
 fn decline(press: Press) {
-  if press.clicks > 0 { presses.note_dialog_closed() }
+  if press.clicks > 0 { half_second.start_after_dialog() }
   withdraw()
 }
 

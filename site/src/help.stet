@@ -2,6 +2,7 @@
 import widgets/dialog
 import widgets/shortcuts
 import ./commands
+import ./half_second
 import ./presses { Button }
 import ./rules/serving { one_star_shortfall, three_star_shortfall, two_star_shortfall }
 import ./stars { Stars }
@@ -22,7 +23,7 @@ pub fn open() {
 action close() {
   skip if running
 
-  if @was_pointer_last { presses.note_dialog_closed() }
+  if @was_pointer_last { half_second.start_after_dialog() }
   @is_open = false
   await next_draw()
   Window.focus("cabin")

@@ -2,7 +2,8 @@
 import icons { Icon }
 import ./duty
 import ./game
-import ./presses { Opener }
+import ./half_second { Opener }
+import ./presses { Button, Press }
 import ./rules/breakfast { menu }
 import ./stars { Stars }
 import ./words
@@ -33,15 +34,14 @@ pub view Menu() {
       <Icon name={icons.dices}/>"Mystery order"
     </Opener>
     <div class="tour-row">
-      <Opener
+      <Button
         class="plain tour"
         aria-current={duty.is_on_tour}
         aria-describedby="standing"
-        is_open={game.is_in_morning}
-        on.open={game.start_tour()}
+        on.press={open_tour(value)}
       >
         <Icon name={icons.rocket}/>"Tour"
-      </Opener>
+      </Button>
       <div id="standing">
         for line in words.standing(game.standing_shown.morning, game.standing_shown.best) {
           <p>{line}</p>
@@ -49,4 +49,11 @@ pub view Menu() {
       </div>
     </div>
   </nav>
+}
+
+// In the middle of its morning Tour opens nothing, but the page jumps just as if it had. So a first
+// tap starts the half second, and the second of a double tap mustn't start it again.
+fn open_tour(press: Press) {
+  if game.is_in_morning and half_second.follows_opening(press) { return }
+  half_second.open_by(press, () => game.start_tour())
 }

@@ -3,7 +3,8 @@ import icons { Icon }
 import ./duty
 import ./game
 import ./giving_up
-import ./presses { Button, Opener }
+import ./half_second { Opener }
+import ./presses { Button, Press }
 import ./sound
 import ./steering
 import ./words
@@ -57,11 +58,7 @@ view Controls() {
     >
       <Icon name={icons.scissors}/>"Snip"
     </button>
-    <Button
-      class.primary={@is_ready}
-      disabled={not game.can_serve}
-      on.press={if not presses.is_too_soon(value) { game.serve() }}
-    >
+    <Button class.primary={@is_ready} disabled={not game.can_serve} on.press={serve(value)}>
       <Icon name={icons.cup_soda}/>"Serve"
     </Button>
     if duty.is_on_tour {
@@ -72,6 +69,10 @@ view Controls() {
       </Opener>
     }
   </div>
+}
+
+fn serve(press: Press) {
+  if not half_second.follows_dialog(press) and not half_second.follows_opening(press) { game.serve() }
 }
 
 // Left to the browser, Space would press the button as it came up.
@@ -101,7 +102,7 @@ view Onward(has_star: Bool) {
 view GiveUp(...Button) {
   <Button
     disabled={not game.can_give_up}
-    on.press={if not presses.is_stray(value) { giving_up.ask() }}
+    on.press={if not half_second.follows_dialog(value) { giving_up.ask() }}
     ...
   >
     <Icon name={icons.flag}/>"Give up"

@@ -11,6 +11,17 @@ const swipe_distance = 15.0
 // `clicks` counts those in a row. It's 0 for a key or a screen reader.
 pub data Press { clicks: Int, began: MonotonicTime }
 
+pub fn Press.is_by_pointer(self) -> Bool { @clicks > 0 }
+
+// Whether this could be the second of a double click, whose first came at `first`.
+pub fn Press.is_soon_after(self, first: MonotonicTime?) -> Bool {
+  @is_by_pointer() and is_soon_after(@began, first)
+}
+
+pub fn is_soon_after(moment: MonotonicTime, first: MonotonicTime?) -> Bool {
+  first is some(time) and moment < time + double_click_time
+}
+
 // When the latest pointer went down, and whether it was a finger that joined another.
 var last_began: MonotonicTime? = none
 var has_company = false
@@ -21,35 +32,13 @@ pub fn note_pointer(down: PointerEvent) {
   @has_company = down.touch and not is_first
 }
 
-// When a click or a tap last did each of these. What comes next may be the rest of a double click.
-var dialog_closed: MonotonicTime? = none
-var breakfast_opened: MonotonicTime? = none
-
-pub fn note_dialog_closed() { @dialog_closed = Clock.monotonic() }
-
-// Whether a button of the panel or the menu should ignore this press.
-pub fn is_stray(press: Press) -> Bool { is_soon_after(press, @dialog_closed) }
-
-// Whether this press is too soon to snap the loop or to serve, which can't be undone.
-pub fn is_too_soon(press: Press) -> Bool {
-  is_stray(press) or is_soon_after(press, @breakfast_opened)
-}
-
-// A click or a tap that begins now.
-pub fn now() -> Press { Press { clicks: 1, began: Clock.monotonic() } }
-
-fn is_soon_after(press: Press, moment: MonotonicTime?) -> Bool {
-  press.clicks > 0 and moment is some(time) and press.began < time + double_click_time
-}
-
 // The browser doesn't count the taps that it sends no click for.
 var last_tap: MonotonicTime? = none
 
 fn count_tap(began: MonotonicTime) -> Press {
-  tap = Press { clicks: 1, began }
-  is_second = is_soon_after(tap, @last_tap)
+  clicks = if is_soon_after(began, @last_tap) { 2 } else { 1 }
   @last_tap = Clock.monotonic()
-  if is_second { Press { ..tap, clicks: 2 } } else { tap }
+  Press { clicks, began }
 }
 
 data Finger { id: Int, landed_at: Point, began: MonotonicTime }
@@ -99,22 +88,4 @@ pub view Button(children: view(), disabled: Bool = false, on.press: Press, ...bu
   >
     children()
   </button>
-}
-
-// A button that opens a breakfast or a morning. The page then jumps to the cabin, and brings Snip
-// or Serve under the finger. It jumps even if that one `is_open` already.
-pub view Opener(
-  children: view(),
-  disabled: Bool = false,
-  is_open: Bool = false,
-  on.open,
-  ...Button,
-) {
-  fn open(press: Press) {
-    if is_stray(press) or (is_open and is_too_soon(press)) { return }
-    on.open()
-    if press.clicks > 0 { @breakfast_opened = Clock.monotonic() }
-  }
-
-  <Button disabled={disabled} on.press={open(value)} ...>children()</Button>
 }

@@ -1,7 +1,7 @@
 // Leads the loop and snaps it, by mouse, by finger or by the arrow keys.
 import ./art/paint { scene_width, wall }
 import ./game
-import ./presses
+import ./half_second
 import ./rules/geometry { Point, point }
 import ./sound
 
@@ -25,7 +25,7 @@ fn is_mouse(event: PointerEvent) -> Bool { not event.touch and not event.pen }
 
 pub fn snip_by_pointer(event: PointerEvent) {
   if is_mouse(event) { sound.wake() }
-  if not presses.is_too_soon(presses.now()) { game.snip() }
+  if not half_second.is_running() { game.snip() }
 }
 
 // A snip is all timing, so it comes as the press begins. The exception is a finger that may be
@@ -39,7 +39,7 @@ pub fn press(event: PointerEvent) {
     first.is_tap = false
     snip_by_pointer(event)
   } else {
-    is_tap = game.is_playing and game.cabin.can_snip() and not presses.is_too_soon(presses.now())
+    is_tap = game.is_playing and game.cabin.can_snip() and not half_second.is_running()
     @finger = Finger { id: event.id, last_place: place_of(event), is_tap }
   }
 }
