@@ -3,6 +3,7 @@ import icons { Icon }
 import widgets/tooltips
 import ./closing { Closing }
 import ./commands
+import ./dialogs
 import ./game
 import ./giving_up { Question }
 import ./help { Help }
@@ -87,7 +88,7 @@ view Masthead() {
       class="ghost icon"
       aria-label="How to play"
       data-tip="How to play"
-      on.press={help.open()}
+      on.press={dialogs.open(:help)}
     >
       <Icon name={icons.circle_question_mark}/>
     </Button>

@@ -1,9 +1,9 @@
 // The keyboard's shortcuts. One list feeds both the keys and the help.
 import widgets/shortcuts { Command }
+import ./dialogs
 import ./duty
 import ./game
 import ./giving_up
-import ./help
 import ./sound
 
 pub type Action = snip | serve | start_over | give_up | next | mute | help
@@ -39,6 +39,6 @@ pub fn key_down(event: KeyEvent) {
     :give_up => giving_up.ask()
     :next => game.start_next()
     :mute => sound.toggle()
-    :help => help.open()
+    :help => dialogs.open(:help)
   }
 }

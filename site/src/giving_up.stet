@@ -1,46 +1,29 @@
-// Asks before a tour is given up. The game is paused while this is open.
+// Asks before a tour is given up.
 import widgets/dialog
+import ./dialogs
 import ./game
-import ./half_second
 import ./presses { Button, Press }
-import ./steering
-
-pub var is_open = false
 
 pub fn ask() {
-  if not game.can_give_up { return }
-  steering.let_go()
-  @is_open = true
+  if game.can_give_up { dialogs.open(:giving_up) }
 }
 
-// The game goes on at once, so the focus has to be where Space snips.
-pub action withdraw() {
-  skip if running
-
-  @is_open = false
-  await next_draw()
-  Window.focus("cabin")
-}
-
-fn decline(press: Press) {
-  if press.clicks > 0 { half_second.start_after_dialog() }
-  withdraw()
-}
+pub fn withdraw() { dialogs.close_and_play_on(:giving_up) }
 
 // On a phone this button may be over the one that asked, and a double click on that isn't a yes.
 fn agree(press: Press) {
   if press.clicks > 1 { return }
-  @is_open = false
+  dialogs.close(:giving_up)
   game.give_up()
 }
 
 pub view Question() {
-  if @is_open {
+  if dialogs.is_open(:giving_up) {
     <dialog.AlertDialog class="confirm" aria-label="Give up this tour?" on.close={withdraw()}>
       <h2>"Give up this tour?"</h2>
       <p>"It ends here, with the mornings that you've served."</p>
       <div class="confirm-buttons">
-        <Button autofocus on.press={decline(value)}>"Keep going"</Button>
+        <Button autofocus on.press={dialogs.dismiss(:giving_up, value)}>"Keep going"</Button>
         <Button class="danger" on.press={agree(value)}>"Yes, give up"</Button>
       </div>
     </dialog.AlertDialog>

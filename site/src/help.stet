@@ -1,42 +1,20 @@
-// How to play. The game is paused while this is open.
+// How to play.
 import widgets/dialog
 import widgets/shortcuts
 import ./commands
-import ./half_second
+import ./dialogs
 import ./presses { Button }
 import ./rules/serving { one_star_shortfall, three_star_shortfall, two_star_shortfall }
 import ./stars { Stars }
-import ./steering
-
-pub var is_open = false
-
-// The dialog doesn't say whether it's being closed by Escape, or by a press outside it.
-var was_pointer_last = false
-
-pub fn open() {
-  steering.let_go()
-  @was_pointer_last = false
-  @is_open = true
-}
-
-// The game goes on at once, so the focus has to be where Space snips.
-action close() {
-  skip if running
-
-  if @was_pointer_last { half_second.start_after_dialog() }
-  @is_open = false
-  await next_draw()
-  Window.focus("cabin")
-}
 
 pub view Help() {
-  if @is_open {
+  if dialogs.is_open(:help) {
     <dialog.Dialog
       class="help"
       aria-label="How to play"
-      on.close={close()}
-      on.pointerdown={@was_pointer_last = true}
-      on.keydown={@was_pointer_last = false}
+      on.close={dialogs.dismiss(:help)}
+      on.pointerdown={dialogs.note_pointer()}
+      on.keydown={dialogs.note_key()}
     >
       <h2 tabindex="-1" autofocus>"How to play"</h2>
       <div class="parts">
@@ -47,7 +25,7 @@ pub view Help() {
       </div>
       <h3>"A tour of duty"</h3>
       <TourGuide/>
-      <Button class="primary" on.press={close()}>"Back to breakfast"</Button>
+      <Button class="primary" on.press={dialogs.dismiss(:help)}>"Back to breakfast"</Button>
     </dialog.Dialog>
   }
 }

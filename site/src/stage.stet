@@ -4,11 +4,10 @@ import ./art/paint { Pen, scene_width }
 import ./art/scene
 import ./art/sparks
 import ./art/station
+import ./dialogs
 import ./duty
 import ./effects
 import ./game
-import ./giving_up
-import ./help
 import ./result { Result }
 import ./steering
 import ./words
@@ -98,7 +97,7 @@ fn play_frame(pen: Pen, elapsed: F64) -> Bool {
   claim Window.next_frame never called
 
   var has_merged = false
-  if not (help.is_open or giving_up.is_open or steering.waits_for_tap(elapsed)) {
+  if not (dialogs.is_any_open() or steering.waits_for_tap(elapsed)) {
     steering.follow_keys(elapsed)
     has_merged = game.advance(elapsed)
   }
