@@ -45,16 +45,13 @@ view Page() {
     class="dark"
     role="presentation"
     on.keydown={
-      if event.key == " " { sound.wake() }
       steering.key_down(event)
       commands.key_down(event)
     }
     on.keyup={steering.key_up(event)}
     on.pointerdown={presses.note_pointer(event)}
-    on.click={
-      sound.wake()
-      if event.click_count > 0 { Window.focus("cabin") }
-    }
+    on.click={if event.click_count > 0 { Window.focus("cabin") }}
+    on.mount={sound.wake_at_any_press()}
   >
     <main class="game">
       <Masthead/>

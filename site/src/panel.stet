@@ -5,8 +5,7 @@ import ./game
 import ./giving_up
 import ./half_second { Opener }
 import ./presses { Button, Press }
-import ./sound
-import ./steering
+import ./snipping { SnipButton }
 import ./words
 
 pub view Panel() {
@@ -47,17 +46,7 @@ view Controls() {
   live is_ready = game.cabin.blobs.size >= game.breakfast.orders.size or game.cabin.snips_left == 0
 
   <div class="buttons">
-    // A click only comes when the button is let go, which is too late for a snip. One with no
-    // count comes from a screen reader.
-    <button
-      class.primary={not @is_ready}
-      disabled={not game.is_playing or game.cabin.snips_left == 0}
-      on.pointerdown={if event.button == 0 { steering.snip_by_pointer(event) }}
-      on.keydown={snip_by_key(event)}
-      on.click={if event.click_count == 0 { steering.snip_by_pointer(event) }}
-    >
-      <Icon name={icons.scissors}/>"Snip"
-    </button>
+    <SnipButton class.primary={not @is_ready}/>
     <Button class.primary={@is_ready} disabled={not game.can_serve} on.press={serve(value)}>
       <Icon name={icons.cup_soda}/>"Serve"
     </Button>
@@ -72,15 +61,9 @@ view Controls() {
 }
 
 fn serve(press: Press) {
-  if not half_second.follows_dialog(press) and not half_second.follows_opening(press) { game.serve() }
-}
-
-// Left to the browser, Space would press the button as it came up.
-fn snip_by_key(event: KeyEvent) {
-  if event.key != " " and event.key != "Enter" { return }
-  event.prevent_default()
-  sound.wake()
-  if not event.repeat { game.snip() }
+  if not half_second.follows_dialog(press) and not half_second.follows_opening(press) {
+    game.serve()
+  }
 }
 
 view Onward(has_star: Bool) {

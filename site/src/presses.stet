@@ -1,7 +1,6 @@
 // Decides which clicks and taps press a button.
 import browser
 import ./rules/geometry { Point, point }
-import ./sound
 
 const double_click_time = 500ms
 
@@ -67,7 +66,6 @@ pub view Button(children: view(), disabled: Bool = false, on.press: Press, ...bu
     if held.id != up.id { return }
     @finger = none
     if disabled or not up.touch or not @has_company { return }
-    sound.wake()
     on.press(count_tap(held.began))
   }
 

@@ -13,9 +13,14 @@ pub port Speaker {
   play(tone: Tone)
 }
 
-// A browser only allows sound that's set up during a click or a key press. A finger that's still
-// down doesn't count, so this can't be left until the first snip.
-pub fn wake() { Speaker.wake() }
+// A browser only allows sound that's set up during a click or a key press, and a finger counts only
+// as it lifts. These listeners capture, so they run ahead of the snip that the same press makes.
+pub fn wake_at_any_press() {
+  document.on_pointerdown(down => if down.pointer_type == "mouse" { Speaker.wake() }, capture: true)
+  document.on_pointerup(_ => Speaker.wake(), capture: true)
+  document.on_click(_ => Speaker.wake(), capture: true)
+  document.on_keydown(down => if down.key is " " | "Enter" { Speaker.wake() }, capture: true)
+}
 
 pub fn toggle() { @muted.set(not @is_muted) }
 

@@ -1,9 +1,9 @@
-// Leads the loop and snaps it, by mouse, by finger or by the arrow keys.
+// Leads the loop by mouse, by finger or by the arrow keys, and tells a tap on the cabin from a
+// drag.
 import ./art/paint { scene_width, wall }
 import ./game
-import ./half_second
 import ./rules/geometry { Point, point }
-import ./sound
+import ./snipping
 
 // A finger is tapping, and not dragging, if it stays within this many pixels and lifts this soon.
 const tap_slop = 8.0
@@ -23,24 +23,18 @@ fn units_per_pixel(event: PointerEvent) -> F64 { scene_width / event.width }
 
 fn is_mouse(event: PointerEvent) -> Bool { not event.touch and not event.pen }
 
-pub fn snip_by_pointer(event: PointerEvent) {
-  if is_mouse(event) { sound.wake() }
-  if not half_second.is_running() { game.snip() }
-}
-
-// A snip is all timing, so it comes as the press begins. The exception is a finger that may be
-// about to drag the loop. That snips when it lifts, and the game waits for it, so the outline is
-// still the one that it landed on. A second finger doesn't have to wait.
+// A press snips at once, unless it's a finger that may be about to drag the loop. That snips when
+// it lifts, and the game waits for it, so the outline is still the one that it landed on. A second
+// finger doesn't have to wait.
 pub fn press(event: PointerEvent) {
   if event.button != 0 { return }
   if is_mouse(event) or game.breakfast.rigging == :clipped {
-    snip_by_pointer(event)
+    snipping.by_pointer()
   } else if edit @finger is some(first) {
     first.is_tap = false
-    snip_by_pointer(event)
+    snipping.by_pointer()
   } else {
-    is_tap = game.is_playing and game.cabin.can_snip() and not half_second.is_running()
-    @finger = Finger { id: event.id, last_place: place_of(event), is_tap }
+    @finger = Finger { id: event.id, last_place: place_of(event), is_tap: snipping.can_begin_tap() }
   }
 }
 
@@ -67,8 +61,7 @@ pub fn waits_for_tap(seconds: F64) -> Bool {
 }
 
 pub fn lift(event: PointerEvent) {
-  sound.wake()
-  if @finger is some(held) and held.id == event.id and held.is_tap { snip_by_pointer(event) }
+  if @finger is some(held) and held.id == event.id and held.is_tap { snipping.by_pointer() }
   cancel(event)
 }
 
