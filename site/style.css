@@ -10,6 +10,7 @@
   --panel: #131d38;
   --juice: #ffab1f;
   --thread: #8ff5e0;
+  --dim-text: #b9c2d9;
 }
 
 body { background: radial-gradient(120% 90% at 30% 0%, #16224a, var(--space) 70%) fixed var(--space) }
@@ -28,9 +29,9 @@ body { background: radial-gradient(120% 90% at 30% 0%, #16224a, var(--space) 70%
 }
 
 .game > header { display: flex; grid-column: 1 / -1; gap: 0.25rem; align-items: center }
-.game > header p { margin: 0.3rem auto 0 0.75rem; color: #b9c2d9 }
+.game > header p { margin: 0.3rem auto 0 0.75rem; color: var(--dim-text) }
 
-.game > header button { width: 2.5rem; height: 2.5rem; color: #b9c2d9; font-size: 1.2rem }
+.game > header button { width: 2.5rem; height: 2.5rem; color: var(--dim-text); font-size: 1.2rem }
 
 h1 { display: flex; gap: 0.4em; align-items: center; margin: 0; white-space: nowrap }
 

@@ -9,7 +9,7 @@
 
 header { display: flex; grid-column: 1 / -1; align-items: baseline; justify-content: space-between }
 h2, p { margin: 0; font-size: 0.9rem }
-p { color: #b9c2d9 }
+p { color: var(--dim-text) }
 
 button {
   display: flex;

@@ -22,7 +22,7 @@
 .result > :global(.stars) { font-size: max(1.6rem, 6.5cqw) }
 h2, p { margin: 0 }
 h2 { color: var(--juice); font-size: 1.6em }
-.figures { display: flex; flex-wrap: wrap; gap: 0 1.2em; justify-content: center; color: #b9c2d9; font-size: 0.9em }
+.figures { display: flex; flex-wrap: wrap; gap: 0 1.2em; justify-content: center; color: var(--dim-text); font-size: 0.9em }
 .figures b { color: white }
 .carried { color: var(--thread); font-weight: 700 }
 

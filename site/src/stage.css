@@ -45,7 +45,7 @@ canvas { display: block; width: 100%; aspect-ratio: 1060 / 790; border-radius: 1
 }
 
 .plates li { display: grid; place-content: center; margin: 0; text-align: center }
-.plates span { color: #b9c2d9 }
+.plates span { color: var(--dim-text) }
 .plates b { color: var(--juice); font-size: 1.4em }
 .plates small { color: var(--thread); font-size: 1em; white-space: nowrap }
 .plates em { color: var(--thread); font-style: normal; font-weight: 700 }

@@ -32,7 +32,7 @@ pub fn hint(breakfast: Breakfast, cabin: Cabin, can_start_over: Bool) -> Text {
   }
 }
 
-fn progress(portions: Int, cups: Int, snips_left: Int, can_start_over: Bool = true) -> Text {
+fn progress(portions: Int, cups: Int, snips_left: Int, can_start_over: Bool) -> Text {
   advice = if portions == cups {
     "Serve them before they meet!"
   } else if portions == cups + 1 {

@@ -1,6 +1,6 @@
 import ./geometry { encloses }
 
-const still_air = Air { breeze: 40.0 }
+const steady_breeze = Air { breeze: 40.0 }
 
 fn round_blob(drops: Drops, center: Point, velocity: Point = point(40.0, 0.0)) -> Blob {
   Blob { drops, center, velocity, wobble: Wobble.resembling(_ => 1.0) }
@@ -9,7 +9,7 @@ fn round_blob(drops: Drops, center: Point, velocity: Point = point(40.0, 0.0)) -
 fn upright(x: F64) -> Line { Line { through: point(x, 0.0), normal: point(1.0, 0.0) } }
 
 fn drift(edit blob: Blob, seconds: Int) {
-  for _ in 0..seconds * 50 { blob.advance(0.02, still_air) }
+  for _ in 0..seconds * 50 { blob.advance(0.02, steady_breeze) }
 }
 
 // A circle's cap that begins half a radius from the center has 19.55% of its area.
@@ -91,8 +91,8 @@ test "the pieces of a cut come apart without meeting" (variation: u8, offset: i8
   (behind, in_front) = blob.split(upright(500.0 + F64(offset) / 2.0)) else return
   var left = behind, right = in_front
   for _ in 0..60 {
-    left.advance(0.05, still_air)
-    right.advance(0.05, still_air)
+    left.advance(0.05, steady_breeze)
+    right.advance(0.05, steady_breeze)
     expect not left.meets(right)
   }
 }

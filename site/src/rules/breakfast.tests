@@ -88,9 +88,9 @@ test "the simulated player can't win without enough snips" {
   expect not can_be_won(Breakfast { ..breakfast, snips: breakfast.orders.size - 2 })
 }
 
-test "a mystery order has enough snips, no twins, and juice that fits the loop" (seed: Int) {
+test "a mystery order has a snip for each cup, no twins, and juice that fits the loop" (seed: Int) {
   breakfast = mystery(seed)
-  expect 3 <= breakfast.orders.size <= 5 and breakfast.snips >= breakfast.orders.size - 1
+  expect 3 <= breakfast.orders.size <= 5 and breakfast.snips >= breakfast.orders.size
   expect Set.of(breakfast.orders.map(order => order.member)).size == breakfast.orders.size
   expect breakfast.set_out().total_drops <= 170
 }
