@@ -106,8 +106,8 @@ test "a tour that was saved before there were seconds goes on from where it was"
 test "a tour that was saved before any two could share a cup goes on from where it was" {
   set_time_limit(120s)
   tab = open_game()
-  served = `[{"portions":[30,24,18,18],"snips_left":0,"allows_seconds":true}]`
-  tab.store(:local, tour_key, `{"seed":1,"served":` + served + "}")
+  save = `{"seed":1,"served":[{"portions":[30,24,18,18],"snips_left":0,"allows_seconds":true}]}`
+  tab.store(:local, tour_key, save)
   tab.reload()
   tab.click("Tour")
   expect plates(tab)

@@ -1,10 +1,11 @@
 import sim { always }
 import test_tabs { BrowserTab, css, wait }
 import ./helpers {
-  closing, on_morning, on_second_morning, open_game, plates, portions, result, resume_tour,
-  serve_on_tour, standing, title,
+  closing, on_second_morning, open_game, plates, portions, result, resume_tour, serve_on_tour,
+  standing, title,
 }
 import ./rules/blob { Drops }
+import ./rules/fixtures { logbook_on }
 import ./rules/logbook { Entry }
 
 with test_tabs
@@ -95,8 +96,8 @@ fn expect_to_fit(tab: BrowserTab, button: Str) {
 
 test "six crew, nine snips and their closing card fit a laptop and a phone" {
   set_time_limit(120s)
-  var logbook = on_morning(9)
-  logbook.served.push(Entry { portions: [26, 20, 32, 28, 22, 22], snips_left: 3 })
+  var logbook = logbook_on(9)
+  logbook.served.push(Entry([26, 20, 32, 28, 22, 22], 3))
   tab = open_game()
   resume_tour(tab, logbook)
   expect tab.count(css(".snips span")) == 9 and tab.is_visible("9 snips left")

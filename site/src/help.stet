@@ -54,6 +54,7 @@ view Rules() {
 
 view StarGuide() {
   limits = [(1, one_star_shortfall), (2, two_star_shortfall), (3, three_star_shortfall)]
+
   <ul>
     for (stars, drops) in limits key stars {
       <li><Stars count={stars}/>"Everyone is at most {drops} drops short"</li>

@@ -148,17 +148,6 @@ pub fn resume_tour(tab: BrowserTab, logbook: Logbook) {
 // A tour that has served 25, 27 and 38 on its first morning, with a snip left.
 pub fn on_second_morning() -> Logbook { Logbook { seed: 1, served: [Entry([25, 27, 38], 1)] } }
 
-// Every morning before this one is served exactly.
-pub fn on_morning(morning: Int) -> Logbook {
-  var logbook = Logbook { seed: 1 }
-  for _ in 1..morning {
-    (today, _) = logbook.resume() else panic("the tour was dropped")
-    logbook.served.push(Entry { portions: today.cups(), snips_left: 0 })
-  }
-
-  logbook
-}
-
 // The same tour with its juice in these portions, which are well apart.
 pub fn cut_into(logbook: Logbook, portions: [Drops], snips_left: Size) -> Logbook {
   (_, uncut) = logbook.resume() else panic("the tour was dropped")

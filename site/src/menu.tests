@@ -50,10 +50,13 @@ test "the menu doesn't show new stars until the juice lands" {
 
 test "nothing on the page changes during a pour, whatever the best score was before" {
   set_time_limit(120s)
-  before = each(0, 1, 3)
+  (before, save) = each(
+    (0, `{"best":{"thirds":{"stars":2,"error":8},"halves":{"error":4,"stars":0}}}`),
+    (1, `{"best":{"thirds":{"stars":2,"error":8},"halves":{"error":4,"stars":1}}}`),
+    (3, `{"best":{"thirds":{"stars":2,"error":8},"halves":{"error":4,"stars":3}}}`),
+  )
   tab = open_game()
-  best = `"thirds":{"stars":2,"error":8},"halves":{"error":4,"stars":` + "{before}"
-  tab.store(:local, "juice-in-orbit.scores", `{"best":{` + best + "}}}")
+  tab.store(:local, "juice-in-orbit.scores", save)
   begin_perfect_pour(tab)
   pouring = tab.screen()
   expect menu_stars(tab) == ("{before + 2} of 24 stars", before)

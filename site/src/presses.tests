@@ -1,10 +1,11 @@
 import json
 import test_tabs { BrowserTab, css, wait }
 import ./helpers {
-  cabin, cut_into, hold, on_morning, open_game, open_on_phone, portions, resume_tour, saved_tour,
+  cabin, cut_into, hold, open_game, open_on_phone, portions, resume_tour, saved_tour,
   scroll_to_bottom, title, tour_key,
 }
 import ./rules/blob { Drops }
+import ./rules/fixtures { logbook_on }
 import ./rules/logbook { Logbook }
 import ./sound { FakeSpeaker, Speaker }
 
@@ -55,7 +56,7 @@ test "a double tap on Tour doesn't spend a snip, though the page jumps under the
 test "a double tap on Next opens the next morning uncut" {
   set_time_limit(120s)
   tab = open_on_phone(375, 553)
-  resume_tour(tab, cut_into(on_morning(8), [30, 24, 36, 32, 18], 0))
+  resume_tour(tab, cut_into(logbook_on(8), [30, 24, 36, 32, 18], 0))
   tab.press("s")
   wait(1s)
   scroll_to_bottom(tab)

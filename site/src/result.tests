@@ -1,8 +1,9 @@
 import test_tabs { BrowserTab, css, wait }
 import ./helpers {
-  cut_into, expect_result_in_cabin, on_morning, open_game, open_on_phone, plates, result,
-  resume_tour, scroll_to_bottom, serve_on_tour, standing,
+  cut_into, expect_result_in_cabin, open_game, open_on_phone, plates, result, resume_tour,
+  scroll_to_bottom, serve_on_tour, standing,
 }
+import ./rules/fixtures { logbook_on }
 import ./rules/logbook { Logbook }
 
 with test_tabs
@@ -88,7 +89,7 @@ test "the crew don't mutiny when two small portions would make a drink, even aft
 test "the longest result fits in the cabin" {
   set_time_limit(120s)
   tab = open_game()
-  resume_tour(tab, on_morning(9))
+  resume_tour(tab, logbook_on(9))
   serve_on_tour(tab, [29, 23, 34, 30, 9, 9, 8, 8], 0)
   wait(1s)
   expect result(tab)[1..] == [
@@ -136,8 +137,8 @@ fn get_ready_for(tab: BrowserTab, outcome: Outcome) -> Str {
       return "Try again"
     }
     :morning => resume_tour(tab, cut_into(Logbook { seed: 1 }, [25, 27, 38], 1))
-    :mutiny => resume_tour(tab, cut_into(on_morning(9), [100, 50], 1))
-    :longest => resume_tour(tab, cut_into(on_morning(9), [29, 23, 34, 30, 9, 9, 8, 8], 0))
+    :mutiny => resume_tour(tab, cut_into(logbook_on(9), [100, 50], 1))
+    :longest => resume_tour(tab, cut_into(logbook_on(9), [29, 23, 34, 30, 9, 9, 8, 8], 0))
   }
 
   if outcome == :mutiny { "New tour" } else { "Next" }

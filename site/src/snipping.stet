@@ -1,5 +1,5 @@
-// The Snip button, and what a click or a tap does on it or on the cabin. A snip is all timing, so it
-// comes as the press begins.
+// The Snip button, and what a click or a tap does on it or on the cabin. A snip is all timing, so
+// it comes as the press begins.
 import icons { Icon }
 import ./game
 import ./half_second

@@ -1,12 +1,7 @@
+import ./fixtures { round_blob, upright }
 import ./geometry { encloses }
 
 const steady_breeze = Air { breeze: 40.0 }
-
-fn round_blob(drops: Drops, center: Point, velocity: Point = point(40.0, 0.0)) -> Blob {
-  Blob { drops, center, velocity, wobble: Wobble.resembling(_ => 1.0) }
-}
-
-fn upright(x: F64) -> Line { Line { through: point(x, 0.0), normal: point(1.0, 0.0) } }
 
 fn drift(edit blob: Blob, seconds: Int) {
   for _ in 0..seconds * 50 { blob.advance(0.02, steady_breeze) }

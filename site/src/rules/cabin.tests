@@ -1,14 +1,11 @@
 import math { tau }
 import ./blob { cabin_height, cabin_width }
+import ./fixtures { round_blob }
 import ./geometry { heading, overlap, point }
 import ./thread { Rigging }
 import ./wobble { Wobble }
 
 const middle = point(500.0, 280.0)
-
-fn round_blob(drops: Drops, center: Point) -> Blob {
-  Blob { drops, center, velocity: point(40.0, 0.0), wobble: Wobble.resembling(_ => 1.0) }
-}
 
 fn cabin_with(center: Point, snips: Size, rigging: Rigging = :clipped) -> Cabin {
   Cabin(round_blob(120, center), Loop(rigging, middle), snips, Air { breeze: 40.0 })

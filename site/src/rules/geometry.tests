@@ -1,3 +1,5 @@
+import ./fixtures { upright }
+
 fn square(x: F64, y: F64, side: F64) -> List<Point> {
   [point(x, y), point(x + side, y), point(x + side, y + side), point(x, y + side)]
 }
@@ -7,8 +9,6 @@ fn letter_c() -> List<Point> {
   corners = [(0, 0), (30, 0), (30, 10), (10, 10), (10, 20), (30, 20), (30, 30), (0, 30)]
   corners.map(((x, y)) => point(F64(x), F64(y)))
 }
-
-fn upright(x: F64) -> Line { Line { through: point(x, 0.0), normal: point(1.0, 0.0) } }
 
 expect area(letter_c()) == 700.0
 expect area([]) == 0.0

@@ -1,22 +1,14 @@
+import ./fixtures { logbook_on }
 import ./geometry { point }
 import ./thread { Loop }
 
-fn read_back(logbook: Logbook) -> Logbook { json.decode<Logbook>(json.encode(logbook)) }
+fn read_save(text: Str) -> Logbook { json.decode<Logbook>(text) }
+
+fn read_back(logbook: Logbook) -> Logbook { read_save(json.encode(logbook)) }
 
 fn cabin_of(logbook: Logbook) -> Cabin {
   (_, cabin) = logbook.resume() else panic("the tour was dropped")
   cabin
-}
-
-// Every morning before this one is served exactly.
-fn logbook_on(morning: Int, seed: Int = 1) -> Logbook {
-  var logbook = Logbook { seed }
-  for _ in 1..morning {
-    (today, _) = logbook.resume() else panic("the tour was dropped")
-    logbook.served.push(Entry(today.cups(), 0))
-  }
-
-  logbook
 }
 
 // Leads the loop to the middle of the juice, and cuts it.
@@ -55,14 +47,11 @@ test "a tour that has ended has a score, and no morning to carry on with" {
   expect logbook.replay() is some(tour) and tour.ending?.name == ending and tour.score.stars == 2
 }
 
-// The text is as it was saved before there were seconds.
-fn first_morning_of_old(portions: Str) -> Logbook {
-  served = `[{"portions":[` + portions + `],"snips_left":0}]`
-  json.decode<Logbook>(`{"seed":1,"served":` + served + `,"afloat":null,"has_given_up":false}`)
-}
-
+// This test and the next three have the text that older builds saved.
 test "a morning from before seconds stands as it was served, and the next one has them" {
-  logbook = first_morning_of_old("28,22,34,6")
+  logbook = read_save(
+    `{"seed":1,"served":[{"portions":[28,22,34,6],"snips_left":0}],"afloat":null,"has_given_up":false}`
+  )
   (today, cabin) = logbook.resume() else panic("the tour was dropped")
   expect today.cups() == [32, 26, 38] and today.owed == [2, 2, 2] and cabin.total_drops == 96
 
@@ -72,28 +61,32 @@ test "a morning from before seconds stands as it was served, and the next one ha
 }
 
 test "two mornings from before seconds still lead to the same third" {
-  served = `[{"portions":[28,22,34,6],"snips_left":0},{"portions":[32,26,38],"snips_left":0}]`
-  logbook = json.decode<Logbook>(`{"seed":1,"served":` + served + "}")
+  logbook = read_save(
+    `{"seed":1,"served":[{"portions":[28,22,34,6],"snips_left":0},{"portions":[32,26,38],"snips_left":0}]}`
+  )
   (today, _) = logbook.resume() else panic("the tour was dropped")
   expect today.title == "Morning 3" and today.cups() == [30, 24, 36, 32]
 }
 
 test "a mutiny from before seconds isn't undone by them" {
-  expect first_morning_of_old("30,14,36,10").replay()?.ending == :mutiny
-}
-
-// The text is as it was saved while only a spare portion could be seconds.
-fn first_morning_with_spare_seconds(portions: Str) -> Logbook {
-  served = `[{"portions":[` + portions + `],"snips_left":0,"allows_seconds":true}]`
-  json.decode<Logbook>(`{"seed":1,"served":` + served + `,"afloat":null,"has_given_up":false}`)
+  logbook = read_save(
+    `{"seed":1,"served":[{"portions":[30,14,36,10],"snips_left":0}],"afloat":null,"has_given_up":false}`
+  )
+  expect logbook.replay()?.ending == :mutiny
 }
 
 test "a morning from before any two could share a cup stands, and so does its mutiny" {
-  logbook = read_back(first_morning_with_spare_seconds("30,24,18,18"))
+  saved = read_save(
+    `{"seed":1,"served":[{"portions":[30,24,18,18],"snips_left":0,"allows_seconds":true}],"afloat":null,"has_given_up":false}`
+  )
+  logbook = read_back(saved)
   (today, _) = logbook.resume() else panic("the tour was dropped")
   expect today.cups() == [18, 30, 42] and today.owed == [-12, 6, 6]
   expect logbook.replay()?.score.stars == 1
-  expect first_morning_with_spare_seconds("42,20,14,14").replay()?.ending == :mutiny
+  mutinous = read_save(
+    `{"seed":1,"served":[{"portions":[42,20,14,14],"snips_left":0,"allows_seconds":true}],"afloat":null,"has_given_up":false}`
+  )
+  expect mutinous.replay()?.ending == :mutiny
 }
 
 test "servings that the rules rule out are refused" {
@@ -155,7 +148,7 @@ test "a wobble or a loop that has been tampered with is refused" {
     (`"resting_angle":`, `"resting_angle":0,"was":`),
   )
   expect text.contains(from)
-  expect json.decode<Logbook>(text.replace(from, to)).resume() is none
+  expect read_save(text.replace(from, to)).resume() is none
 }
 
 type Morning = Int where 1 <= it <= 16

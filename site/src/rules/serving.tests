@@ -1,6 +1,5 @@
 import random
-
-fn amounts(serving: Serving) -> List<Size> { serving.drinks.map(drink => drink.got) }
+import ./fixtures { amounts }
 
 test "each cup gets the portion that suits it" {
   serving = serve([83, 37], [40, 80])

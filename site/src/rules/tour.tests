@@ -1,4 +1,5 @@
 import ./breakfast { menu }
+import ./fixtures { amounts }
 import ./ledger { rations }
 import ./serving { plain_serving, serve }
 import ./thread { Rigging }
@@ -9,8 +10,6 @@ fn serve_morning(edit tour: Tour, portions: [Size], snips_left: Size = 0) -> Ser
   tour.record(serving, snips_left)
   serving
 }
-
-fn amounts(serving: Serving) -> List<Size> { serving.drinks.map(drink => drink.got) }
 
 // The cups, what's owed, the drops afloat and the snips.
 fn figures(tour: Tour) -> (List<Size>, List<Int>?, Int, Int) {
