@@ -1,7 +1,7 @@
 import test_tabs { BrowserTab, css, wait }
+import ./gestures { click_here, close_help_over }
 import ./helpers {
-  cabin, click_here, close_help_over, meter, open_game, portions, result, serve_first_breakfast,
-  serve_on_tour, title,
+  cabin, meter, open_game, portions, result, serve_first_breakfast, serve_on_tour, title,
 }
 
 with test_tabs

@@ -2,11 +2,10 @@ import json
 import test_tabs { BrowserTab, becomes_true, wait }
 import ./helpers {
   cut_into, on_second_morning, open_game, plates, point_in_cabin, portions, result, resume_tour,
-  saved_tour, serve_on_tour, standing, title, tour_key,
+  saved_tour, serve_first_breakfast, serve_on_tour, standing, title, tour_key,
 }
 import ./rules/blob { Drops }
 import ./rules/geometry { point }
-import ./rules/logbook { Logbook }
 
 with test_tabs
 
@@ -51,7 +50,7 @@ test "playing another breakfast doesn't undo a merge, or touch the tour" {
   expect becomes_true(3s, () => portions(tab) == [90])
   merged = saved_tour(tab)
   tab.click("Half and half, 0 of 3 stars")
-  helpers.serve_first_breakfast(tab, 4.4s)
+  serve_first_breakfast(tab, 4.4s)
   expect saved_tour(tab) == merged and standing(tab) == ["Morning 1 is under way", "No best yet"]
   tab.click("Tour")
   expect portions(tab) == [90] and tab.is_visible("2 snips left") and tab.is_enabled("Serve")

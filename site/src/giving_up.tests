@@ -1,8 +1,9 @@
 import json
 import test_tabs { BrowserTab, css, wait }
+import ./gestures { click_here, close_help_over }
 import ./helpers {
-  cabin, click_here, close_help_over, closing, color_in_cabin, cut_into, on_second_morning,
-  open_game, portions, resume_tour, saved_tour, serve_on_tour, standing, title, tour_key,
+  cabin, closing, color_in_cabin, cut_into, on_second_morning, open_game, portions, resume_tour,
+  saved_tour, serve_on_tour, standing, title, tour_key,
 }
 
 with test_tabs

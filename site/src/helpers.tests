@@ -24,9 +24,6 @@ pub fn open_on_phone(width: Int, height: Int) -> BrowserTab {
   tab
 }
 
-// Turns the wheel over a part of the panel, as a swipe would.
-pub fn scroll_to_bottom(tab: BrowserTab) { tab.scroll_by(css("aside h2:not(nav h2)"), 0.0, 2000.0) }
-
 pub fn title(tab: BrowserTab) -> Text { tab.texts(css(".panel h2")).join("") }
 pub fn meter(tab: BrowserTab) -> List<Text> { tab.texts(css(".meter span")) }
 pub fn plates(tab: BrowserTab) -> List<Text> { tab.texts(css(".plates li")) }
@@ -70,62 +67,6 @@ pub fn expect_result_in_cabin(tab: BrowserTab) {
   expect left <= card.x - canvas.x <= right - card.width
   expect top <= card.y - canvas.y <= bottom - card.height
   expect not tab.overflows_horizontally(css("html, .result"))
-}
-
-pub fn click_here(tab: BrowserTab) {
-  tab.pointer_down()
-  tab.pointer_up()
-}
-
-// Opens the help, and closes it by a click outside it, over this button.
-pub fn close_help_over(tab: BrowserTab, button: Str) {
-  under = tab.bounding_box(button)
-  tab.click("How to play")
-  help = tab.bounding_box(css("dialog"))
-  tab.point_at(css("dialog"), under.x + under.width - 5.0 - help.x, under.y + 10.0 - help.y)
-  click_here(tab)
-  expect tab.count(css("dialog")) == 0
-}
-
-// Every way that there is to snip.
-pub type Press =
-  | mouse
-  | finger
-  | second_finger
-  | space
-  | mouse_on_button
-  | finger_on_button
-  | space_on_button
-  | enter_on_button
-  | screen_reader
-
-// Makes the press, and lets go after `time`.
-pub fn hold(tab: BrowserTab, press: Press, time: Duration) {
-  match press {
-    :mouse | :mouse_on_button => {
-      tab.hover(if press == :mouse { cabin } else { "Snip" })
-      tab.pointer_down()
-      wait(time)
-      tab.pointer_up()
-    }
-    :finger | :second_finger | :finger_on_button => {
-      tab.finger_down(if press == :finger_on_button { "Snip" } else { cabin }, 20.0, 20.0)
-      if press == :second_finger { tab.finger_down(cabin, 200.0, 20.0, finger: 2) }
-      wait(time)
-      if press == :second_finger { tab.finger_up(finger: 2) }
-      tab.finger_up()
-    }
-    :space | :space_on_button | :enter_on_button => {
-      key = if press == :enter_on_button { "enter" } else { "space" }
-      tab.focus(if press == :space { cabin } else { "Snip" })
-      tab.key_down(key)
-      wait(time)
-      tab.key_repeat(key)
-      tab.key_up(key)
-    }
-    // Its click has a count of 0.
-    :screen_reader => tab.fire_event("Snip", "click", detail: "0")
-  }
 }
 
 pub const tour_key = "juice-in-orbit.tour"

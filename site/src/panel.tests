@@ -1,4 +1,5 @@
 import test_tabs { BrowserTab, css, wait }
+import ./gestures { touch }
 import ./helpers {
   cabin, closing, cut_into, on_second_morning, open_on_phone, pixel, portions, resume_tour,
   saved_tour, title,
@@ -6,9 +7,9 @@ import ./helpers {
 
 with test_tabs
 
+// The first thumb is down already.
 fn tap_with_other_thumb(tab: BrowserTab, button: Str) {
-  tab.finger_down(button, 20.0, 15.0, finger: 2)
-  tab.finger_up(finger: 2)
+  touch(tab, button, 2, () => {})
 }
 
 test "one thumb snips and serves while the other leads the loop" {
@@ -33,11 +34,12 @@ type Company = stays | lifts_first | lands_later
 fn tap_in_company(tab: BrowserTab, button: Str, company: Company) {
   if company != :lands_later { tab.finger_down(cabin, 20.0, 20.0) }
   wait(450ms)
-  tab.finger_down(button, 20.0, 15.0, finger: 2)
-  if company == :lands_later { tab.finger_down(cabin, 20.0, 20.0) }
-  wait(450ms)
-  if company == :lifts_first { tab.finger_up() }
-  tab.finger_up(finger: 2)
+  touch(tab, button, 2, () => {
+    if company == :lands_later { tab.finger_down(cabin, 20.0, 20.0) }
+    wait(450ms)
+    if company == :lifts_first { tab.finger_up() }
+  })
+
   if company != :lifts_first { tab.finger_up() }
 }
 

@@ -1,8 +1,8 @@
 import json
 import test_tabs { BrowserTab, css, wait }
+import ./gestures { Pointer, clicks_and_taps, press_with, scroll_to_bottom, snip_by }
 import ./helpers {
-  cabin, cut_into, hold, open_game, open_on_phone, portions, resume_tour, saved_tour,
-  scroll_to_bottom, title, tour_key,
+  cabin, cut_into, open_game, open_on_phone, portions, resume_tour, saved_tour, title, tour_key,
 }
 import ./rules/blob { Drops }
 import ./rules/fixtures { logbook_on }
@@ -95,25 +95,6 @@ fn reach(tab: BrowserTab, opening: Opening) -> Str {
   }
 }
 
-type Pointer = mouse | finger | other_thumb
-
-// Presses the button, and lets go after `time`.
-fn press_with(tab: BrowserTab, pointer: Pointer, button: Str, time: Duration = 0ms) {
-  if pointer == :mouse {
-    tab.hover(button)
-    tab.pointer_down()
-    wait(time)
-    tab.pointer_up()
-    return
-  }
-
-  if pointer == :other_thumb { tab.finger_down(css("h1"), 5.0, 5.0, finger: 2) }
-  tab.finger_down(button, 20.0, 15.0)
-  wait(time)
-  tab.finger_up()
-  if pointer == :other_thumb { tab.finger_up(finger: 2) }
-}
-
 // The loop twangs whenever it snaps, even at thin air.
 fn snaps() -> Int { Speaker.heard.count(tone => tone.from == 1900.0) }
 
@@ -124,22 +105,16 @@ test "for half a second after a click or a tap opens anything, no click or tap s
   before = snaps()
   for pause in [50ms, 400ms] {
     wait(pause)
-    for press in [
-      helpers.Press.mouse,
-      :finger,
-      :second_finger,
-      :mouse_on_button,
-      :finger_on_button,
-    ] {
-      hold(tab, press, 0ms)
-      expect (press, snaps()) == (press, before)
+    for way in clicks_and_taps {
+      snip_by(tab, way)
+      expect (way, snaps()) == (way, before)
     }
   }
 
   // This begins within the half second, and ends after it.
-  hold(tab, :finger, 100ms)
+  snip_by(tab, :finger, time: 100ms)
   expect snaps() == before
-  hold(tab, :finger, 0ms)
+  snip_by(tab, :finger)
   expect snaps() == before + 1
 }
 
@@ -164,7 +139,7 @@ test "keys work as soon as a tap opens a morning, and so do taps if a key opened
   save_cut_morning(tab)
   if is_opened_by_key { tab.press_in("Tour", "enter") } else { tab.tap("Tour") }
   wait(50ms)
-  hold(tab, if is_opened_by_key { :finger } else { :space_on_button }, 0ms)
+  snip_by(tab, if is_opened_by_key { :finger } else { :space_on_button })
   expect portions(tab).size == 3
   if is_opened_by_key { tab.tap("Serve") } else { tab.press_in("Serve", "enter") }
   expect tab.is_visible("Pouring…")

@@ -1,7 +1,8 @@
 import test_tabs { BrowserTab, css, wait }
+import ./gestures { scroll_to_bottom }
 import ./helpers {
-  cut_into, expect_result_in_cabin, open_game, open_on_phone, plates, result, resume_tour,
-  scroll_to_bottom, serve_on_tour, standing,
+  cabin, cut_into, expect_result_in_cabin, open_game, open_on_phone, plates, portions, result,
+  resume_tour, serve_on_tour, standing, title,
 }
 import ./rules/fixtures { logbook_on }
 import ./rules/logbook { Logbook }
@@ -41,7 +42,7 @@ test "seconds that overfill a cup are in the ledger, even after a reload" {
   tab.reload()
   tab.click("Tour")
   expect plates(tab) == ["Imani wants 26 4 ahead", "Kenji wants 26 owed 2", "Sofia wants 38 owed 2"]
-  expect helpers.portions(tab) == [90] and tab.is_visible("4 snips left")
+  expect portions(tab) == [90] and tab.is_visible("4 snips left")
 }
 
 test "the pour and the ledger agree on who has seconds, between two who are equally short" {
@@ -118,7 +119,7 @@ test "a short phone shows the result, the faces and the plates once the juice la
   (width, height) = each((375, 629), (375, 553), (360, 560), (320, 568))
   tab = open_on_phone(width, height)
   wait(4.4s)
-  tab.tap(helpers.cabin)
+  tab.tap(cabin)
   scroll_to_bottom(tab)
   tab.tap("Serve")
   wait(3s)
@@ -169,5 +170,5 @@ test "on a laptop, and on a phone that's on its side, Next is in sight too and E
   button = tab.bounding_box(onward)
   expect (button.y + button.height).round() <= F64(height)
   tab.press("enter")
-  expect helpers.title(tab) == "Morning 2"
+  expect title(tab) == "Morning 2"
 }

@@ -1,5 +1,6 @@
 import test_tabs { BrowserTab, wait }
-import ./helpers { Press, cabin, hold, open_game, portions }
+import ./gestures { WayToSnip, snip_by }
+import ./helpers { cabin, open_game, portions }
 
 // Like a browser, this plays nothing until it has been woken.
 pub shared data FakeSpeaker { is_awake: Bool = false, heard: List<Tone> = [] }
@@ -50,12 +51,12 @@ fn return_to_unclipped() -> BrowserTab {
 
 test "the first press of a visit is heard, unless it's a finger that snips as it lands" {
   set_time_limit(120s)
-  press = each(Press.all)
+  way = each(WayToSnip.all)
   tab = return_to_unclipped()
   wait(4s)
-  hold(tab, press, 0ms)
+  snip_by(tab, way)
   expect portions(tab).size == 2
 
   // A browser allows no sound until a finger lifts.
-  expect pitches().size == if press is :second_finger | :finger_on_button { 0 } else { 3 }
+  expect pitches().size == if way is :second_finger | :finger_on_button { 0 } else { 3 }
 }

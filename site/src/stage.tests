@@ -3,9 +3,10 @@
 import sim { always }
 import test_tabs { BrowserTab, TestColor, css, wait }
 import ./digits { read_number }
+import ./gestures { WayToSnip, click_here, clicks_and_taps, close_help_over, snip_by }
 import ./helpers {
-  Press, click_here, close_help_over, color_in_cabin, expect_result_in_cabin, hold, meter,
-  open_game, plates, point_in_cabin, portions, result,
+  color_in_cabin, expect_result_in_cabin, meter, open_game, plates, point_in_cabin, portions,
+  result,
 }
 import ./rules/blob { Blob }
 import ./rules/breakfast { menu }
@@ -184,12 +185,12 @@ test "every kind of press makes one cut, of the juice as it was when the press b
   (position, frames) = each((1, 100), (6, 50))
   var twins = open_twins(position)
   twins.tab.resize(800, 520)  // No pixels are read, and a small window is quicker.
-  for press in Press.all {
+  for way in WayToSnip.all {
     twins.play(frames)
     twins.cabin.snip()
     expect twins.cabin.blobs.size == 2
-    hold(twins.tab, press, 250ms)
-    expect (press, portions(twins.tab)) == (press, twins.cabin.portions().map(drops => Int(drops)))
+    snip_by(twins.tab, way, time: 250ms)
+    expect (way, portions(twins.tab)) == (way, twins.cabin.portions().map(drops => Int(drops)))
     expect twins.tab.count(css(".snips .spent")) == 1
     twins.tab.press("r")
     twins.cabin = menu[position].set_out()
@@ -232,16 +233,16 @@ test "for half a second after a click or a tap closes the help, no click or tap 
   tab = open_with_juice_in_loop(each(true, false))
   open_and_close_help(tab, each(Exit.click_button, :tap_button, :click_outside, :tap_outside))
   for pause in [450ms, 100ms] {
-    for press in [Press.mouse, :finger, :second_finger, :mouse_on_button, :finger_on_button] {
-      hold(tab, press, 0ms)
-      expect (press, portions(tab).size) == (press, 1)
+    for way in clicks_and_taps {
+      snip_by(tab, way)
+      expect (way, portions(tab).size) == (way, 1)
     }
 
     wait(pause)
   }
 
   // None of those shut the loop, or this would find it still opening.
-  hold(tab, :finger, 0ms)
+  snip_by(tab, :finger)
   expect portions(tab).size == 2
 }
 
@@ -250,14 +251,14 @@ test "a tap that begins just after the help closes doesn't snip when it lifts la
   tab = open_with_juice_in_loop(false)
   open_and_close_help(tab, :tap_button)
   wait(400ms)
-  hold(tab, :finger, 200ms)
+  snip_by(tab, :finger, time: 200ms)
   expect portions(tab).size == 1
 }
 
 test "a key snips as soon as the help closes, and so does a click if a key closed it" {
   set_time_limit(120s)
-  (exit, press) = each(
-    (Exit.click_button, Press.space),
+  (exit, way) = each(
+    (Exit.click_button, WayToSnip.space),
     (:click_outside, :space_on_button),
     (:tap_button, :enter_on_button),
     (:enter, :mouse),
@@ -265,7 +266,7 @@ test "a key snips as soon as the help closes, and so does a click if a key close
   )
   tab = open_with_juice_in_loop(false)
   open_and_close_help(tab, exit)
-  hold(tab, press, 0ms)
+  snip_by(tab, way)
   expect portions(tab).size == 2
 }
 

@@ -1,6 +1,7 @@
 import test_tabs { BrowserTab, css, wait }
+import ./gestures { click_here }
 import ./helpers {
-  cabin, click_here, color_in_cabin, open_game, pixel, plates, point_in_cabin, portions, result,
+  cabin, color_in_cabin, open_game, pixel, plates, point_in_cabin, portions, result,
 }
 
 with test_tabs
