@@ -1,8 +1,6 @@
 import test_tabs { BrowserTab, css, wait }
-import ./gestures { click_here, close_help_over }
-import ./helpers {
-  cabin, meter, open_game, portions, result, serve_first_breakfast, serve_on_tour, title,
-}
+import ./gestures { click_here, close_help_over, press_with }
+import ./helpers { Opening, cabin, meter, open_game, play_up_to, portions, result, title }
 
 with test_tabs
 
@@ -89,70 +87,50 @@ test "a double click on Back to breakfast doesn't spend a snip" {
   expect portions(tab).size == 2
 }
 
+// Closes the help over the button, which has to ignore clicks and taps for half a second.
+fn expect_button_to_wait(tab: BrowserTab, button: Str, has_answered: fn() -> Bool) {
+  close_help_over(tab, button)
+  wait(150ms)
+  click_here(tab)
+  tab.tap(button)
+
+  // This press begins within the half second, and ends after it.
+  wait(300ms)
+  press_with(tab, :mouse, button, time: 150ms)
+  expect not has_answered()
+  tab.click(button)
+  expect has_answered()
+}
+
 test "for half a second after a click closes the help, Serve, Start over and the menu ignore clicks" {
   set_time_limit(120s)
   tab = open_game()
   wait(4.4s)
   tab.press("space")
   button = each("Serve", "Start over", "Full house, 0 of 3 stars", "Mystery order")
-  close_help_over(tab, button)
-  wait(150ms)
-  click_here(tab)
-  tab.tap(button)
-
-  // This press begins within the half second, and ends after it.
-  wait(300ms)
-  tab.hover(button)
-  tab.pointer_down()
-  wait(150ms)
-  tab.pointer_up()
-  expect portions(tab) == [100, 20]
-  tab.click(button)
-  expect portions(tab) != [100, 20]
+  expect_button_to_wait(tab, button, () => portions(tab) != [100, 20])
 }
 
-type Onward = next | try_again | next_morning | new_tour
-
-// Plays as far as a result that has this way on, and returns its button.
-fn reach(tab: BrowserTab, way: Onward) -> Str {
-  if way is :next | :try_again {
-    serve_first_breakfast(tab, 4.4s)
-    return if way == :next { "Next" } else { "Try again" }
-  }
-
-  tab.click("Tour")
-  serve_on_tour(tab, if way == :new_tour { [20, 20, 50] } else { [25, 27, 38] }, 1)
-  wait(1s)
-  if way == :new_tour { "New tour" } else { "Next" }
+// Plays as far as a result, and returns each way on from one in turn.
+fn each_way_on(tab: BrowserTab) -> Str {
+  button = play_up_to(tab, each(Opening.next, :try_again, :next_morning, :new_tour))
+  tab.resize(1440, 800)  // In a smaller window, the help covers Try again.
+  button
 }
 
 test "for half a second after a click closes the help, Next, Try again and New tour ignore clicks" {
   set_time_limit(120s)
   tab = open_game()
-  button = reach(tab, each(Onward.all))
-  tab.resize(1440, 800)  // In a smaller window, the help covers Try again.
+  button = each_way_on(tab)
   shown = result(tab)
-  close_help_over(tab, button)
-  wait(150ms)
-  click_here(tab)
-  tab.tap(button)
-
-  // This press begins within the half second, and ends after it.
-  wait(300ms)
-  tab.hover(button)
-  tab.pointer_down()
-  wait(150ms)
-  tab.pointer_up()
-  expect not shown.is_empty() and result(tab) == shown
-  tab.click(button)
-  expect result(tab).is_empty()
+  expect_button_to_wait(tab, button, () => result(tab) != shown)
+  expect not shown.is_empty() and result(tab).is_empty()
 }
 
 test "a key presses Next, Try again or New tour as soon as a click has closed the help" {
   set_time_limit(120s)
   tab = open_game()
-  button = reach(tab, each(Onward.all))
-  tab.resize(1440, 800)  // In a smaller window, the help covers Try again.
+  button = each_way_on(tab)
   close_help_over(tab, button)
   tab.press_in(button, "enter")
   expect result(tab).is_empty()

@@ -1,6 +1,7 @@
 import json
 import test_tabs { BrowserTab, TestColor, css, open_blank_tab, open_tab, wait }
 import ./rules/blob { Blob, Drops }
+import ./rules/fixtures { logbook_on }
 import ./rules/geometry { point }
 import ./rules/logbook { Entry, Logbook }
 
@@ -112,4 +113,50 @@ pub fn cut_into(logbook: Logbook, portions: [Drops], snips_left: Size) -> Logboo
 pub fn serve_on_tour(tab: BrowserTab, portions: [Drops], snips_left: Size) {
   resume_tour(tab, cut_into(saved_tour(tab), portions, snips_left))
   tab.click("Serve")
+}
+
+// Each kind of result, and the button that then leads on and has the focus.
+pub table Outcome | onward: Str {
+  breakfast       | "Try again"
+  morning         | "Next"
+  mutiny          | "New tour"
+  longest         | "Next"
+}
+
+// Plays by the keyboard until Serve would give this outcome.
+pub fn cut_for(tab: BrowserTab, outcome: Outcome) {
+  match outcome {
+    :breakfast => {
+      tab.press_in("Fans on full, 0 of 3 stars", "enter")
+      wait(2.5s)
+      tab.press("space")
+    }
+    :morning => resume_tour(tab, cut_into(Logbook { seed: 1 }, [25, 27, 38], 1))
+    :mutiny => resume_tour(tab, cut_into(logbook_on(9), [100, 50], 1))
+    :longest => resume_tour(tab, cut_into(logbook_on(9), [29, 23, 34, 30, 9, 9, 8, 8], 0))
+  }
+}
+
+// Every button that opens a breakfast or a morning, and the result that it comes after, if any.
+pub table Opening | button: Str            | after: Outcome? {
+  listed          | "By eye, 0 of 3 stars" | none
+  mystery         | "Mystery order"        | none
+  tour            | "Tour"                 | none
+  start_over      | "Start over"           | none
+  try_again       | "Try again"            | :breakfast
+  next            | "Next"                 | :breakfast
+  next_morning    | "Next"                 | :morning
+  new_tour        | "New tour"             | :mutiny
+}
+
+// Gets as far as that button by the keyboard, and returns it.
+pub fn play_up_to(tab: BrowserTab, opening: Opening) -> Str {
+  if opening == :start_over { cut_for(tab, :breakfast) }
+  if opening.after is some(outcome) {
+    cut_for(tab, outcome)
+    tab.press("s")
+    wait(1s)
+  }
+
+  opening.button
 }

@@ -2,7 +2,8 @@ import json
 import test_tabs { BrowserTab, css, wait }
 import ./gestures { Pointer, clicks_and_taps, press_with, scroll_to_bottom, snip_by }
 import ./helpers {
-  cabin, cut_into, open_game, open_on_phone, portions, resume_tour, saved_tour, title, tour_key,
+  Opening, cabin, cut_into, open_game, open_on_phone, play_up_to, portions, resume_tour, saved_tour,
+  title, tour_key,
 }
 import ./rules/blob { Drops }
 import ./rules/fixtures { logbook_on }
@@ -65,43 +66,13 @@ test "a double tap on Next opens the next morning uncut" {
   expect saved_tour(tab).afloat is none
 }
 
-// Every way that there is to open a breakfast or a morning.
-type Opening = listed | mystery | tour | start_over | try_again | next | next_morning | new_tour
-
-// Gets as far as that button by the keyboard, and returns it.
-fn reach(tab: BrowserTab, opening: Opening) -> Str {
-  if opening is :start_over | :try_again | :next {
-    tab.press_in("Fans on full, 0 of 3 stars", "enter")
-    wait(2.5s)
-    tab.press("space")
-  } else if opening is :next_morning | :new_tour {
-    save_cut_morning(tab, if opening == :new_tour { [72, 18] } else { [30, 24, 36] })
-    tab.press_in("Tour", "enter")
-  }
-
-  if opening is :try_again | :next | :next_morning | :new_tour {
-    tab.press("s")
-    wait(1s)
-  }
-
-  match opening {
-    :listed => "By eye, 0 of 3 stars"
-    :mystery => "Mystery order"
-    :tour => "Tour"
-    :start_over => "Start over"
-    :try_again => "Try again"
-    :next | :next_morning => "Next"
-    :new_tour => "New tour"
-  }
-}
-
 // The loop twangs whenever it snaps, even at thin air.
 fn snaps() -> Int { Speaker.heard.count(tone => tone.from == 1900.0) }
 
 test "for half a second after a click or a tap opens anything, no click or tap snaps the loop" {
   set_time_limit(120s)
   tab = open_game()
-  press_with(tab, each(Pointer.all), reach(tab, each(Opening.all)))
+  press_with(tab, each(Pointer.all), play_up_to(tab, each(Opening.all)))
   before = snaps()
   for pause in [50ms, 400ms] {
     wait(pause)

@@ -1,11 +1,10 @@
 import test_tabs { BrowserTab, css, wait }
 import ./gestures { scroll_to_bottom }
 import ./helpers {
-  cabin, cut_into, expect_result_in_cabin, open_game, open_on_phone, plates, portions, result,
-  resume_tour, serve_on_tour, standing, title,
+  Outcome, cabin, cut_for, expect_result_in_cabin, open_game, open_on_phone, plates, portions,
+  result, resume_tour, serve_on_tour, standing, title,
 }
 import ./rules/fixtures { logbook_on }
-import ./rules/logbook { Logbook }
 
 with test_tabs
 
@@ -126,36 +125,18 @@ test "a short phone shows the result, the faces and the plates once the juice la
   expect_outcome_on_screen(tab, height)
 }
 
-type Outcome = breakfast | morning | mutiny | longest
-
-// Plays until Serve would give this outcome, and returns the button that then has the focus.
-fn get_ready_for(tab: BrowserTab, outcome: Outcome) -> Str {
-  match outcome {
-    :breakfast => {
-      tab.click("Fans on full, 0 of 3 stars")
-      wait(2.5s)
-      tab.press("space")
-      return "Try again"
-    }
-    :morning => resume_tour(tab, cut_into(Logbook { seed: 1 }, [25, 27, 38], 1))
-    :mutiny => resume_tour(tab, cut_into(logbook_on(9), [100, 50], 1))
-    :longest => resume_tour(tab, cut_into(logbook_on(9), [29, 23, 34, 30, 9, 9, 8, 8], 0))
-  }
-
-  if outcome == :mutiny { "New tour" } else { "Next" }
-}
-
 test "every outcome lands on an upright phone's screen, wherever the page has been scrolled to" {
   set_time_limit(120s)
   (width, height) = each((320, 553), (480, 553), (390, 720))
   tab = open_on_phone(width, height)
-  onward = get_ready_for(tab, each(Outcome.all))
+  outcome = each(Outcome.all)
+  cut_for(tab, outcome)
   tab.press("s")
   wait(100ms)
   if each(true, false) { scroll_to_bottom(tab) }
   wait(1s)
   expect_outcome_on_screen(tab, height)
-  expect tab.is_focused(onward)
+  expect tab.is_focused(outcome.onward)
 }
 
 test "on a laptop, and on a phone that's on its side, Next is in sight too and Enter presses it" {
@@ -163,11 +144,11 @@ test "on a laptop, and on a phone that's on its side, Next is in sight too and E
   (width, height) = each((1366, 650), (667, 375))
   tab = open_game()
   tab.resize(width, height)
-  onward = get_ready_for(tab, :morning)
+  cut_for(tab, :morning)
   tab.press("s")
   wait(1s)
   expect_outcome_on_screen(tab, height)
-  button = tab.bounding_box(onward)
+  button = tab.bounding_box("Next")
   expect (button.y + button.height).round() <= F64(height)
   tab.press("enter")
   expect title(tab) == "Morning 2"
