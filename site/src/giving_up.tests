@@ -1,20 +1,11 @@
 import json
 import test_tabs { BrowserTab, css, wait }
-import ./gestures { click_here, close_help_over }
 import ./helpers {
-  cabin, closing, color_in_cabin, cut_into, on_second_morning, open_game, portions, resume_tour,
-  saved_tour, serve_on_tour, standing, title, tour_key,
+  cabin, closing, color_in_cabin, cut_into, on_second_morning, open_game, open_second_morning,
+  portions, resume_tour, saved_tour, serve_on_tour, standing, title, tour_key,
 }
 
 with test_tabs
-
-// The second morning, after one cut.
-fn open_tour() -> BrowserTab {
-  tab = open_game()
-  resume_tour(tab, cut_into(on_second_morning(), [30, 60], 3))
-  wait(200ms)
-  tab
-}
 
 // A row of the picture that crosses both pieces.
 fn painted(tab: BrowserTab) -> List<Int> {
@@ -23,7 +14,7 @@ fn painted(tab: BrowserTab) -> List<Int> {
 
 test "N and Tour change nothing, and R holds the juice still until it's declined" {
   set_time_limit(120s)
-  tab = open_tour()
+  tab = open_second_morning()
   (before, shown) = (painted(tab), tab.screen())
   tab.press("n")
   tab.click("Tour")
@@ -35,54 +26,6 @@ test "N and Tour change nothing, and R holds the juice still until it's declined
   expect painted(tab) == before and tab.screen() == shown and tab.is_focused(cabin)
   wait(200ms)
   expect painted(tab) != before
-}
-
-test "a double click on declining spends no snip, and presses nothing" {
-  set_time_limit(120s)
-  tab = open_tour()
-  (shown, kept) = (tab.screen(), saved_tour(tab))
-  tab.click("Give up")
-  if each(true, false) { tab.click("Keep going") } else { tab.tap("Keep going") }
-  wait(150ms)
-  for target in [cabin, "Snip", "Serve", "Give up", "Mystery order"] { tab.click(target) }
-
-  // Even a snip at thin air would have been saved.
-  expect tab.screen() == shown and saved_tour(tab) == kept
-  wait(400ms)
-  tab.click("Snip")
-  expect saved_tour(tab) != kept
-}
-
-test "a double click on declining doesn't go on to the next morning" {
-  set_time_limit(120s)
-  tab = open_game()
-  tab.click("Tour")
-  serve_on_tour(tab, [25, 27, 38], 1)
-  wait(1s)
-  tab.click("Give up")
-  tab.click("Keep going")
-  wait(150ms)
-  tab.click("Next")
-  expect title(tab) == "Morning 1"
-  wait(400ms)
-  tab.click("Next")
-  expect title(tab) == "Morning 2"
-}
-
-test "a double click outside the help doesn't serve, give up or start a tour" {
-  set_time_limit(120s)
-  tab = open_tour()
-  shown = tab.screen()
-  for button in ["Serve", "Give up"] {
-    close_help_over(tab, button)
-    click_here(tab)
-    expect tab.screen() == shown
-  }
-
-  tab.reload()
-  close_help_over(tab, "Serve")
-  tab.click("Tour")
-  expect title(tab) == "Half and half"
 }
 
 test "agreeing ends the tour for good, and the morning that wasn't served doesn't count" {
@@ -114,7 +57,7 @@ test "agreeing ends the tour for good, and the morning that wasn't served doesn'
 
 test "only a separate click agrees, and then the keyboard can start a new tour" {
   set_time_limit(120s)
-  tab = open_tour()
+  tab = open_second_morning()
   tab.click("Give up")
   tab.fire_event("Yes, give up", "click", detail: "2")
   expect closing(tab).is_empty()
@@ -126,7 +69,7 @@ test "only a separate click agrees, and then the keyboard can start a new tour" 
 
 test "the question goes if another tab moves the tour on" {
   set_time_limit(120s)
-  tab = open_tour()
+  tab = open_second_morning()
   tab.press("r")
   tab.store(:local, tour_key, json.encode(cut_into(on_second_morning(), [90], 3)))
   expect tab.count(css("dialog")) == 0 and standing(tab)[0] == "Morning 2 is under way"

@@ -160,3 +160,25 @@ pub fn play_up_to(tab: BrowserTab, opening: Opening) -> Str {
 
   opening.button
 }
+
+// The second morning, after one cut.
+pub fn open_second_morning() -> BrowserTab {
+  tab = open_game()
+  resume_tour(tab, cut_into(on_second_morning(), [30, 60], 3))
+  wait(200ms)
+  tab
+}
+
+// The juice starts about 185 units to the left of the loop, and 45 above it. A key opens it, so
+// that a click can snip at once.
+pub fn open_unclipped() -> BrowserTab {
+  tab = open_game()
+  tab.press_in("Unclipped, 0 of 3 stars", "enter")
+  tab
+}
+
+// Looks for the green knot at the top of a loop that's centered here, and hasn't been snapped.
+pub fn has_loop_at(tab: BrowserTab, x: F64, y: F64) -> Bool {
+  color = color_in_cabin(tab, x + 88.9, y - 144.9)
+  (color.r, color.g, color.b) == (143, 245, 224)
+}

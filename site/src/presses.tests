@@ -1,179 +1,161 @@
-import json
 import test_tabs { BrowserTab, css, wait }
-import ./gestures { Pointer, clicks_and_taps, press_with, scroll_to_bottom, snip_by }
+import ./gestures { touch }
 import ./helpers {
-  Opening, cabin, cut_into, open_game, open_on_phone, play_up_to, portions, resume_tour, saved_tour,
-  title, tour_key,
-}
-import ./rules/blob { Drops }
-import ./rules/fixtures { logbook_on }
-import ./rules/logbook { Logbook }
-import ./sound { FakeSpeaker, Speaker }
-
-with test_tabs, Speaker = FakeSpeaker {}
-
-// Saves morning 1 with one snip left and the open loop over the first piece, and reloads.
-fn save_cut_morning(tab: BrowserTab, pieces: [Drops] = [72, 18]) {
-  var logbook = cut_into(Logbook { seed: 1 }, pieces, 1)
-  if edit logbook.afloat is some(afloat) {
-    afloat.blobs[0].center = afloat.thread.center
-    afloat.blobs[1].center.x = 150.0
-  }
-
-  tab.store(:local, tour_key, json.encode(logbook))
-  tab.reload()
+  cabin, closing, cut_into, on_second_morning, open_on_phone, pixel, portions, resume_tour,
+  saved_tour, title,
 }
 
-// Taps the same place on the screen twice, 0.2 seconds apart, whatever is there by then.
-fn double_tap(tab: BrowserTab, button: Str) {
-  box = tab.bounding_box(button)
-  for pause in [200ms, 0ms] {
-    page = tab.bounding_box(css("main"))
-    (x, y) = (box.x + box.width / 2.0 - page.x, box.y + box.height / 2.0 - page.y)
-    tab.finger_down(css("main"), x, y)
-    tab.finger_up()
-    wait(pause)
-  }
+with test_tabs
+
+// The first thumb is down already.
+fn tap_with_other_thumb(tab: BrowserTab, button: Str) {
+  touch(tab, button, 2, () => {})
 }
 
-test "a double tap on Tour doesn't spend a snip, though the page jumps under the finger" {
+test "one thumb snips and serves while the other leads the loop" {
   set_time_limit(120s)
-  (width, height) = each((375, 667), (390, 664), (360, 660))
+  (width, height) = each((844, 390), (390, 844))
   tab = open_on_phone(width, height)
-  save_cut_morning(tab)
-  scroll_to_bottom(tab)
-  double_tap(tab, "Tour")
-  expect portions(tab) == [72, 18] and tab.is_visible("1 snip left")
-  if each(true, false) {
-    tab.press("space")
-  } else {
-    wait(400ms)
-    tab.tap("Snip")
-  }
-
-  expect portions(tab).size == 3
-}
-
-test "a double tap on Next opens the next morning uncut" {
-  set_time_limit(120s)
-  tab = open_on_phone(375, 553)
-  resume_tour(tab, cut_into(logbook_on(8), [30, 24, 36, 32, 18], 0))
-  tab.press("s")
+  tab.press_in("Unclipped, 0 of 3 stars", "enter")
+  (from_x, from_y) = pixel(tab, 800.0, 450.0)
+  (to_x, to_y) = pixel(tab, 650.0, 410.0)
+  tab.finger_down(cabin, from_x, from_y)
+  tab.finger_move(cabin, to_x, to_y)
   wait(1s)
-  scroll_to_bottom(tab)
-  double_tap(tab, "Next")
-  expect title(tab) == "Morning 9" and portions(tab) == [150] and tab.is_visible("7 snips left")
-  expect saved_tour(tab).afloat is none
+  tap_with_other_thumb(tab, "Snip")
+  expect portions(tab).size == 2
+  tap_with_other_thumb(tab, "Serve")
+  expect tab.is_visible("Pouring…")
 }
 
-// The loop twangs whenever it snaps, even at thin air.
-fn snaps() -> Int { Speaker.heard.count(tone => tone.from == 1900.0) }
+// What the other thumb does on the cabin, during a tap on a button.
+type Company = stays | lifts_first | lands_later
 
-test "for half a second after a click or a tap opens anything, no click or tap snaps the loop" {
-  set_time_limit(120s)
-  tab = open_game()
-  press_with(tab, each(Pointer.all), play_up_to(tab, each(Opening.all)))
-  before = snaps()
-  for pause in [50ms, 400ms] {
-    wait(pause)
-    for way in clicks_and_taps {
-      snip_by(tab, way)
-      expect (way, snaps()) == (way, before)
-    }
-  }
-
-  // This begins within the half second, and ends after it.
-  snip_by(tab, :finger, time: 100ms)
-  expect snaps() == before
-  snip_by(tab, :finger)
-  expect snaps() == before + 1
-}
-
-test "nor does one press Serve, even if it ends later" {
-  set_time_limit(120s)
-  (opener, server) = (each(Pointer.all), each(Pointer.all))
-  tab = open_game()
-  save_cut_morning(tab)
-  press_with(tab, opener, "Tour")
-  press_with(tab, server, "Serve")
+fn tap_in_company(tab: BrowserTab, button: Str, company: Company) {
+  if company != :lands_later { tab.finger_down(cabin, 20.0, 20.0) }
   wait(450ms)
-  press_with(tab, server, "Serve", time: 100ms)
-  expect portions(tab) == [72, 18]
-  press_with(tab, server, "Serve")
-  expect tab.is_visible("Pouring…")
+  touch(tab, button, 2, () => {
+    if company == :lands_later { tab.finger_down(cabin, 20.0, 20.0) }
+    wait(450ms)
+    if company == :lifts_first { tab.finger_up() }
+  })
+
+  if company != :lifts_first { tab.finger_up() }
 }
 
-test "keys work as soon as a tap opens a morning, and so do taps if a key opened it" {
-  set_time_limit(120s)
-  is_opened_by_key = each(false, true)
-  tab = open_game()
-  save_cut_morning(tab)
-  if is_opened_by_key { tab.press_in("Tour", "enter") } else { tab.tap("Tour") }
-  wait(50ms)
-  snip_by(tab, if is_opened_by_key { :finger } else { :space_on_button })
-  expect portions(tab).size == 3
-  if is_opened_by_key { tab.tap("Serve") } else { tab.press_in("Serve", "enter") }
-  expect tab.is_visible("Pouring…")
-}
-
-test "the half second runs from the latest opening, and a second tap on Tour opens nothing" {
-  set_time_limit(120s)
-  (second, expected) = each(("Tour", 1), ("Mystery order", 0))
-  tab = open_game()
-  tab.tap("Tour")
-  wait(200ms)
-  tab.tap(second)
-  wait(400ms)
-  tab.tap(cabin)
-  expect snaps() == expected
-}
-
-test "a double tap on Tour in the middle of its morning doesn't spend a snip either" {
-  set_time_limit(120s)
-  tab = open_on_phone(375, 667)
-  save_cut_morning(tab)
-  tab.press_in("Tour", "enter")
+// The second morning, cut just right, on a phone that shows every button.
+fn open_morning() -> BrowserTab {
+  tab = open_on_phone(390, 1000)
+  resume_tour(tab, cut_into(on_second_morning(), [33, 23, 34], 0))
   wait(600ms)
-  scroll_to_bottom(tab)
-  double_tap(tab, "Tour")
-  expect portions(tab) == [72, 18] and tab.is_visible("1 snip left")
-}
-
-test "Give up and How to play answer a tap just after one opens a morning" {
-  set_time_limit(120s)
-  (button, heading) = each(("Give up", "Give up this tour?"), ("How to play", "How to play"))
-  tab = open_game()
-  tab.tap("Tour")
-  wait(200ms)
-  tab.tap(button)
-  expect tab.texts(css("dialog h2")) == [heading]
-}
-
-// Morning 1, with the question that a tap on Give up asks.
-fn ask_to_give_up() -> BrowserTab {
-  tab = open_game()
-  tab.tap("Tour")
-  wait(600ms)
-  tab.tap("Give up")
   tab
 }
 
-test "a tap snaps the loop just after Escape declines giving up" {
+test "a tour's buttons answer a tap once, whatever the other thumb does" {
   set_time_limit(120s)
-  tab = ask_to_give_up()
-  tab.press("escape")
-  wait(100ms)
-  tab.tap("Snip")
-  expect snaps() == 1
+  company = each(Company.all)
+  tab = open_morning()
+  tap_in_company(tab, "Serve", company)
+  expect tab.is_visible("Pouring…") and saved_tour(tab).served.size == 2
+  wait(1s)
+  tap_in_company(tab, "Next", company)
+  expect title(tab) == "Morning 3" and portions(tab) == [122] and tab.is_visible("5 snips left")
+  tap_in_company(tab, "Give up", company)
+  tab.press_in("Yes, give up", "enter")
+  tap_in_company(tab, "New tour", company)
+  expect title(tab) == "Morning 1" and saved_tour(tab).served.is_empty()
 }
 
-test "just after a tap declines giving up, Snip ignores a tap, but the sound button answers one" {
+test "a breakfast's buttons, and the rest of the page's, answer a tap once too" {
   set_time_limit(120s)
-  tab = ask_to_give_up()
-  tab.tap("Keep going")
-  wait(100ms)
-  tab.tap("Snip")
-  expect snaps() == 0
-  tab.tap("Turn sound off")
+  company = each(Company.all)
+  tab = open_on_phone(390, 1000)
+  tap_in_company(tab, "Fans on full, 0 of 3 stars", company)
+  for button in ["Start over", "Try again", "Next"] {
+    wait(2.5s)
+    tab.press("space")
+    expect portions(tab).size == 2
+    if button != "Start over" {
+      tab.press("s")
+      wait(1s)
+    }
+
+    tap_in_company(tab, button, company)
+    expect (button, portions(tab).size) == (button, 1)
+  }
+
+  expect title(tab) == "Full house"
+  for (button, heading) in [("Mystery order", "Mystery order"), ("Tour", "Morning 1")] {
+    tap_in_company(tab, button, company)
+    expect title(tab) == heading
+  }
+
+  tap_in_company(tab, "Turn sound off", company)
   expect tab.is_visible("Turn sound on")
+  tap_in_company(tab, "How to play", company)
+  expect tab.is_visible("A tour of duty")
+}
+
+test "the dialogs answer the other thumb, but the second tap of a double tap isn't a yes" {
+  set_time_limit(120s)
+  tab = open_morning()
+  tab.finger_down(cabin, 20.0, 20.0)
+  for (opener, closer) in [("How to play", "Back to breakfast"), ("Give up", "Keep going")] {
+    tap_with_other_thumb(tab, opener)
+    wait(600ms)
+    tap_with_other_thumb(tab, closer)
+    expect tab.count(css("dialog")) == 0
+    wait(600ms)
+  }
+
+  tap_with_other_thumb(tab, "Give up")
+  wait(200ms)
+  tap_with_other_thumb(tab, "Yes, give up")
+  expect closing(tab).is_empty()
+  wait(600ms)
+  tap_with_other_thumb(tab, "Yes, give up")
+  expect closing(tab)[0] == "You've given up"
+}
+
+type NotATap = swipe | swipe_and_back | interrupted
+
+test "a swipe that starts on Serve, or a touch that's interrupted, serves nothing" {
+  set_time_limit(120s)
+  (is_thumb_down, gesture) = (each(false, true), each(NotATap.all))
+  tab = open_morning()
+  if is_thumb_down { tab.finger_down(cabin, 20.0, 20.0) }
+  tab.finger_down("Serve", 20.0, 15.0, finger: 2)
+  if gesture == :interrupted {
+    tab.cancel_touch()
+  } else {
+    tab.finger_move("Serve", 120.0, 15.0, finger: 2)
+    if gesture == :swipe_and_back { tab.finger_move("Serve", 20.0, 15.0, finger: 2) }
+    tab.finger_up(finger: 2)
+  }
+
+  expect portions(tab) == [33, 23, 34]
+  tap_with_other_thumb(tab, "Serve")
+  expect tab.is_visible("Pouring…")
+}
+
+// A step can't name a disabled button as its target.
+fn land_on_disabled(tab: BrowserTab, button: Str) {
+  (row, box) = (tab.bounding_box(css(".buttons")), tab.bounding_box(button))
+  tab.finger_down(css(".buttons"), box.x - row.x + 20.0, box.y - row.y + 15.0, finger: 2)
+}
+
+test "the other thumb can't press a button that's disabled, or one that has come up under it" {
+  set_time_limit(120s)
+  tab = open_on_phone(390, 1000)
+  tab.press_in("Fans on full, 0 of 3 stars", "enter")
+  wait(2.5s)
+  for key in ["space", "s"] { tab.press(key) }
+  tab.finger_down(cabin, 20.0, 20.0)
+  land_on_disabled(tab, "Start over")
+  tab.finger_up(finger: 2)
+  expect tab.is_visible("Pouring…")
+  land_on_disabled(tab, "Serve")
+  wait(1s)
+  tab.finger_up(finger: 2)
+  expect tab.is_visible("Mutiny at breakfast")
 }

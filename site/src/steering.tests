@@ -1,24 +1,10 @@
-import test_tabs { BrowserTab, css, wait }
+import test_tabs { css, wait }
 import ./gestures { click_here }
 import ./helpers {
-  cabin, color_in_cabin, open_game, pixel, plates, point_in_cabin, portions, result,
+  cabin, has_loop_at, open_game, open_unclipped, pixel, plates, point_in_cabin, portions, result,
 }
 
 with test_tabs
-
-// The juice starts about 185 units to the left of the loop, and 45 above it. A key opens it, so
-// that a click can snip at once.
-fn open_unclipped() -> BrowserTab {
-  tab = open_game()
-  tab.press_in("Unclipped, 0 of 3 stars", "enter")
-  tab
-}
-
-// Looks for the green knot at the top of a loop that's centered here, and hasn't been snapped.
-fn has_loop_at(tab: BrowserTab, x: F64, y: F64) -> Bool {
-  color = color_in_cabin(tab, x + 88.9, y - 144.9)
-  (color.r, color.g, color.b) == (143, 245, 224)
-}
 
 test "the loop comes to the mouse" {
   set_time_limit(120s)
@@ -174,27 +160,4 @@ test "a finger snips as it lands when the loop is clipped" {
   wait(4.4s)
   tab.finger_down(cabin, 100.0, 100.0)
   expect portions(tab) == [100, 20]
-}
-
-test "the mouse and a finger can lead the loop as soon as the help closes, or a breakfast opens" {
-  set_time_limit(120s)
-  tab = open_unclipped()
-  if each(true, false) {
-    tab.click("How to play")
-    tab.click("Back to breakfast")
-  } else {
-    tab.click("Start over")
-  }
-
-  if each(false, true) {
-    (from_x, from_y) = pixel(tab, 500.0, 280.0)
-    (to_x, to_y) = pixel(tab, 800.0, 450.0)
-    tab.finger_down(cabin, from_x, from_y)
-    tab.finger_move(cabin, to_x, to_y)
-  } else {
-    point_in_cabin(tab, 800.0, 450.0)
-  }
-
-  wait(1s)
-  expect has_loop_at(tab, 800.0, 450.0)
 }
