@@ -201,20 +201,6 @@ test "no face gives the result away, and then someone with nothing looks it" {
   expect faces(tab) == [:swamped, :a_little_short, :empty]
 }
 
-test "a portion too many is seconds, and counts toward the drink" {
-  set_time_limit(120s)
-  tab = open_game()
-  wait(6s)
-  tab.click(cabin)
-  wait(1s)
-  tab.click(cabin)
-  expect portions(tab) == [76, 4, 40] and tab.is_disabled("Snip")
-  tab.click("Serve")
-  wait(1s)
-  expect plates(tab) == ["Imani 76 of 60 16 over", "Kenji 44 of 60 16 short"]
-  expect tab.texts(css(".result .figures b")) == ["32 drops"]
-}
-
 test "pieces that aren't served in time merge again, and the snip stays spent" {
   set_time_limit(120s)
   tab = open_game()

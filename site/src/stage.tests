@@ -4,13 +4,11 @@ import sim { always }
 import test_tabs { TestColor, css, wait }
 import ./digits { read_number }
 import ./gestures { WayToSnip, snip_by }
-import ./helpers {
-  color_in_cabin, expect_result_in_cabin, meter, open_game, plates, portions, result,
-}
+import ./helpers { color_in_cabin, meter, open_game, plates, portions }
 import ./rules/blob { Blob }
 import ./rules/breakfast { menu }
 import ./rules/geometry { Line, crossings, point }
-import ./twins { Twins, after_moves, full_house_after, is_juice, open_twins }
+import ./twins { Twins, full_house_after, is_juice, open_twins }
 
 with test_tabs
 
@@ -197,65 +195,4 @@ test "a press still cuts with six portions afloat, and on the last snip" {
   expect portions(twins.tab).size == 7 and twins.tab.is_visible("1 snip left")
   twins.halve_biggest()
   expect portions(twins.tab).size == 8 and twins.tab.is_visible("0 snips left")
-}
-
-test "seconds count toward a breakfast's score, and aren't told until they land" {
-  set_time_limit(120s)
-  tab = after_moves(0, [(500.0, 280.0, 78), (500.0, 280.0, 75)]).tab
-  expect portions(tab).sorted() == [12, 48, 60]
-  tab.press("s")
-  wait(100ms)
-  expect not tab.screen().contains("seconds")
-  wait(900ms)
-  expect plates(tab) == ["Imani 60 of 60 spot on", "Kenji 60 of 60 spot on"]
-  expect result(tab) == [
-    "A perfect pour!",
-    "Nobody was shortchanged.",
-    "Kenji had seconds: 12 drops.",
-    "Total error: 0 drops",
-  ]
-  expect tab.is_visible("Your best: 3 stars, 0 drops of error")
-}
-
-// Lars's cup has its mouth at about (200, 653).
-test "a first portion and its seconds fly to one cup, and land together" {
-  set_time_limit(120s)
-  var twins = after_moves(3, [(680.0, 340.0, 9), (700.0, 390.0, 22), (580.0, 270.0, 21)])
-  twins.play(30)
-  expect twins.cabin.portions() == [56, 10, 12, 42]
-  expect (twins.cabin.blobs[0].center - twins.cabin.blobs[1].center).length() > 200.0
-  twins.tab.resize(1400, 900)
-  twins.tab.press("s")
-
-  // Both are halfway there, and still clear of each other. This looks below each number.
-  wait(450ms)
-  for blob in twins.cabin.blobs[..2] {
-    halfway = blob.center.mix(point(200.0, 653.0), 0.5)
-    expect is_juice(twins.color_at(halfway + point(0.0, 0.55 * blob.radius())))
-  }
-
-  wait(550ms)
-  expect plates(twins.tab)
-    == ["Lars 66 of 66 spot on", "Comet 12 of 12 spot on", "Sofia 42 of 42 spot on"]
-  expect result(twins.tab) == [
-    "A perfect pour!",
-    "Nobody was shortchanged.",
-    "Lars had seconds: 10 drops.",
-    "Total error: 0 drops",
-  ]
-}
-
-test "a full house's result, with seconds, fits a phone" {
-  set_time_limit(120s)
-  tab = full_house_after(6).tab
-  expect portions(tab) == [20, 20, 21, 20, 29, 14, 16]
-  tab.press("s")
-  wait(1s)
-  expect result(tab)[1..] == [
-    "Lars was shortchanged by 3 drops and Imani by 1.",
-    "Lars had seconds: 16 drops.",
-    "Total error: 8 drops",
-  ]
-  tab.resize(390, 800)
-  expect_result_in_cabin(tab)
 }
