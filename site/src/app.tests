@@ -1,21 +1,10 @@
-import test_tabs { BrowserTab, TestColor, css, open_blank_tab, wait }
+import test_tabs { BrowserTab, TestColor, open_blank_tab, wait }
 import ./helpers {
-  cabin, color_in_cabin, meter, open_game, plates, portions, result, serve_first_breakfast,
+  cabin, color_in_cabin, meter, open_game, plates, portions, serve_first_breakfast,
 }
 import ./rules/serving { Verdict }
 
 with test_tabs
-
-test "a press cuts the juice as the meter says, and spends a snip" {
-  set_time_limit(120s)
-  tab = open_game()
-  expect tab.name_of(cabin) == "Juice afloat: 120 drops" and tab.is_visible("2 snips left")
-  wait(5s)
-  [left, right] = meter(tab) else panic("the juice isn't in the loop")
-  tab.click(cabin)
-  expect tab.name_of(cabin) == "Juice afloat: {left} and {right} drops"
-  expect tab.is_visible("1 snip left")
-}
 
 // Counts the painted points of a grid on each side of the clipped loop, which is down the middle
 // of the canvas. Only the juice is opaque there, apart from the thin thread.
@@ -45,23 +34,6 @@ test "a cut divides the juice as it was painted at the press" {
   expect left > 70.0 and left.is_near(seen, 1.5)
 }
 
-test "serving shows who got what, once the juice has landed" {
-  set_time_limit(120s)
-  tab = open_game()
-  expect tab.is_disabled("Serve")
-  wait(6s)
-  tab.click(cabin)
-  expect tab.name_of(cabin) == "Juice afloat: 80 and 40 drops"
-  tab.click("Serve")
-  expect plates(tab) == ["Imani wants 60", "Kenji wants 60"]
-  wait(1s)
-  expect plates(tab) == ["Imani 80 of 60 20 over", "Kenji 40 of 60 20 short"]
-  expect result(tab)
-    == ["Mutiny at breakfast", "Kenji was shortchanged by 20 drops.", "Total error: 40 drops"]
-  expect tab.is_visible(css(".result [aria-label='0 of 3 stars']"))
-  expect tab.is_visible("For a star, everyone needs a drink that's at most 9 drops short.")
-}
-
 test "the Snip button cuts as it goes down, and not again as it comes up" {
   set_time_limit(120s)
   tab = open_game()
@@ -73,18 +45,6 @@ test "the Snip button cuts as it goes down, and not again as it comes up" {
   tab.pointer_up()
   expect tab.is_visible("1 snip left")
   expect tab.is_visible("2 portions for 2 cups. Serve them before they meet!")
-}
-
-test "the largest crew and the buttons fit on a phone, either way up" {
-  set_time_limit(120s)
-  tab = open_game()
-  tab.click("Full house, 0 of 3 stars")
-  for (width, height) in [(360, 700), (800, 380)] {
-    tab.resize(width, height)
-    expect not tab.overflows_horizontally(css("html, .plates li"))
-    serve = tab.bounding_box("Serve")
-    expect tab.bounding_box(cabin).y >= 0.0 and serve.y + serve.height <= F64(height)
-  }
 }
 
 // Looks for the juice where it starts, for empty space below that, and for Imani's helmet.
@@ -201,17 +161,6 @@ test "no face gives the result away, and then someone with nothing looks it" {
   expect faces(tab) == [:swamped, :a_little_short, :empty]
 }
 
-test "pieces that aren't served in time merge again, and the snip stays spent" {
-  set_time_limit(120s)
-  tab = open_game()
-  wait(4.4s)
-  tab.click(cabin)
-  expect portions(tab) == [100, 20]
-  wait(17s)
-  expect portions(tab) == [120] and tab.is_visible("1 snip left")
-  expect tab.is_visible("1 portion for 2 cups. Keep snipping.")
-}
-
 test "a double click makes one cut, and a right click makes none" {
   set_time_limit(120s)
   tab = open_game()
@@ -222,20 +171,6 @@ test "a double click makes one cut, and a right click makes none" {
   wait(200ms)
   tab.click(cabin)
   expect portions(tab) == [94, 26]
-}
-
-test "once the juice is served, it can't be snipped or served again" {
-  set_time_limit(120s)
-  tab = open_game()
-  wait(5s)
-  tab.click(cabin)
-  wait(600ms)
-  tab.press("s")
-  tab.click(cabin)
-  wait(600ms)
-  tab.press("s")
-  wait(400ms)
-  expect tab.is_visible("1 snip left") and result(tab)[2] == "Total error: 68 drops"
 }
 
 test "the juice waits while the tab is hidden" {

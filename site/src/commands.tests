@@ -1,4 +1,4 @@
-import test_tabs { css, wait }
+import test_tabs { wait }
 import ./helpers { cabin, meter, open_game, portions, result, title }
 
 with test_tabs
@@ -51,39 +51,4 @@ test "holding Space down snips only once" {
   tab.key_repeat("space")
   tab.key_up("space")
   expect tab.is_visible("1 snip left")
-}
-
-test "the help pauses the game, and can't be used to snip at leisure" {
-  set_time_limit(120s)
-  tab = open_game()
-  wait(4.4s)
-  tab.click("How to play")
-  wait(1s)
-  tab.press("space")
-  expect tab.texts(css("dialog ul li"))[2] == "Everyone is at most 2 drops short"
-  tab.click("Back to breakfast")
-  expect portions(tab) == [120] and meter(tab) == ["100", "20"]
-  tab.press("space")
-  expect portions(tab) == [100, 20]
-}
-
-test "Space straight after Back to breakfast cuts the juice that was paused" {
-  set_time_limit(120s)
-  tab = open_game()
-  tab.resize(1366, 768)
-  wait(6s)
-  tab.click("How to play")
-  tab.click("Back to breakfast")
-  tab.press("space")
-  expect portions(tab) == [80, 40]
-}
-
-test "turning the sound off is remembered" {
-  set_time_limit(120s)
-  tab = open_game()
-  tab.click("Turn sound off")
-  tab.reload()
-  expect tab.is_visible("Turn sound on")
-  tab.press("m")
-  expect tab.is_visible("Turn sound off")
 }

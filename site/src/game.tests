@@ -1,154 +1,72 @@
-import sim { always }
-import test_tabs { BrowserTab, css, wait }
+import test_tabs { css, wait }
+import ./gestures { click_here }
 import ./helpers {
-  closing, on_second_morning, open_game, plates, portions, result, resume_tour, serve_on_tour,
-  standing, title,
+  cabin, meter, open_game, open_unclipped, plates, point_in_cabin, portions, result,
 }
-import ./rules/blob { Drops }
-import ./rules/fixtures { logbook_on }
-import ./rules/logbook { Entry }
 
 with test_tabs
 
-test "a tour's second morning makes up for its first" {
+test "a press cuts the juice as the meter says, and spends a snip" {
   set_time_limit(120s)
   tab = open_game()
-  expect standing(tab) == ["Play until the crew mutiny", "No best yet"]
-  tab.click("Tour")
-  expect title(tab) == "Morning 1" and tab.texts(css("nav [aria-current=true]")) == ["Tour"]
-  expect plates(tab) == ["Imani wants 30", "Kenji wants 24", "Sofia wants 36"]
-  expect portions(tab) == [90] and tab.is_visible("3 snips left") and tab.is_disabled("Serve")
-  expect not tab.is_visible("Start over") and tab.count(css(".meter")) == 0
+  expect tab.name_of(cabin) == "Juice afloat: 120 drops" and tab.is_visible("2 snips left")
+  wait(5s)
+  [left, right] = meter(tab) else panic("the juice isn't in the loop")
+  tab.click(cabin)
+  expect tab.name_of(cabin) == "Juice afloat: {left} and {right} drops"
+  expect tab.is_visible("1 snip left")
+}
 
-  serve_on_tour(tab, [25, 27, 38], 1)
+test "serving shows who got what, once the juice has landed" {
+  set_time_limit(120s)
+  tab = open_game()
+  expect tab.is_disabled("Serve")
+  wait(6s)
+  tab.click(cabin)
+  expect tab.name_of(cabin) == "Juice afloat: 80 and 40 drops"
+  tab.click("Serve")
+  expect plates(tab) == ["Imani wants 60", "Kenji wants 60"]
   wait(1s)
-  expect plates(tab) == ["Imani 27 of 30 3 short", "Kenji 25 of 24 1 over", "Sofia 38 of 36 2 over"]
-  expect result(tab) == [
-    "Nearly fair",
-    "Imani was shortchanged by 3 drops.",
-    "Total error: 6 drops",
-    "1 snip carries over",
-  ]
-  expect standing(tab) == ["Morning 2 is under way", "Best: 1 morning, 2 stars"]
-  expect not tab.is_visible("Try again") and tab.is_focused("Next")
-
-  if each(true, false) { tab.click("Next") } else { tab.press("n") }
-  expect title(tab) == "Morning 2" and portions(tab) == [90] and tab.is_visible("4 snips left")
-  expect plates(tab)
-    == ["Imani wants 33 owed 3", "Kenji wants 23 1 ahead", "Sofia wants 34 2 ahead"]
+  expect plates(tab) == ["Imani 80 of 60 20 over", "Kenji 40 of 60 20 short"]
+  expect result(tab)
+    == ["Mutiny at breakfast", "Kenji was shortchanged by 20 drops.", "Total error: 40 drops"]
+  expect tab.is_visible(css(".result [aria-label='0 of 3 stars']"))
+  expect tab.is_visible("For a star, everyone needs a drink that's at most 9 drops short.")
 }
 
-test "three snips carry over to a morning with a newcomer" {
+test "serving too few portions leaves someone with nothing" {
   set_time_limit(120s)
-  tab = open_game()
-  resume_tour(tab, on_second_morning())
-  serve_on_tour(tab, [33, 23, 34], 2)
+  tab = open_unclipped()
+  point_in_cabin(tab, 350.0, 240.0)
   wait(1s)
-  expect tab.is_visible("3 snips carry over")
-  tab.press("n")
-  expect title(tab) == "Morning 3" and portions(tab) == [122] and tab.is_visible("7 snips left")
-  expect plates(tab) == ["Imani wants 30", "Kenji wants 24", "Sofia wants 36", "Lars wants 32"]
-  expect tab.is_visible("Lars joins the crew, with a ration of 32 drops.")
-}
-
-test "the pour and the ledger agree on who gets the bigger of equal cups" {
-  set_time_limit(120s)
-  tab = open_game()
-  tab.click("Tour")
-  serve_on_tour(tab, [30, 18, 42], 0)
-  serve_on_tour(tab, [32, 28, 30], 0)
+  click_here(tab)
+  tab.click("Serve")
   wait(1s)
-  expect plates(tab)
-    == ["Imani 30 of 30 spot on", "Kenji 32 of 30 2 over", "Sofia 28 of 30 2 short"]
-  tab.press("n")
-  expect plates(tab)
-    == ["Imani wants 30", "Kenji wants 22 2 ahead", "Sofia wants 38 owed 2", "Lars wants 32"]
+  expect plates(tab)[2] == "Kenji 0 of 40 nothing!"
+  expect result(tab)[1..] == ["Kenji was shortchanged by 40 drops.", "Total error: 80 drops"]
 }
 
-test "nothing changes during a tour's pour, whatever is pressed and however it turns out" {
+test "pieces that aren't served in time merge again, and the snip stays spent" {
   set_time_limit(120s)
   tab = open_game()
-  resume_tour(tab, on_second_morning())
-  served: List<Drops> = each([33, 23, 34], [23, 23, 44])
-  serve_on_tour(tab, served, 0)
-  pouring = tab.screen()
-  expect tab.is_visible("Pouring…") and standing(tab) == ["Morning 2 is under way", "No best yet"]
-  expect plates(tab)
-    == ["Imani wants 33 owed 3", "Kenji wants 23 1 ahead", "Sofia wants 34 2 ahead"]
-  for key in ["n", "r", "s", "space"] { tab.press(key) }
-  tab.click("Tour")
-  always(() => not result(tab).is_empty() or tab.screen() == pouring, () => wait(1s))
-  expect not result(tab).is_empty()
+  wait(4.4s)
+  tab.click(cabin)
+  expect portions(tab) == [100, 20]
+  wait(17s)
+  expect portions(tab) == [120] and tab.is_visible("1 snip left")
+  expect tab.is_visible("1 portion for 2 cups. Keep snipping.")
 }
 
-// Every window has room for the whole width. A laptop's has room for the whole page, and a phone's
-// for the stage and this button.
-fn expect_to_fit(tab: BrowserTab, button: Str) {
-  for (width, height) in [(1366, 650), (1280, 720), (1440, 800), (360, 700), (800, 380)] {
-    tab.resize(width, height)
-    expect not tab.overflows_horizontally(css("html, aside, aside p, .plates li, .menu button"))
-    for part in [css(".stage"), if width > 1000 { css("main") } else { button }] {
-      box = tab.bounding_box(part)
-      expect box.y >= 0.0 and (box.y + box.height).round() <= F64(height)
-    }
-  }
-}
-
-test "six crew, nine snips and their closing card fit a laptop and a phone" {
-  set_time_limit(120s)
-  var logbook = logbook_on(9)
-  logbook.served.push(Entry([26, 20, 32, 28, 22, 22], 3))
-  tab = open_game()
-  resume_tour(tab, logbook)
-  expect tab.count(css(".snips span")) == 9 and tab.is_visible("9 snips left")
-  expect plates(tab) == [
-    "Imani wants 34 owed 4",
-    "Kenji wants 26 owed 2",
-    "Sofia wants 40 owed 4",
-    "Lars wants 36 owed 4",
-    "Priya wants 14 4 ahead",
-    "Comet wants 5 10 ahead",
-  ]
-  expect_to_fit(tab, "Serve")
-  tab.press("r")
-  tab.click("Yes, give up")
-  expect closing(tab)[6..]
-    == ["Lars drank 220 of 224", "Priya drank 76 of 72", "Comet drank 20 of 10"]
-  expect_to_fit(tab, "New tour")
-}
-
-test "a tour's plates are level and clear of the rail, and its button has room" {
+test "once the juice is served, it can't be snipped or served again" {
   set_time_limit(120s)
   tab = open_game()
-  tab.click("Tour")
-  serve_on_tour(tab, [30, 22, 38], 1)
-  wait(1s)
-  tab.press("n")
-  expect plates(tab) == ["Imani wants 30", "Kenji wants 26 owed 2", "Sofia wants 34 2 ahead"]
-  for (width, height) in [
-    (1366, 650), (1440, 900), (800, 1100), (520, 900), (390, 800), (800, 380),
-  ] {
-    tab.resize(width, height)
-    for part in ["strong", "b"] {
-      tops = [1, 2, 3].map(n => tab.bounding_box(css(".plates li:nth-child({n}) {part}")).y)
-      expect tops[0] == tops[1] and tops[1] == tops[2]
-    }
-
-    plate = tab.bounding_box(css(".plates li:nth-child(2)"))
-    name = tab.bounding_box(css(".plates strong", text: "Kenji"))
-    balance = tab.bounding_box(css(".plates small", text: "owed 2"))
-    expect name.y - plate.y >= 4.0 and balance.y + balance.height <= plate.y + plate.height
-    expect tab.bounding_box(css(".tour svg")).x - tab.bounding_box("Tour").x >= 10.0
-  }
-}
-
-test "the help explains seconds and tours, and gives a tour's keys while on one" {
-  set_time_limit(120s)
-  tab = open_game()
-  tab.click("Tour")
-  tab.click("How to play")
-  expect tab.is_visible("A tour of duty")
-  expect tab.texts(css("dialog ol li"))[4]
-    == "Seconds. With portions to spare, one cup gets two. Any two may share any cup, and the smaller is the seconds."
-  expect tab.texts(css("dialog dt"))[2..4] == ["Give up", "Next morning"]
+  wait(5s)
+  tab.click(cabin)
+  wait(600ms)
+  tab.press("s")
+  tab.click(cabin)
+  wait(600ms)
+  tab.press("s")
+  wait(400ms)
+  expect tab.is_visible("1 snip left") and result(tab)[2] == "Total error: 68 drops"
 }

@@ -60,3 +60,13 @@ test "the first press of a visit is heard, unless it's a finger that snips as it
   // A browser allows no sound until a finger lifts.
   expect pitches().size == if way is :second_finger | :finger_on_button { 0 } else { 3 }
 }
+
+test "turning the sound off is remembered" {
+  set_time_limit(120s)
+  tab = open_game()
+  tab.click("Turn sound off")
+  tab.reload()
+  expect tab.is_visible("Turn sound on")
+  tab.press("m")
+  expect tab.is_visible("Turn sound off")
+}

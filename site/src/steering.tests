@@ -1,8 +1,6 @@
 import test_tabs { css, wait }
 import ./gestures { click_here }
-import ./helpers {
-  cabin, has_loop_at, open_game, open_unclipped, pixel, plates, point_in_cabin, portions, result,
-}
+import ./helpers { cabin, has_loop_at, open_game, open_unclipped, pixel, point_in_cabin, portions }
 
 with test_tabs
 
@@ -25,18 +23,6 @@ test "a press cuts where the loop is, even if the mouse has jumped onto the juic
   wait(1s)
   click_here(tab)
   expect portions(tab).size == 2 and tab.is_visible("2 portions for 3 cups. Keep snipping.")
-}
-
-test "serving too few portions leaves someone with nothing" {
-  set_time_limit(120s)
-  tab = open_unclipped()
-  point_in_cabin(tab, 350.0, 240.0)
-  wait(1s)
-  click_here(tab)
-  tab.click("Serve")
-  wait(1s)
-  expect plates(tab)[2] == "Kenji 0 of 40 nothing!"
-  expect result(tab)[1..] == ["Kenji was shortchanged by 40 drops.", "Total error: 80 drops"]
 }
 
 test "the arrow keys lead the loop until they're let go" {
