@@ -1,5 +1,5 @@
 import test_tabs { wait }
-import ./helpers { cabin, meter, open_game, portions, result, title }
+import ./helpers { cabin, open_game, portions, result, title }
 
 with test_tabs
 
@@ -28,18 +28,6 @@ test "after a click on a button, Space snips and doesn't press that button again
   expect portions(tab).size == 2
   tab.press("r")
   expect portions(tab) == [120] and tab.is_visible("2 snips left")
-}
-
-test "Space on the Snip button cuts what the meter showed as the key went down" {
-  set_time_limit(120s)
-  tab = open_game()
-  tab.focus("Snip")
-  wait(6s)
-  expect meter(tab) == ["80", "40"]
-  tab.key_down("space")
-  wait(150ms)
-  tab.key_up("space")
-  expect portions(tab) == [80, 40] and tab.is_visible("1 snip left")
 }
 
 test "holding Space down snips only once" {

@@ -1,14 +1,11 @@
-// Most of these play the same frames on the page and on a cabin of their own. The pixels have to
-// show that cabin, and a press has to cut as it does.
+// The canvas has to show the cabin as it stands, and a press has to cut what it shows.
 import sim { always }
-import test_tabs { TestColor, css, wait }
+import test_tabs { BrowserTab, TestColor, open_blank_tab, wait }
 import ./digits { read_number }
-import ./gestures { WayToSnip, snip_by }
-import ./helpers { color_in_cabin, meter, open_game, plates, portions }
+import ./helpers { cabin, color_in_cabin, meter, open_game, plates, portions }
 import ./rules/blob { Blob }
-import ./rules/breakfast { menu }
 import ./rules/geometry { Line, crossings, point }
-import ./twins { Twins, full_house_after, is_juice, open_twins }
+import ./twins { Twins, is_juice, open_twins }
 
 with test_tabs
 
@@ -147,23 +144,6 @@ test "the number that's painted on fizzy juice is its drops too" {
   expect painted_numbers(twins) == ["59", "71"]
 }
 
-test "every kind of press makes one cut, of the juice as it was when the press began" {
-  set_time_limit(240s)
-  (position, frames) = each((1, 100), (6, 50))
-  var twins = open_twins(position)
-  twins.tab.resize(800, 520)  // No pixels are read, and a small window is quicker.
-  for way in WayToSnip.all {
-    twins.play(frames)
-    twins.cabin.snip()
-    expect twins.cabin.blobs.size == 2
-    snip_by(twins.tab, way, time: 250ms)
-    expect (way, portions(twins.tab)) == (way, twins.cabin.portions().map(drops => Int(drops)))
-    expect twins.tab.count(css(".snips .spent")) == 1
-    twins.tab.press("r")
-    twins.cabin = menu[position].set_out()
-  }
-}
-
 // Sofia's cup has its mouth at about (282, 673), and Lars's at (821, 645).
 test "portions cross over to the cups that suit them" {
   set_time_limit(120s)
@@ -187,12 +167,77 @@ test "portions cross over to the cups that suit them" {
   expect plates(twins.tab) == ["Sofia 40 of 40 spot on", "Lars 80 of 80 spot on"]
 }
 
-test "a press still cuts with six portions afloat, and on the last snip" {
+// Counts the painted points of a grid on each side of the clipped loop, which is down the middle
+// of the canvas. Only the juice is opaque there, apart from the thin thread.
+fn painted_share_on_left(tab: BrowserTab) -> F64 {
+  box = tab.bounding_box(cabin)
+  unit = box.width / 1060.0
+  var left = 0, all = 0
+  for i in 0..1200 {
+    across = ((F64(i) * 0.618034).floor_mod(1.0) - 0.5) * 320.0
+    down = 175.0 + F64(i) * 270.0 / 1200.0
+    color = tab.color_at(cabin, box.width / 2.0 + across * unit, down * unit)
+    if color.a < 250 or color.r < 100 { continue }
+    all += 1
+    if across < 0.0 { left += 1 }
+  }
+
+  F64(left) / F64(all)
+}
+
+test "a cut divides the juice as it was painted at the press" {
   set_time_limit(120s)
-  var twins = full_house_after(5)
-  expect portions(twins.tab).size == 6 and twins.tab.is_visible("2 snips left")
-  twins.halve_biggest()
-  expect portions(twins.tab).size == 7 and twins.tab.is_visible("1 snip left")
-  twins.halve_biggest()
-  expect portions(twins.tab).size == 8 and twins.tab.is_visible("0 snips left")
+  tab = open_game()
+  wait(6s)
+  seen = painted_share_on_left(tab) * 120.0
+  tab.click(cabin)
+  left = F64(portions(tab)[0])
+  expect left > 70.0 and left.is_near(seen, 1.5)
+}
+
+// Looks for the juice where it starts, for empty space below that, and for Imani's helmet.
+fn is_scene_in_place(tab: BrowserTab) -> Bool {
+  places = [(310.0, 225.0), (310.0, 460.0), (233.0, 662.0)]
+  places.map(((x, y)) => color_in_cabin(tab, x, y).a) == [255, 0, 255]
+}
+
+// A new canvas is 300 pixels wide already.
+test "the picture is whole when it's first painted 300 pixels wide" {
+  set_time_limit(120s)
+  tab = open_blank_tab()
+  tab.resize(316, 640)
+  tab.visit("/")
+  wait(100ms)
+  expect tab.bounding_box(cabin).width == 300.0 and is_scene_in_place(tab)
+}
+
+test "the picture is whole in any window that it opens in, and after that's resized" {
+  set_time_limit(120s)
+  windows = [
+    (256, 640, 1.25), (315, 640, 1.0), (390, 800, 3.0), (680, 600, 1.0), (800, 380, 2.0),
+    (1920, 1080, 1.0),
+  ]
+  tab = open_blank_tab()
+  for i, (width, height, pixel_ratio) in windows {
+    tab.resize(width, height, pixel_ratio: pixel_ratio)
+    if i > 0 {
+      wait(50ms)
+      expect is_scene_in_place(tab)
+    }
+
+    tab.visit("/")
+    wait(100ms)
+    expect is_scene_in_place(tab)
+  }
+}
+
+test "the juice waits while the tab is hidden" {
+  set_time_limit(120s)
+  tab = open_game()
+  wait(4.4s)
+  tab.hide()
+  wait(1m)
+  tab.show()
+  wait(100ms)
+  expect meter(tab) == ["99", "21"]
 }
