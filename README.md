@@ -1,19 +1,46 @@
 # Juice in Orbit
 
-Breakfast has escaped on a space station. Snip a floating ball of orange juice at the right point
-in its wobble, serve the pieces before they merge again, and see who got shortchanged. There are
-eight breakfasts, random orders without end, and a tour of duty on which the crew remember.
+Juice in Orbit is a browser game of timing and fair shares. Breakfast has escaped on a space
+station, and a ball of orange juice is wobbling through a loop of thread. You snap the loop shut to
+cut the juice into portions that match the crew's cups, serve them before they merge again, and see
+who got shortchanged. There are eight breakfasts, mystery orders without end, and a tour of duty on
+which the crew remember every drop.
 
-It's a canvas game written in Stet. Stet's pages are experimental, and this one has only been tried
-in Chromium.
+The game is written in Stet and draws on a canvas. Stet's pages are experimental, and this one has
+only been tried in Chromium.
 
-    stet run --watch    # serves it at http://127.0.0.1:8080, and needs Node 22.15 or later
-    stet prove          # proves the claims
-    stet test           # runs the tests, and needs Chromium
-    stet test --scripts # also checks high contrast, and needs Python 3.10 or later
-    stet release        # writes the site to site/dist
+## Serve your first breakfast
 
-## How to play
+You need Stet, and Node 22.15 or later. Run this in the project's folder:
+
+```sh
+stet run --watch
+```
+
+1. Open http://127.0.0.1:8080. The first breakfast is Half and half, where Imani and Kenji each want
+   60 drops.
+2. Watch the juice drift into the loop. The two figures above it say how a snip would divide it.
+3. After about seven seconds they near 60 and 60. Press Space to snip, and then S to serve.
+
+If you snipped at 60 and 60, it's "A perfect pour!" and you earn three stars. If you were a moment
+early, at 64 and 56, you earn two, and the card says:
+
+```
+Nearly fair
+Kenji was shortchanged by 4 drops.
+Total error: 8 drops
+```
+
+These are the other commands that you'll want:
+
+```sh
+stet prove           # Proves the claims.
+stet test            # Runs the tests, which need Chromium and take several minutes.
+stet test --scripts  # Also checks high contrast, which needs Python 3.10 or later.
+stet release         # Writes the site to site/dist.
+```
+
+## The controls
 
 | To | Mouse | Touch | Keys |
 |-|-|-|-|
@@ -24,38 +51,114 @@ in Chromium.
 R starts over, N goes to the next breakfast, M switches the sound, and ? pauses and shows the help.
 On a tour, R gives up and N goes to the next morning.
 
-Stars go by whoever came off worst: three if nobody is more than 2 drops short, two for 5 and one
-for 9. An empty cup earns none. The browser keeps your best score at each of the eight.
+## What is proved, and what is only tested
 
-## Serving, and seconds
+Each of these says what's proved, and then names the jobs around it that are only tested.
 
-The total error counts every drop that's short, over or left over. No other way to pour the portions,
-with at most one helping of seconds, has a smaller one. Emptying one cup to give another seconds isn't
-a way to pour.
+- **Juice.** A breakfast starts with just what the cups hold, and no snip, merge or passing of time
+  changes the total. That an outline has the area of its drops is only tested.
+- **Snips.** A snip gives each side its share by measured area, to the nearest drop, and makes just
+  the cuts that were worked out for the meter and the dotted lines. It costs one snip if it makes
+  more portions, and otherwise none. Measuring the areas, finding the blobs in the loop and opening
+  the loop again are only tested.
+- **Merges.** Between snips, a blob's drops only change when it merges with one that it overlaps.
+  Any two that are found to meet are merged, and a cut's pieces can't while its timer of 1.2 seconds
+  runs. Finding overlaps, drifting, rebounding, wobbling and gliding clear are only tested, and so is
+  that nothing else touches those timers.
+- **Serving.** No way to pour has a smaller error, or the same error with the worst off less short.
+  Each portion goes whole to one cup or is left over, and each cup is flown just its drink. There are
+  seconds just when there's a spare portion, and the usual serving follows its rule and stands when
+  it does as well. Other ties, and when the order afloat matters, are only tested.
+- **Stars.** They follow their limits, and a worse try never replaces a better score. Saving and
+  loading the scores are only tested.
+- **Tours.** The ledger adds up, and nobody is owed more than 9 unless the crew have mutinied. The
+  crew, the cups, the snips, the mutiny and the score follow the rules, for the drinks and unspent
+  snips that they're given. That those are the ones that the player saw is only tested, as are the
+  fans, the fizz and the course.
+- **Saved tours.** Each morning counts once, and a tour that has ended never resumes. One that does
+  resume has its saved juice, loop and snips, with no extra juice, and no more snips than its morning
+  brought. It's only tested that every move is saved, that a real tour does resume, that one tab
+  can't undo another's moves, and that old saves stand as they were served.
+- **The page.** Time passes only in a frame, which then paints the game. Each blob is traced from the
+  outline that's cut, with its drops written on it, and a press that reaches the game cuts the cabin
+  as last painted. A score is only recorded as a pour has just earned it, Start over sets out no juice
+  on a tour, and each face goes by its own drink. It's only tested that each press reaches the game,
+  that the game goes on with the pieces, that a new cabin isn't cut before it's painted, and that
+  Serve pours and saves.
 
+The proofs cover calls that return. None checks the floating-point geometry, or that the cabin gets
+the loop that its breakfast calls for. Those about the page rely on Stet's experimental model of one,
+stop short of the pixels, and don't allow for a screen that shows a frame late.
+
+So all that the page shows is only tested, and so are the half second and taps by a second finger.
+Touch and forced colors are emulated in Chromium. A simulated player, who knows the exact shares,
+wins three stars at all eight breakfasts, and at samples of mystery orders and mornings that include
+the most juice and the wildest air. The sound is tested only as far as the tones that a snip asks
+for, and no test checks the glints or the eyes.
+
+Three things are checked as the game runs. Saved scores are refused if their stars are out of range,
+a saved tour is replayed against the rules each time that it's read or served, and each save of a
+tour checks that no other tab has changed it.
+
+## The rules
+
+[SPEC.md](SPEC.md) is the owner's brief, and these rules fill it out.
+
+### The loop and the juice
+
+- A breakfast starts as one blob, with just what the cups hold. A mystery order has a snip for each
+  cup.
+- The loop is clipped in place for the first two breakfasts, and can be led at all the others.
+- A snip cuts every blob that's in the loop. A blob that sticks out past the end of the loop isn't
+  cut, even with the thread across most of it.
+- A snip that cuts nothing is free, and so is one that would shave off less than half a drop. The
+  loop takes half a second to open again.
+- The two pieces of a cut can't merge with each other for 1.2 seconds. That still holds if one of
+  them is cut again, or merges with a third.
+- When a lone blob is cut into pieces of at least 10 drops, they're clear of each other at 1.2
+  seconds and don't merge within 2, even at a wall or in a corner. Pieces that fall behind get the
+  cut's push again, and glide apart. The others just drift.
+
+### Serving
+
+- The player chooses when to serve, at any time after the first cut.
+- Every portion goes, whole, into one cup or is left over, and each cup is flown just what its plate
+  says.
 - With no spare portion, each cup gets one portion or none, and bigger cups get the bigger ones.
-- With spare portions, one cup gets two, and the smallest are left over. Any two may share any cup,
-  even if they overfill it, and the smaller is the seconds.
-- The least error wins, even in the rare case that it costs a star. Between equal errors, whoever
-  comes off worst is as little short as can be.
-- The usual serving stands if it does as well as any. That matches the first portions by size, and
-  gives the biggest spare one to whoever is most drops short. Between those equally short, it goes to
-  whoever is owed more on a tour, and then to whoever stands furthest left.
+- With spare portions, just one cup gets two, and the smallest are left over. Any two may share any
+  cup, even if they overfill it, and the smaller is the seconds. Seconds never leave a cup empty.
+- Seconds are part of the drink, for the stars, the error, the face and the ledger.
+- The total error counts every drop that's short, over or left over. Of all the ways to pour that
+  these rules allow, the one with the least error wins, even in the rare case that it costs a star.
+  Between equal errors, whoever comes off worst is as little short as can be.
+
+### Ties in serving
+
+- The *usual serving* stands if it does as well as any. It matches the first portions by size, and
+  gives the biggest spare one to whoever is most drops short.
+- In the usual serving, and with no spare portion, a tie goes to whoever is owed more on a tour, and
+  then to whoever stands further left. That settles which of two equal cups gets the bigger first
+  portion, and which of two who are equally short gets the seconds.
+- The one exception is off a tour with no spare portion, where the order in which the portions float
+  decides between equal cups. With a spare portion, that order never makes a difference.
 - Other ties go by a line, with whoever is owed more in front, then the bigger cup, and then the left.
   The first in line gets the biggest drink that they can, then the next, and so on. Of two equal
   drinks, the one that's further forward has the seconds.
-- Seconds are part of the drink, for the stars, the error, the face and the ledger.
-- Every portion that's served goes, whole, into one cup or is left over, and each cup is flown just
-  what its plate says.
-- At most one cup gets a second portion, and only when no cup is empty.
-- When there's a spare portion, the order in which the portions float makes no difference. So off a
-  tour, the usual serving gives the bigger first portion to the left one of two equal cups.
-- A saved tour's mornings stand as they were served, under whichever rules held then. The oldest had
-  no seconds, and later ones always had the usual serving.
 
-## A tour of duty
+### Stars and scores
 
-A tour is one morning after another, harder each time, until the crew mutiny.
+- Stars go by whoever came off worst. There are three if nobody is more than 2 drops short, two for 5
+  and one for 9. An empty cup earns none.
+- The browser keeps your best score at each of the eight breakfasts, by stars and then by error, and
+  your best tour. Both are saved at Serve, so someone who leaves or reloads during the pour keeps
+  them, and sees them at once.
+- Otherwise the menu keeps back the new stars, their total, and a tour's new morning and best, until
+  the juice lands.
+
+### A tour of duty
+
+A tour is one morning after another, harder each time, until the crew mutiny. They stand in this
+order, from left to right.
 
 | Astronaut | Imani | Kenji | Sofia | Lars | Priya | Comet |
 |-|-|-|-|-|-|-|
@@ -66,137 +169,84 @@ A tour is one morning after another, harder each time, until the crew mutiny.
   rations for the mornings served. Leftovers count for nobody.
 - Today's cup is the ration, plus what's owed or less what's ahead, but never under 5 drops. The
   name plates give that balance as of the morning's start, until the juice lands.
-- With no spare portion, and in the usual serving, the bigger first portion of two equal cups goes to
-  whoever is owed more, and then to whoever comes first in the table.
 - A morning brings a snip for each cup. Yesterday's unspent snips carry over, with one more for three
   stars, but at most 3 in all.
 - The loop can be led, and spins on every fourth morning. The fans and the fizz rise evenly from
   those of Half and half, until on morning 15 they match Fans on full and Extra fizzy. The juice's
   course differs by morning and by tour, and a reload doesn't change it.
-- There are no second tries. Give up pauses and asks first, and the second click of a double click
-  doesn't count as a yes. It's offered on a morning's result too, but not during a pour. N and the
-  Tour button do nothing until the juice lands.
+- There are no second tries. N and the Tour button do nothing until the juice lands.
+- Give up pauses and asks first, and the second click of a double click doesn't count as a yes. It's
+  offered on a morning's result too, but not during a pour.
 - A morning with no star ends the tour, as giving up does. The score is the mornings that earned a
-  star, with their stars breaking ties. The best is saved at every Serve, and the menu keeps back
-  the new morning and the new best until the juice lands.
+  star, with their stars breaking ties.
 - The closing card lists everyone who has had a ration, or the first three if nothing was served.
   It isn't kept, so after leaving a tour that has ended, even during its last pour, Tour starts a
   new one.
+
+### Saved tours
+
 - Leaving or reloading never undoes a snip, a merge or a serving, and no morning counts twice. Tour
   resumes with the juice and the loop as they were at the last snip or merge.
 - A tour is played in one tab at a time. When another tab moves it on, a tab that's in the middle of
   a morning goes back to the breakfast that a visit opens with, and Tour picks it up again.
 - A saved tour that can't be read, or that these rules rule out, is dropped. The best tour and the
   breakfasts' scores are kept.
+- Saved mornings stand as they were served, under whichever rules held then. The oldest saves had no
+  seconds, and later ones always had the usual serving.
 
-## Where the brief was silent
+### Clicks, taps and keys
 
-- The loop is clipped in place for two breakfasts, so those are all timing. After that it can be
-  led, since several pieces would seldom come back through a fixed loop without merging.
-- A snip cuts every blob that's in the loop. One that cuts nothing is free, and so is one that would
-  shave off less than half a drop. The loop takes half a second to open again.
-- A blob that sticks out past the end of the loop isn't cut, even with the thread across most of it.
 - Every press cuts the juice as it was when the press began. Once the loop can be led, a finger may
   be tapping or dragging, so it holds the game still for up to 0.4 seconds, until it lifts or
   moves. It only snips if it lifts in that time.
-- For half a second after a click or a tap closes the help, or declines giving up, no click or tap
-  snaps the loop, or presses Serve, Start over, Give up, Next, Try again, New tour or the menu. That
-  includes one that begins in that time and ends later. Keys, and leading the loop, work at once.
-- For half a second after a click or a tap opens a breakfast or a morning, no click or tap snaps the
-  loop or presses Serve, in the same way. So doubling it never costs a snip or serves the juice. That
-  goes for Start over and Try again too, and for Tour in the middle of its morning.
-- The two pieces of a cut can't merge with each other for 1.2 seconds, while they come apart.
-  That still holds if one of them is cut again, or merges with a third.
-- When a lone blob is cut into pieces of at least 10 drops, they're clear of each other at 1.2
-  seconds and don't merge within 2, even at a wall or in a corner. Pieces that fall behind get the
-  cut's push again, and glide apart. The others just drift.
-- The first snip of a visit sounds like any other, unless the sound is off. The exception is a first
-  touch that snips as the finger lands, since a browser allows no sound until it lifts.
-- The player chooses when to serve, at any time after the first cut.
 - Every button answers a tap, once, while another finger is on the cabin. A finger that moves more
   than 15 pixels is swiping, and presses nothing but Snip.
+- For *the half second* after a click or a tap does something in the table below, further clicks and
+  taps are ignored as it says, even if they end later. So a double click never costs a snip or serves
+  the juice. Keys, and leading the loop, work at once.
+
+| After a click or a tap | No click or tap |
+|-|-|
+| opens a breakfast or a morning, which includes Start over, Try again, and Tour in the middle of its morning | snaps the loop or presses Serve |
+| closes the help, or declines giving up | snaps the loop, or presses Serve, Start over, Give up, Next, Try again, New tour or the menu |
+
+### Screen and sound
+
 - When the juice lands, the page scrolls to show the result, the faces and the plates, even if that
   leaves the buttons off a short phone's screen. The button that leads on still has the focus.
 - With forced colors, an earned star is solid and an unearned one is hollow. Spent scissors are faint.
-- The menu's stars and their total change when the juice lands. The score is saved as it's served,
-  so someone who leaves or reloads during the pour keeps it, and sees it at once.
+- The first snip of a visit sounds like any other, unless the sound is off. The exception is a first
+  touch that snips as the finger lands, since a browser allows no sound until it lifts.
 
 ## Limits
 
 - A browser that's killed can lose its last minute or so of saves.
+- If the browser's storage is full, a tour goes on until the page is reloaded, and then goes back to
+  its last save.
+- A browser has no lock on its storage, so a tab can miss a save that another made within a few
+  milliseconds.
+- A tab that's still open on an older build can change or drop a tour.
 - A swipe that starts on Snip snips.
+- On a phone that's scrolled down, a tap on plain words brings the page back to the cabin. So the
+  second tap of a double tap can snip, or press another button.
 - After a graphics reset, it takes a reload to bring the walls back.
 - In the smallest windows, a long result spills over the cabin, and the plates are cramped.
 - The letter keys need a Latin layout.
-- On a phone that's scrolled down, a tap on plain words brings the page back to the cabin. So the
-  second tap of a double tap can snip, or press another button.
-- A tab that's still open on an older build can change or drop a tour.
-
-## The rules, and how they're kept
-
-The proofs cover calls that return, and have three gaps in common. What's in the gaps is only tested.
-
-- **Shapes.** No claim checks the floating-point geometry, so "measured", "found" and "overlap" below
-  mean whatever that code answers.
-- **Setting out the cabin.** The claims say which loop a breakfast or a morning should have, but not
-  that the cabin is given that loop.
-- **Rebuilding a tour.** A tour is saved as a logbook of what was served each morning, and the ledger,
-  the snips and the score are worked out from that. Each rule is proved for the drinks and the unspent
-  snips that it's given. It isn't proved that those are the ones that the player saw.
-
-The claims about the game itself are in site/src/rules/.
-
-| Proved | Only tested |
-|-|-|
-| Juice is in whole drops, and no snip, merge or passing of time changes the total. A breakfast starts as one blob, with just what the cups hold. | That a blob's outline has the area of its drops. |
-| A snip gives each side of a blob in the loop its share by measured area, to the nearest drop, and leaves the other blobs' drops alone. Splitting a blob leaves each piece on the side that its share came from. The cuts that are worked out for the meter and the dotted lines are the ones that a snip makes. | Measuring the areas, finding which blobs are in the loop, and the meter's figures on the page. |
-| Snapping the loop costs one snip if it makes more portions, and otherwise none. It works whenever there's a snip left and the loop is open, and leaves the loop shut. The count never goes below zero, and waiting never adds to it. | That the loop opens again after half a second. |
-| As time passes, a blob's drops only change by a merge, which adds up two blobs whose outlines overlap. Any two that are found to meet are merged. | That overlapping outlines are always found. Drifting, rebounding from the walls, and that smaller pieces wobble faster. |
-| A split starts a timer of 1.2 seconds, during which its two pieces can't merge. Another split or a merge hands the timer on, and a wall doesn't shorten it. | That the rest of the code leaves those timers alone. That the pieces glide clear, and stay clear for 2 seconds. |
-| No other way to pour the portions has a smaller total error, or the same error with the worst off less short. That covers leaving any of them over, and any one helping of seconds with no cup empty. The error that's reported counts every drop that's short, over or left over. With no spare portion, nobody with a smaller cup gets more than someone with a bigger one. | That the page shows these figures. |
-| There are seconds just when there's a spare portion. They're the smaller of the two in their cup, and no portion that's left over is bigger than one that's poured. The usual serving follows the rule above, and is the one that's served whenever it does as well as any. | How other ties are settled. That the order in which the portions float makes no difference. That the result says who had seconds, and fits in the cabin at four window sizes. |
-| A pour serves just the portions that were in the cabin. Each goes whole to one cup or is left over, and each cup is flown just what its drink holds. That's two portions for whoever has seconds, none for an empty cup, and one for the rest. | The path of a flight, that both portions land together, and how full the cups look. |
-| Stars follow the limits above. Recording a score keeps the better of it and the old one, by stars and then by error, and changes no other breakfast's. It never panics, whatever was saved. | Saving and loading. |
-| A mystery order calls for a loop that can be led, and has at least a snip for each cup. | That it can be won. |
-| On a tour, what each astronaut has drunk, plus what they're owed or less what they're ahead, equals their rations for the mornings served. Recording a morning adds just their own drink to what they've drunk. Unless the crew have mutinied, nobody is owed more than 9. | That the plates and the closing card show these figures. |
-| A morning's crew, cups and snips follow the rules above, and every fourth calls for a spinning loop. With no spare portion, and in the usual serving, the bigger first portion of two equal cups goes to whoever is owed more, and then to whoever comes first. | The fans, the fizz and the course. |
-| Recording a morning adds its stars to the score, and carries over snips by the rule above. It's a mutiny just if it has no star, and every morning with a star counts toward the score. Giving up changes neither the score nor the ledger. Of two tours' scores, the better is kept. | That the best is saved at every Serve, and that nothing gives a result away before the juice lands. |
-| Entering a morning in the logbook leaves the earlier ones alone, and each counts once. A tour that has ended never resumes. One that does resume has its saved juice, loop and snips, with just as much juice as the cups hold, and no more snips than the morning brought. | That the page saves every snip, merge and serving, and that one tab can't undo another's. That a tour that was really played does resume, and that other impossible ones don't. That mornings from under earlier rules stand as they were served. |
-
-The claims about the page are in app.stet, game.stet, stage.stet and art/. They rely on Stet's
-experimental model of a page. They say which calls are made and with what, and stop short of the
-pixels. "As it stands" means as last painted, and nothing allows for a screen that shows it late.
-
-| Proved | Only tested |
-|-|-|
-| Time passes in the cabin only during a frame, and that same frame then paints the cabin or the pour. Leading the loop doesn't move it between frames. | That the canvas is never a frame behind, and that a frame notices a merge, so that it's saved. |
-| A press that reaches the game snips the cabin as it stands, whenever the loop is open and a snip is left, however many portions are afloat. It cuts nothing after serving or giving up, or while a new cabin is marked as not yet painted. | That the game carries on with the pieces of that snip. That every new cabin gets that mark, and its first frame clears it. That each click, tap and key reaches the game when it should, with the juice as it was when the press began. |
-| Start over sets out no new juice on a tour. | That N and the Tour button don't skip or restart a morning. |
-| Each blob afloat is traced from the outline that's cut, and the number written on it is its drops. A dotted line is drawn on just the blobs that a press would cut, along the cut's own line. | That the pixels show those outlines, lines and the loop, for loops that lean either way, move or spin. That the painted digits read as that number. That the picture fits windows of several sizes. |
-| The page only pours the cabin as it stands, into the cups of the breakfast that's being played. It only records a breakfast's score with the stars and the error of a pour that it has just made, and under the breakfast whose cups those were. | That Serve does pour, and does record the score at once, and that the menu keeps it back until the juice lands. |
-| When the served crew are drawn, each face goes by that astronaut's own drink. | Which face a drink gets, and that the pixels show its mouth. |
-
-These are only tested too, with touch and forced colors emulated in Chromium: the half second after a
-dialog or an opening, taps by a second finger, that the result lands on the screen, and how stars,
-scissors and the menu look in high contrast.
-
-A simulated player, who knows the exact shares, wins three stars at each of the eight breakfasts, at
-a sample of mystery orders that includes the largest and the liveliest, and at a sample of a tour's
-mornings that includes the most juice in the wildest air. No test checks the glints or the eyes, and
-the sound is only tested as far as the tones that a snip asks the speaker for.
-
-Some rules are checked at run time. Saved scores are refused if their stars are out of range. A
-tour's logbook is replayed against the rules each time that it's read or served, and each save
-checks that no other tab has changed it. A browser has no lock for that, so it can miss a save that
-another tab made within a few milliseconds. If the browser's storage is full, a tour goes on until
-the page is reloaded, and then goes back to its last save.
 
 ## The code
 
-In site/src/, rules/ has the physics and the scoring, with no vars or views, and art/ paints the
-canvas. game.stet has the state, duty.stet saves tours, and steering.stet, presses.stet and
-commands.stet have the input. app.stet puts the views together. test/ has the script that checks
-high contrast, which Stet's test tabs can't turn on.
+The code is in site/src/, where app.stet puts the views together.
+
+- rules/ has the physics, the serving and the tours, with no vars or views, and most of the claims.
+  The page's claims are in app.stet, game.stet, stage.stet and art/, which paints the canvas.
+- game.stet has the state and saves the scores, and duty.stet saves the tour.
+- commands.stet has the shortcuts, steering.stet leads the loop, and snipping.stet has the Snip
+  button. presses.stet has every other button, half_second.stet holds back double clicks, and
+  dialogs.stet opens and closes both dialogs.
+- A .tests file is named for the file or the subject that it tests. The tests share what's in
+  helpers.tests, gestures.tests, twins.tests, digits.tests and rules/fixtures.tests.
+
+The script in test/ checks high contrast, which Stet's test tabs can't turn on.
 
 The page uses Stet's look, icons, dialog, tooltips and shortcuts. It leaves out extra/data_table,
 since each result is a name plate under its astronaut, and the closing card has a sentence for each,
