@@ -80,11 +80,11 @@ Each of these says what's proved, and then names the jobs around it that are onl
   brought. It's only tested that every move is saved, that a real tour does resume, that one tab
   can't undo another's moves, and that old saves stand as they were served.
 - **The page.** Time passes only in a frame, which then paints the game. Each blob is traced from the
-  outline that's cut, with its drops written on it, and a press that reaches the game cuts the cabin
-  as last painted. A score is only recorded as a pour has just earned it, Start over sets out no juice
-  on a tour, and each face goes by its own drink. It's only tested that each press reaches the game,
-  that the game goes on with the pieces, that a new cabin isn't cut before it's painted, and that
-  Serve pours and saves.
+  outline that's cut, with its drops written on it. While the loop is open and a snip is left, a
+  press that reaches the game in play cuts the cabin as last painted. A breakfast's score is only
+  recorded as a pour has just earned it, Start over sets out no juice on a tour, and each face goes
+  by its own drink. It's only tested that each press reaches the game, that the game goes on with the
+  pieces, that a new cabin isn't cut before it's painted, and that Serve pours and saves.
 
 The proofs cover calls that return. None checks the floating-point geometry, or that the cabin gets
 the loop that its breakfast calls for. Those about the page rely on Stet's experimental model of one,
